@@ -1,6 +1,6 @@
 import keys
 import server/scenarios { anonymous }
-import ./scenes { admin, with_server }
+import ./scenes { new_user, admin, with_server, with_token }
 
 with scenarios
 with Keys, keys.KeyChecks = scenes.test_keys()
@@ -12,5 +12,28 @@ test "the admin adds an account, and a stranger can't" {
     expect admin().post("/accounts", body).int_at("id") == 2
     expect admin().post("/accounts", `{"name":" ","role":"caseworker"}`).status() == 400
     expect admin().post("/accounts", `{"name":"bo","role":"judge"}`).status() == 400
+  })
+}
+
+test "only a manager lists accounts or hands out tokens" {
+  with_server(() => {
+    for role in ["assessor", "caseworker"] {
+      client = new_user(role, role)
+      expect client.get("/accounts").status() == 403
+      expect client.post("/accounts/1/token", "").status() == 403
+    }
+
+    expect new_user("max", "manager").get("/accounts").int_at("items.size") == 4
+    expect admin().post("/accounts/99/token", "").status() == 404
+  })
+}
+
+test "a token stops working once it's replaced or revoked" {
+  with_server(() => {
+    first = new_user("max", "manager")
+    second = with_token("max", admin().post("/accounts/2/token", "").text_at("token"))
+    expect first.get("/accounts").status() == 401 and second.get("/accounts").status() == 200
+    expect admin().delete("/accounts/2/token").status() == 204
+    expect second.get("/accounts").status() == 401
   })
 }
