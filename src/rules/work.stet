@@ -3,6 +3,7 @@ import json { Json }
 import sql { Row }
 import time { Date }
 import ./money { Amount, Money }
+import ./promises { allowed_pence, is_within, pence_under }
 
 pub type Kind = time | expense
 pub Kind is Json
@@ -21,8 +22,7 @@ pub data Approval { stage_id: Int, kind: Kind, starts_on: Date, ends_on: Date, a
 pub Approval is Row
 
 pub fn Approval.covers(self, line: Line) -> Bool {
-  claim if line.stage_id != @stage_id or line.kind != @kind { not result }
-  claim if line.worked_on < @starts_on or line.worked_on > @ends_on { not result }
+  claim result == is_within(line, self)
 
   line.stage_id == @stage_id and line.kind == @kind and @starts_on <= line.worked_on <= @ends_on
 }
@@ -39,6 +39,8 @@ pub fn Approval.overlaps(self, other: Approval) -> Bool {
 
 // The assessed value of the work that the approval covers, which may be more than its amount.
 pub fn Approval.used(self, lines: [Line]) -> Money {
+  claim result.units == pence_under(self, lines)
+
   lines.sum(line => if @covers(line) { line.assessed() } else { Money(0) })
 }
 
@@ -50,6 +52,8 @@ pub fn Approval.allowed(self, lines: [Line]) -> Money {
 
 // The work of one kind that's allowed in a stage, under all of that stage's approvals.
 pub fn allowed(stage_id: Int, kind: Kind, approvals: [Approval], lines: [Line]) -> Money {
+  claim result.units == allowed_pence(stage_id, kind, approvals, lines)
+
   approvals.sum(approval => {
     is_in_scope = approval.stage_id == stage_id and approval.kind == kind
     if is_in_scope { approval.allowed(lines) } else { Money(0) }

@@ -1,4 +1,4 @@
-pub fn march(day: Int) -> Date { Date.of(2027, 3, day) else panic("March has no such day") }
+fn march(day: Int) -> Date { Date.of(2027, 3, day) else panic("March has no such day") }
 
 fn approval(from: Int, to: Int, amount: Amount) -> Approval {
   Approval { stage_id: 1, kind: :time, starts_on: march(from), ends_on: march(to), amount }
