@@ -5,7 +5,8 @@ import json { Json }
 import keys
 import sql { Row }
 import server/auth
-import server/http { Staff }
+import server/http { SignedIn, Staff }
+import server/row_ids
 import server/tables
 
 // ## Callers
@@ -16,6 +17,7 @@ pub type Role = assessor | caseworker | manager
 pub Role is Json
 pub Role is Row
 
+pub type User = SignedIn<Text>
 pub type Manager = Staff<Text>
 
 // The first migration adds this account, which is a manager's.
@@ -51,3 +53,39 @@ Accounts is tables.OfMember {
 pub fn accounts(manager: Manager) -> sql.Writable<Accounts, sql.Everyone> {
   Accounts.whole().for_staff(manager)
 }
+
+// ## Fee schemes
+// Each `row_ids.Table` line lets a change's reply be stored, to answer a retry.
+
+pub type Schemes {}
+
+Schemes is tables.Shared {
+  name = "scheme"
+  fixed = ["threshold"]
+}
+
+pub Schemes is row_ids.Table {
+  Key = Int
+  fn column() -> row_ids.Column { Schemes.whole().ids_in("id") }
+}
+
+pub type Stages {}
+
+Stages is tables.Shared {
+  name = "stage"
+  fixed = ["scheme_id", "fixed_fee", "hourly_rate"]
+}
+
+pub Stages is row_ids.Table {
+  Key = Int
+  fn column() -> row_ids.Column { Stages.whole().ids_in("id") }
+}
+
+pub fn schemes() -> sql.Rows<Schemes> { Schemes.rows().read_only() }
+
+pub fn stages(scheme_id: Int) -> sql.Rows<Stages> {
+  Stages.rows().where("scheme_id = {scheme_id}").read_only()
+}
+
+pub fn schemes_to_add(_: Manager) -> sql.Writable<Schemes, sql.Everyone> { Schemes.rows() }
+pub fn stages_to_add(_: Manager) -> sql.Writable<Stages, sql.Everyone> { Stages.rows() }

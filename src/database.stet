@@ -1,5 +1,6 @@
 // The tables, and the rules that the database keeps whichever route writes to it.
 import server/db
+import server/db_rules
 import server/idempotency_sql
 
 pub type Migrations {}
@@ -21,6 +22,27 @@ pub Migrations is db.Schema {
           token_hash bytea unique);
         insert into account (name, role) values ('admin', 'manager')
         """,
+    ),
+    db.step(
+      "create_scheme",
+      """
+        create table scheme (
+          id bigserial primary key,
+          name text not null unique,
+          threshold numeric(18, 2) not null);
+        create table stage (
+          id bigserial primary key,
+          scheme_id bigint not null references scheme,
+          name text not null,
+          fixed_fee numeric(18, 2) not null check (fixed_fee >= 0),
+          hourly_rate numeric(18, 2) not null check (hourly_rate > 0));
+        create index on stage (scheme_id)
+        """,
+    ),
+    db_rules.always(
+      "threshold_covers_fixed_fees",
+      "scheme",
+      "threshold >= (select coalesce(sum(fixed_fee), 0) from stage where scheme_id = scheme.id)",
     ),
   ]
 }

@@ -28,3 +28,13 @@ pub fn new_user(name: Str, role: Str) -> TestClient {
   id = admin().post("/accounts", body).int_at("id")
   with_token(name, admin().post("/accounts/{id}/token", "").text_at("token"))
 }
+
+// Both stages pay 60 an hour, so a minute is worth 1.
+pub fn scheme_json(name: Str) -> Text {
+  stages = [
+    `{"name":"Advice","fixed_fee":200,"hourly_rate":60}`,
+    `{"name":"Court","fixed_fee":300,"hourly_rate":60}`,
+  ]
+
+  "\{\"name\":{json.quote(name)},\"threshold\":1500,\"stages\":[{stages.join(",")}]}"
+}
