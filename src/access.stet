@@ -8,6 +8,7 @@ import server/auth
 import server/http { SignedIn, Staff }
 import server/row_ids
 import server/tables
+import server/verbs
 
 // ## Callers
 
@@ -18,7 +19,10 @@ pub Role is Json
 pub Role is Row
 
 pub type User = SignedIn<Text>
+pub type Office = verbs.HasRole<Text, 1>  // a caseworker or a manager
 pub type Manager = Staff<Text>
+
+fn is_in_office(user: User) -> Bool { user.role >= Int(Role.caseworker) }
 
 // The first migration adds this account, which is a manager's.
 const admin_id: Str = "1"
@@ -89,3 +93,24 @@ pub fn stages(scheme_id: Int) -> sql.Rows<Stages> {
 
 pub fn schemes_to_add(_: Manager) -> sql.Writable<Schemes, sql.Everyone> { Schemes.rows() }
 pub fn stages_to_add(_: Manager) -> sql.Writable<Stages, sql.Everyone> { Stages.rows() }
+
+// ## Cases
+
+pub type Cases {}
+
+Cases is tables.Shared {
+  name = "legal_case"
+  fixed = ["scheme_id"]
+}
+
+pub Cases is row_ids.Table {
+  Key = Int
+  fn column() -> row_ids.Column { Cases.whole().ids_in("id") }
+}
+
+pub fn office_cases(_: Office) -> sql.Writable<Cases, sql.Everyone> { Cases.rows() }
+
+// The office shares all of its cases.
+pub fn visible_cases(user: User) -> sql.Writable<Cases, sql.Everyone> {
+  if is_in_office(user) { Cases.rows() } else { Cases.rows().where("false") }
+}

@@ -44,5 +44,15 @@ pub Migrations is db.Schema {
       "scheme",
       "threshold >= (select coalesce(sum(fixed_fee), 0) from stage where scheme_id = scheme.id)",
     ),
+    db.step(
+      "create_case",
+      """
+        create table legal_case (
+          id bigserial primary key,
+          reference text not null unique,
+          client text not null,
+          scheme_id bigint not null references scheme)
+        """,
+    ),
   ]
 }

@@ -10,12 +10,14 @@ import server/db { Db }
 import server/http
 import ./access { Role }
 import ./accounts
+import ./cases
 import ./database
 import ./schemes
 
 fn add_routes(edit router: http.Router<Text>) {
   accounts.add_routes(edit router)
   schemes.add_routes(edit router)
+  cases.add_routes(edit router)
   router.health("/healthz", () => true)
 }
 

@@ -38,3 +38,11 @@ pub fn scheme_json(name: Str) -> Text {
 
   "\{\"name\":{json.quote(name)},\"threshold\":1500,\"stages\":[{stages.join(",")}]}"
 }
+
+pub fn case_json(reference: Str, scheme_id: Int) -> Text {
+  json.object()
+    .text("reference", reference)
+    .text("client", "Jo")
+    .int("scheme_id", scheme_id)
+    .finish()
+}
