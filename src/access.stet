@@ -1,10 +1,12 @@
 // Who is calling, and which rows they may reach. A statement can only take a table from one of
 // these functions.
 
+import error
 import json { Json }
 import keys
 import sql { Row }
 import server/auth
+import server/db { Tx }
 import server/http { SignedIn, Staff }
 import server/row_ids
 import server/tables
@@ -113,4 +115,40 @@ pub fn office_cases(_: Office) -> sql.Writable<Cases, sql.Everyone> { Cases.rows
 // The office shares all of its cases.
 pub fn visible_cases(user: User) -> sql.Writable<Cases, sql.Everyone> {
   if is_in_office(user) { Cases.rows() } else { Cases.rows().where("false") }
+}
+
+// A case that the caller may read. The tables under a case can only be reached with one of these.
+pub check CaseFile { pub id: Int, pub scheme_id: Int }
+
+// A case that no other transaction can change until this one ends. Transactions are at read
+// committed, so every write to a case's rows has to take one of these, before it reads them.
+pub check LockedCase { pub file: CaseFile }
+
+data CaseRow is Row { id: Int, scheme_id: Int }
+
+pub fn read_case(edit tx: Tx, user: User, id: Int) -> CaseFile {
+  found = error.found(tx.find<CaseRow>(visible_cases(user), id))
+  CaseFile { id, scheme_id: found.scheme_id }
+}
+
+pub fn lock_case(edit tx: Tx, user: User, id: Int) -> LockedCase {
+  found = error.found(tx.find_for_update<CaseRow>(visible_cases(user), id))
+  LockedCase { file: CaseFile { id, scheme_id: found.scheme_id } }
+}
+
+// ## Approvals
+
+pub type Approvals {}
+
+Approvals is tables.Shared {
+  name = "approval"
+  fixed = ["case_id", "stage_id", "kind"]
+}
+
+pub fn approvals(file: CaseFile) -> sql.Rows<Approvals> {
+  Approvals.rows().where("case_id = {file.id}").read_only()
+}
+
+pub fn locked_approvals(locked: LockedCase) -> sql.Writable<Approvals, sql.Everyone> {
+  Approvals.rows().restrict_to("case_id = {locked.file.id}")
 }

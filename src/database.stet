@@ -54,5 +54,30 @@ pub Migrations is db.Schema {
           scheme_id bigint not null references scheme)
         """,
     ),
+    db.step(
+      "create_approval",
+      """
+        create table approval (
+          id bigserial primary key,
+          case_id bigint not null references legal_case,
+          stage_id bigint not null references stage,
+          kind text not null,
+          starts_on date not null,
+          ends_on date not null check (ends_on >= starts_on),
+          amount numeric(18, 2) not null check (amount >= 0));
+        create index on approval (case_id, stage_id, kind, starts_on)
+        """,
+    ),
+    db_rules.always(
+      "approvals_never_overlap",
+      "approval",
+      """
+        not exists (
+          select 1 from approval other
+          where other.case_id = approval.case_id and other.stage_id = approval.stage_id
+            and other.kind = approval.kind and other.id <> approval.id
+            and other.starts_on <= approval.ends_on and approval.starts_on <= other.ends_on)
+        """,
+    ),
   ]
 }

@@ -1,7 +1,11 @@
 // The types of fields that several requests have.
+import time { Date }
 import server/owned
 
 pub type Name = Text where 1 <= it.char_count() <= 200 and not it.is_blank()
 
 // A list's `after` and `limit`, from the query string.
 pub type Paging = owned.Wanted<100>
+
+// Postgres has no year 0.
+pub type Day = Date where it.year >= 1

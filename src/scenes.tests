@@ -3,10 +3,11 @@
 import json
 import keys { FakeKeys }
 import server/db { Schema }
-import server/scenarios { TestClient, as_user }
+import server/scenarios { Reply, TestClient, as_user }
 import server/test_db
 import ./database
 import ./main
+import ./rules/money { Money }
 
 const admin_token: Str = "the admin's token for tests"
 
@@ -45,4 +46,28 @@ pub fn case_json(reference: Str, scheme_id: Int) -> Text {
     .text("client", "Jo")
     .int("scheme_id", scheme_id)
     .finish()
+}
+
+// An empty case under a scheme of its own, with the ids of that scheme's two stages.
+pub data TestCase { id: Int, path: Text, worker: TestClient, advice: Int, court: Int }
+
+pub fn new_case(name: Str) -> TestCase {
+  scheme = admin().post("/schemes", scheme_json(name))
+  worker = new_user(name, "caseworker")
+  id = worker.post("/cases", case_json(name, scheme.int_at("id"))).int_at("id")
+  (advice, court) = (scheme.int_at("stages.0.id"), scheme.int_at("stages.1.id"))
+  TestCase { id, path: "/cases/{id}", worker, advice, court }
+}
+
+pub fn TestCase.approve(
+  self,
+  stage_id: Int,
+  kind: Str,
+  amount: Money,
+  from: Str = "2027-02-01",
+  to: Str = "2027-02-28",
+) -> Reply {
+  scope = json.object().int("stage_id", stage_id).text("kind", kind)
+  body = scope.text("starts_on", from).text("ends_on", to).put("amount", amount)
+  admin().post("{@path}/approvals", body.finish())
 }
