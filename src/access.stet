@@ -122,7 +122,7 @@ pub check CaseFile { pub id: Int, pub scheme_id: Int }
 
 // A case that no other transaction can change until this one ends. Transactions are at read
 // committed, so every write to a case's rows has to take one of these, before it reads them.
-pub check LockedCase { pub file: CaseFile }
+pub check LockedCase { pub file: CaseFile, pub by: Int }
 
 data CaseRow is Row { id: Int, scheme_id: Int }
 
@@ -133,7 +133,8 @@ pub fn read_case(edit tx: Tx, user: User, id: Int) -> CaseFile {
 
 pub fn lock_case(edit tx: Tx, user: User, id: Int) -> LockedCase {
   found = error.found(tx.find_for_update<CaseRow>(visible_cases(user), id))
-  LockedCase { file: CaseFile { id, scheme_id: found.scheme_id } }
+  by = user.id.to_int() else panic("sign_in gives an account's id")
+  LockedCase { file: CaseFile { id, scheme_id: found.scheme_id }, by }
 }
 
 // ## Approvals
@@ -151,4 +152,26 @@ pub fn approvals(file: CaseFile) -> sql.Rows<Approvals> {
 
 pub fn locked_approvals(locked: LockedCase) -> sql.Writable<Approvals, sql.Everyone> {
   Approvals.rows().restrict_to("case_id = {locked.file.id}")
+}
+
+// ## Lines
+
+pub type Lines {}
+
+Lines is tables.Shared {
+  name = "line"
+  fixed = ["case_id", "stage_id", "kind", "worked_on", "value"]
+}
+
+pub Lines is row_ids.Table {
+  Key = Int
+  fn column() -> row_ids.Column { Lines.whole().ids_in("id") }
+}
+
+pub fn lines(file: CaseFile) -> sql.Rows<Lines> {
+  Lines.rows().where("case_id = {file.id}").read_only()
+}
+
+pub fn locked_lines(locked: LockedCase) -> sql.Writable<Lines, sql.Everyone> {
+  Lines.rows().restrict_to("case_id = {locked.file.id}")
 }

@@ -1,17 +1,16 @@
 // A manager records the funder's approvals for a case, and amends them when the funder does.
 import error
 import json { Json }
-import sql { Row }
 import time { Date }
 import server/db { Tx }
 import server/http { Created }
 import server/row
 import server/verbs { Verbs }
-import ./access { CaseFile, Manager, User }
-import ./case_file
+import ./access { Manager, User }
+import ./case_file { StoredApproval }
 import ./fields { Day }
-import ./rules/money { Amount }
-import ./rules/work { Approval, Kind }
+import ./rules/money { Amount, Money }
+import ./rules/work { Approval, Kind, Line }
 
 const max_approvals = 200  // for each case
 
@@ -24,7 +23,6 @@ pub fn add_routes(edit router: http.Router<Text>) {
 
 data Given is Json { stage_id: Int, kind: Kind, starts_on: Day, ends_on: Day, amount: Amount }
 data Limits is Json { starts_on: Day, ends_on: Day, amount: Amount }
-data Stored is Row { id: Int, approval: Approval }
 
 data View is Json {
   id: Int,
@@ -33,18 +31,17 @@ data View is Json {
   starts_on: Date,
   ends_on: Date,
   amount: Amount,
+  used: Money,
+  remaining: Money,  // below zero once the work is over the amount
 }
 
-fn Stored.view(self) -> View {
-  Approval { stage_id, kind, starts_on, ends_on, amount } = @approval
-  View { id: @id, stage_id, kind, starts_on, ends_on, amount }
+fn view(stored: StoredApproval, lines: [Line]) -> View {
+  Approval { stage_id, kind, starts_on, ends_on, amount } = stored.approval
+  used = stored.approval.used(lines)
+  View { id: stored.id, stage_id, kind, starts_on, ends_on, amount, used, remaining: amount - used }
 }
 
-fn stored(edit tx: Tx, file: CaseFile) -> List<Stored> {
-  tx.all<Stored>("select * from {access.approvals(file)} order by id")
-}
-
-fn check_fits(approval: Approval, others: [Stored]) {
+fn check_fits(approval: Approval, others: [StoredApproval]) {
   if approval.ends_on < approval.starts_on {
     fail error.bad_request("the approval ends before it starts", code: "ends_before_start")
   }
@@ -56,28 +53,29 @@ fn check_fits(approval: Approval, others: [Stored]) {
 
 fn add_approval(manager: Manager, edit tx: Tx, case_id: Int, new: Given) -> Created<View> {
   locked = access.lock_case(edit tx, http.caller_of_staff(manager), case_id)
-  _ = case_file.stage_rate(edit tx, locked.file, new.stage_id)
+  case_file.check_stage(edit tx, locked.file, new.stage_id)
 
   Given { stage_id, kind, starts_on, ends_on, amount } = new
   approval = Approval { stage_id, kind, starts_on, ends_on, amount }
-  others = stored(edit tx, locked.file)
+  others = case_file.approvals(edit tx, locked.file)
   check_fits(approval, others)
   if others.size >= max_approvals {
     fail error.conflict("the case has too many approvals", code: "over_quota")
   }
 
-  added = row.required(tx.execute_one<Stored>("""
+  added = row.required(tx.execute_one<StoredApproval>("""
     insert into {access.locked_approvals(locked)} (case_id, stage_id, kind, starts_on, ends_on, amount)
     values ({case_id}, {stage_id}, {kind}, {starts_on}, {ends_on}, {amount}) returning *
     """))
-  Created(added.view())
+  Created(view(added, case_file.lines(edit tx, locked.file)))
 }
 
 data Listed is Json { items: List<View> }
 
 fn list_approvals(user: User, edit tx: Tx, case_id: Int) -> Listed {
   file = access.read_case(edit tx, user, case_id)
-  Listed { items: stored(edit tx, file).map(each => each.view()) }
+  lines = case_file.lines(edit tx, file)
+  Listed { items: case_file.approvals(edit tx, file).map(each => view(each, lines)) }
 }
 
 fn amend_approval(
@@ -88,7 +86,7 @@ fn amend_approval(
   patch: http.Patch<Limits>,
 ) -> View {
   locked = access.lock_case(edit tx, http.caller_of_staff(manager), case_id)
-  all = stored(edit tx, locked.file)
+  all = case_file.approvals(edit tx, locked.file)
   before = error.found(all.first_where(each => each.id == id).map(each => each.approval))
 
   Limits { starts_on, ends_on, amount } = patch.applied_to(Limits {
@@ -97,11 +95,11 @@ fn amend_approval(
     amount: before.amount,
   })
 
-  after = Stored { id, approval: Approval { ..before, starts_on, ends_on, amount } }
+  after = StoredApproval { id, approval: Approval { ..before, starts_on, ends_on, amount } }
   check_fits(after.approval, all.filter(each => each.id != id))
 
-  tx.save(access.locked_approvals(locked), Stored { id, approval: before }, after)
-  after.view()
+  tx.save(access.locked_approvals(locked), StoredApproval { id, approval: before }, after)
+  view(after, case_file.lines(edit tx, locked.file))
 }
 
 fn withdraw_approval(manager: Manager, edit tx: Tx, case_id: Int, id: Int) {

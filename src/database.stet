@@ -79,5 +79,22 @@ pub Migrations is db.Schema {
             and other.starts_on <= approval.ends_on and approval.starts_on <= other.ends_on)
         """,
     ),
+    db.step(
+      "create_line",
+      """
+        create table line (
+          id bigserial primary key,
+          case_id bigint not null references legal_case,
+          stage_id bigint not null references stage,
+          kind text not null,
+          worked_on date not null,
+          minutes integer check ((minutes is not null) = (kind = 'time')),
+          description text not null,
+          value numeric(18, 2) not null,
+          cut numeric(18, 2) not null default 0 check (cut between 0 and value),
+          recorded_by bigint not null references account);
+        create index on line (case_id, id)
+        """,
+    ),
   ]
 }

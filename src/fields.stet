@@ -3,6 +3,7 @@ import time { Date }
 import server/owned
 
 pub type Name = Text where 1 <= it.char_count() <= 200 and not it.is_blank()
+pub type Note = Text where 1 <= it.char_count() <= 4000 and not it.is_blank()
 
 // A list's `after` and `limit`, from the query string.
 pub type Paging = owned.Wanted<100>

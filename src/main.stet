@@ -13,6 +13,7 @@ import ./accounts
 import ./approvals
 import ./cases
 import ./database
+import ./lines
 import ./schemes
 
 fn add_routes(edit router: http.Router<Text>) {
@@ -20,6 +21,7 @@ fn add_routes(edit router: http.Router<Text>) {
   schemes.add_routes(edit router)
   cases.add_routes(edit router)
   approvals.add_routes(edit router)
+  lines.add_routes(edit router)
   router.health("/healthz", () => true)
 }
 

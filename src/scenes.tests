@@ -71,3 +71,15 @@ pub fn TestCase.approve(
   body = scope.text("starts_on", from).text("ends_on", to).put("amount", amount)
   admin().post("{@path}/approvals", body.finish())
 }
+
+fn line_json(stage_id: Int, day: Str) -> json.Writer {
+  json.object().int("stage_id", stage_id).text("worked_on", day).text("description", "Letters")
+}
+
+pub fn TestCase.work(self, stage_id: Int, minutes: Int, day: Str = "2027-02-15") -> Reply {
+  @worker.post("{@path}/time", line_json(stage_id, day).int("minutes", minutes).finish())
+}
+
+pub fn TestCase.spend(self, stage_id: Int, amount: Money, day: Str = "2027-02-15") -> Reply {
+  @worker.post("{@path}/expenses", line_json(stage_id, day).put("amount", amount).finish())
+}

@@ -6,6 +6,9 @@ pub type Money = Decimal(2)
 // One figure that somebody enters, such as a fee or an expense.
 pub type Amount = Money where 0 <= it <= 100_000_000
 
+// An amount that it makes no sense to enter as nothing, such as a payment.
+pub type Payable = Amount where it > 0
+
 pub type HourlyRate = Money where 0 < it <= 1_000_000
 
 // One line of time is work on one day.

@@ -1,0 +1,124 @@
+// The office records time and expenses as lines. A line doesn't name its approval. It's matched to
+// one by its stage, kind and date, so an approval that's granted later can still cover it.
+import error
+import json { Json }
+import sql { Row }
+import time { Date }
+import server/db { Page, Tx }
+import server/http { Created }
+import server/row
+import server/row_ids { Id }
+import server/verbs { Verbs }
+import ./access { Lines, LockedCase, Office, User }
+import ./case_file { StoredApproval }
+import ./fields { Day, Note, Paging }
+import ./rules/money { Amount, Minutes, Payable }
+import ./rules/work { Kind, Line }
+
+const max_lines = 10_000  // for each case
+
+// How far ahead of UTC the office's clock can be.
+const earliest_zone = 14h
+
+pub fn add_routes(edit router: http.Router<Text>) {
+  router.change("POST /cases/:case_id/time", record_time)
+  router.change("POST /cases/:case_id/expenses", record_expense)
+  router.query("GET /cases/:case_id/lines", list_lines)
+  router.change("DELETE /cases/:case_id/lines/:id", delete_line)
+}
+
+data Stored is Row { id: Id<Lines>, line: Line, minutes: Int?, description: Text, recorded_by: Int }
+
+data View {
+  id: Id<Lines>,
+  stage_id: Int,
+  kind: Kind,
+  worked_on: Date,
+  minutes: Int?,
+  description: Text,
+  value: Amount,
+  cut: Amount,
+  recorded_by: Int,
+  approval_id: Int?,
+}
+
+View is Json { writes_null = true }
+
+fn Stored.view(self, approvals: [StoredApproval]) -> View {
+  Line { stage_id, kind, worked_on, value, cut } = @line
+  View {
+    id: @id,
+    stage_id,
+    kind,
+    worked_on,
+    minutes: @minutes,
+    description: @description,
+    value,
+    cut,
+    recorded_by: @recorded_by,
+    approval_id: approvals.first_where(each => each.approval.covers(@line))?.id,
+  }
+}
+
+data NewTime is Json { stage_id: Int, worked_on: Day, minutes: Minutes, description: Note }
+
+fn record_time(office: Office, edit tx: Tx, case_id: Int, new: NewTime) -> Created<View> {
+  locked = access.lock_case(edit tx, office.caller, case_id)
+  rate = case_file.stage_rate(edit tx, locked.file, new.stage_id)
+  value = money.value_of_time(new.minutes, rate)
+  line = Line { stage_id: new.stage_id, kind: :time, worked_on: new.worked_on, value }
+  record(edit tx, locked, line, new.minutes, new.description)
+}
+
+data NewExpense is Json { stage_id: Int, worked_on: Day, amount: Payable, description: Note }
+
+fn record_expense(office: Office, edit tx: Tx, case_id: Int, new: NewExpense) -> Created<View> {
+  locked = access.lock_case(edit tx, office.caller, case_id)
+  case_file.check_stage(edit tx, locked.file, new.stage_id)
+  line = Line {
+    stage_id: new.stage_id,
+    kind: :expense,
+    worked_on: new.worked_on,
+    value: new.amount,
+  }
+
+  record(edit tx, locked, line, none, new.description)
+}
+
+fn record(
+  edit tx: Tx,
+  locked: LockedCase,
+  line: Line,
+  minutes: Int?,
+  description: Str,
+) -> Created<View> {
+  if line.worked_on > time.date(Clock.now() + earliest_zone) {
+    fail error.bad_request("that day hasn't come yet", code: "future_work")
+  }
+
+  count = row.required(tx.one<Int>("select count(*) from {access.lines(locked.file)}"))
+  if count >= max_lines {
+    fail error.conflict("the case has too many lines", code: "over_quota")
+  }
+
+  added = row.required(tx.execute_one<Stored>("""
+    insert into {access.locked_lines(locked)}
+      (case_id, stage_id, kind, worked_on, value, minutes, description, recorded_by)
+    values ({locked.file.id}, {line.stage_id}, {line.kind}, {line.worked_on}, {line.value},
+      {minutes}, {description}, {locked.by})
+    returning *
+    """))
+  Created(added.view(case_file.approvals(edit tx, locked.file)))
+}
+
+fn list_lines(user: User, edit tx: Tx, case_id: Int, paging: Paging) -> Page<View> {
+  file = access.read_case(edit tx, user, case_id)
+  approvals = case_file.approvals(edit tx, file)
+  page = tx.page<Stored>(access.lines(file), "id", paging.page())
+  Page { items: page.items.map(each => each.view(approvals)), next: page.next }
+}
+
+fn delete_line(office: Office, edit tx: Tx, case_id: Int, id: Int) {
+  locked = access.lock_case(edit tx, office.caller, case_id)
+  tx.must_change("delete from {access.locked_lines(locked)} where id = {id}")
+}
