@@ -175,3 +175,25 @@ pub fn lines(file: CaseFile) -> sql.Rows<Lines> {
 pub fn locked_lines(locked: LockedCase) -> sql.Writable<Lines, sql.Everyone> {
   Lines.rows().restrict_to("case_id = {locked.file.id}")
 }
+
+// ## Interim payments
+
+pub type Payments {}
+
+Payments is tables.Shared {
+  name = "interim_payment"
+  fixed = ["case_id", "amount"]
+}
+
+pub Payments is row_ids.Table {
+  Key = Int
+  fn column() -> row_ids.Column { Payments.whole().ids_in("id") }
+}
+
+pub fn payments(file: CaseFile) -> sql.Rows<Payments> {
+  Payments.rows().where("case_id = {file.id}").read_only()
+}
+
+pub fn locked_payments(locked: LockedCase) -> sql.Writable<Payments, sql.Everyone> {
+  Payments.rows().restrict_to("case_id = {locked.file.id}")
+}

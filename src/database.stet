@@ -96,5 +96,20 @@ pub Migrations is db.Schema {
         create index on line (case_id, id)
         """,
     ),
+    db.step(
+      "create_interim_payment",
+      """
+        create table interim_payment (
+          id bigserial primary key,
+          case_id bigint not null references legal_case,
+          reference text not null,
+          paid_on date not null,
+          amount numeric(18, 2) not null check (amount > 0),
+          deducted_in bigint,
+          unique (case_id, reference))
+        """,
+    ),
+    db_rules.on_update("deducted_payment_is_final", "interim_payment", "old.deducted_in is null"),
+    db_rules.on_delete("deducted_payment_stays", "interim_payment", "old.deducted_in is null"),
   ]
 }

@@ -14,6 +14,7 @@ import ./approvals
 import ./cases
 import ./database
 import ./lines
+import ./payments
 import ./schemes
 
 fn add_routes(edit router: http.Router<Text>) {
@@ -22,6 +23,7 @@ fn add_routes(edit router: http.Router<Text>) {
   cases.add_routes(edit router)
   approvals.add_routes(edit router)
   lines.add_routes(edit router)
+  payments.add_routes(edit router)
   router.health("/healthz", () => true)
 }
 

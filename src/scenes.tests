@@ -83,3 +83,8 @@ pub fn TestCase.work(self, stage_id: Int, minutes: Int, day: Str = "2027-02-15")
 pub fn TestCase.spend(self, stage_id: Int, amount: Money, day: Str = "2027-02-15") -> Reply {
   @worker.post("{@path}/expenses", line_json(stage_id, day).put("amount", amount).finish())
 }
+
+pub fn TestCase.pay(self, reference: Str, amount: Money) -> Reply {
+  body = json.object().text("reference", reference).text("paid_on", "2027-02-20")
+  admin().post("{@path}/interim-payments", body.put("amount", amount).finish())
+}

@@ -1,0 +1,67 @@
+// A manager records the funder's interim payments. Each waits for the case's next claim to deduct
+// it.
+import error
+import json { Json }
+import sql { Row }
+import time { Date }
+import server/db { Tx }
+import server/http { Created }
+import server/row
+import server/row_ids { Id }
+import server/verbs { Verbs }
+import ./access { Manager, Payments, User }
+import ./fields { Day, Name }
+import ./rules/money { Payable }
+
+const max_payments = 1000  // for each case
+
+pub fn add_routes(edit router: http.Router<Text>) {
+  router.change("POST /cases/:case_id/interim-payments", record_payment)
+  router.query("GET /cases/:case_id/interim-payments", list_payments)
+  router.change("DELETE /cases/:case_id/interim-payments/:id", delete_payment)
+}
+
+data NewPayment is Json { reference: Name, paid_on: Day, amount: Payable }
+
+data View is Row {
+  id: Id<Payments>,
+  reference: Text,
+  paid_on: Date,
+  amount: Payable,
+  deducted_in: Int?,
+}
+
+View is Json { writes_null = true }
+
+// The funder's reference keeps one payment from being entered, and so deducted, twice.
+fn record_payment(manager: Manager, edit tx: Tx, case_id: Int, new: NewPayment) -> Created<View> {
+  locked = access.lock_case(edit tx, http.caller_of_staff(manager), case_id)
+  count = row.required(tx.one<Int>("select count(*) from {access.payments(locked.file)}"))
+  if count >= max_payments {
+    fail error.conflict("the case has too many interim payments", code: "over_quota")
+  }
+
+  added = tx.execute_one<View>("""
+    insert into {access.locked_payments(locked)} (case_id, reference, paid_on, amount)
+    values ({case_id}, {new.reference.trim().upper_ascii()}, {new.paid_on}, {new.amount})
+    on conflict (case_id, reference) do nothing returning *
+    """)
+  Created(added else fail error.conflict("that payment is recorded", code: "reference_taken"))
+}
+
+data Listed is Json { items: List<View> }
+
+fn list_payments(user: User, edit tx: Tx, case_id: Int) -> Listed {
+  file = access.read_case(edit tx, user, case_id)
+  Listed { items: tx.all<View>("select * from {access.payments(file)} order by id") }
+}
+
+fn delete_payment(manager: Manager, edit tx: Tx, case_id: Int, id: Int) {
+  locked = access.lock_case(edit tx, http.caller_of_staff(manager), case_id)
+  payment = error.found(tx.find<View>(access.payments(locked.file), id))
+  if payment.deducted_in is not none {
+    fail error.conflict("a claim has deducted that payment", code: "already_deducted")
+  }
+
+  tx.must_change("delete from {access.locked_payments(locked)} where id = {id}")
+}
