@@ -197,3 +197,27 @@ pub fn payments(file: CaseFile) -> sql.Rows<Payments> {
 pub fn locked_payments(locked: LockedCase) -> sql.Writable<Payments, sql.Everyone> {
   Payments.rows().restrict_to("case_id = {locked.file.id}")
 }
+
+// ## Claims
+
+pub type Claims {}
+Claims is tables.Shared { name = "fee_claim" }
+
+pub type ClaimStages {}
+ClaimStages is tables.Shared { name = "claim_stage" }
+
+pub fn claims(file: CaseFile) -> sql.Rows<Claims> {
+  Claims.rows().where("case_id = {file.id}").read_only()
+}
+
+pub fn claim_stages(file: CaseFile) -> sql.Rows<ClaimStages> {
+  ClaimStages.rows().where("case_id = {file.id}").read_only()
+}
+
+pub fn locked_claims(locked: LockedCase) -> sql.Writable<Claims, sql.Everyone> {
+  Claims.rows().restrict_to("case_id = {locked.file.id}")
+}
+
+pub fn locked_claim_stages(locked: LockedCase) -> sql.Writable<ClaimStages, sql.Everyone> {
+  ClaimStages.rows().restrict_to("case_id = {locked.file.id}")
+}

@@ -2,8 +2,11 @@
 import error
 import sql { Row }
 import server/db { Tx }
+import server/row
 import ./access { CaseFile }
-import ./rules/money { HourlyRate }
+import ./rules/money { Amount, HourlyRate }
+import ./rules/pricing { Price, Stage, Terms }
+import ./rules/settlement { Payment }
 import ./rules/work { Approval, Line }
 
 // Fails with 400 unless the stage is in the case's scheme.
@@ -26,4 +29,25 @@ pub fn approvals(edit tx: Tx, file: CaseFile) -> List<StoredApproval> {
 
 pub fn lines(edit tx: Tx, file: CaseFile) -> List<Line> {
   tx.all<Line>("select stage_id, kind, worked_on, value, cut from {access.lines(file)}")
+}
+
+pub fn billed_lines(edit tx: Tx, file: CaseFile) -> List<Line> {
+  tx.all<Line>("""
+    select stage_id, kind, worked_on, value, cut from {access.lines(file)}
+    where claim_number is not null
+    """)
+}
+
+pub fn payments(edit tx: Tx, file: CaseFile) -> List<Payment> {
+  tx.all<Payment>("select id, amount, deducted_in from {access.payments(file)}")
+}
+
+// Prices some of the case's lines under its scheme and its approvals as they are now.
+pub fn price(edit tx: Tx, file: CaseFile, priced: [Line]) -> Price {
+  threshold = row.required(
+    tx.one<Amount>("select threshold from {access.schemes()} where id = {file.scheme_id}")
+  )
+  stages = tx.all<Stage>("select id, fixed_fee from {access.stages(file.scheme_id)} order by id")
+  granted = approvals(edit tx, file).map(each => each.approval)
+  pricing.price(Terms { threshold, stages }, granted, priced)
 }

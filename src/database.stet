@@ -111,5 +111,37 @@ pub Migrations is db.Schema {
     ),
     db_rules.on_update("deducted_payment_is_final", "interim_payment", "old.deducted_in is null"),
     db_rules.on_delete("deducted_payment_stays", "interim_payment", "old.deducted_in is null"),
+    db.step(
+      "create_fee_claim",
+      """
+        create table fee_claim (
+          case_id bigint not null references legal_case,
+          number bigint not null check (number >= 1),
+          made_by bigint not null references account,
+          made_at timestamptz not null,
+          basis text not null,
+          allowed_time numeric(18, 2) not null,
+          total numeric(18, 2) not null,
+          previous_total numeric(18, 2) not null,
+          interim_deducted numeric(18, 2) not null,
+          due numeric(18, 2) not null check (due = total - previous_total - interim_deducted),
+          primary key (case_id, number));
+        create table claim_stage (
+          case_id bigint not null,
+          claim_number bigint not null,
+          stage_id bigint not null references stage,
+          allowed_time numeric(18, 2) not null,
+          fixed_fee numeric(18, 2) not null,
+          hourly_fee numeric(18, 2) not null,
+          expenses numeric(18, 2) not null,
+          constraint paid_one_way check (fixed_fee = 0 or hourly_fee = 0),
+          primary key (case_id, claim_number, stage_id),
+          foreign key (case_id, claim_number) references fee_claim);
+        alter table line
+          add claim_number bigint,
+          add foreign key (case_id, claim_number) references fee_claim;
+        alter table interim_payment add foreign key (case_id, deducted_in) references fee_claim
+        """,
+    ),
   ]
 }

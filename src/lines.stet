@@ -27,7 +27,14 @@ pub fn add_routes(edit router: http.Router<Text>) {
   router.change("DELETE /cases/:case_id/lines/:id", delete_line)
 }
 
-data Stored is Row { id: Id<Lines>, line: Line, minutes: Int?, description: Text, recorded_by: Int }
+data Stored is Row {
+  id: Id<Lines>,
+  line: Line,
+  minutes: Int?,
+  description: Text,
+  recorded_by: Int,
+  claim_number: Int?,
+}
 
 data View {
   id: Id<Lines>,
@@ -40,6 +47,7 @@ data View {
   cut: Amount,
   recorded_by: Int,
   approval_id: Int?,
+  claim_number: Int?,
 }
 
 View is Json { writes_null = true }
@@ -57,6 +65,7 @@ fn Stored.view(self, approvals: [StoredApproval]) -> View {
     cut,
     recorded_by: @recorded_by,
     approval_id: approvals.first_where(each => each.approval.covers(@line))?.id,
+    claim_number: @claim_number,
   }
 }
 
@@ -120,5 +129,10 @@ fn list_lines(user: User, edit tx: Tx, case_id: Int, paging: Paging) -> Page<Vie
 
 fn delete_line(office: Office, edit tx: Tx, case_id: Int, id: Int) {
   locked = access.lock_case(edit tx, office.caller, case_id)
+  stored = error.found(tx.find<Stored>(access.lines(locked.file), id))
+  if stored.claim_number is not none {
+    fail error.conflict("a claim has billed that line", code: "already_billed")
+  }
+
   tx.must_change("delete from {access.locked_lines(locked)} where id = {id}")
 }

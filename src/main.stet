@@ -12,6 +12,7 @@ import ./access { Role }
 import ./accounts
 import ./approvals
 import ./cases
+import ./claims
 import ./database
 import ./lines
 import ./payments
@@ -24,6 +25,7 @@ fn add_routes(edit router: http.Router<Text>) {
   approvals.add_routes(edit router)
   lines.add_routes(edit router)
   payments.add_routes(edit router)
+  claims.add_routes(edit router)
   router.health("/healthz", () => true)
 }
 

@@ -88,3 +88,20 @@ pub fn TestCase.pay(self, reference: Str, amount: Money) -> Reply {
   body = json.object().text("reference", reference).text("paid_on", "2027-02-20")
   admin().post("{@path}/interim-payments", body.put("amount", amount).finish())
 }
+
+// A case with 2,000 approved for each stage's time in February, and the same for its expenses.
+pub fn approved_case(name: Str) -> TestCase {
+  case = new_case(name)
+  for stage_id in [case.advice, case.court] {
+    for kind in ["time", "expense"] { expect case.approve(stage_id, kind, 2000).status() == 201 }
+  }
+
+  case
+}
+
+pub fn TestCase.submit(self) -> Reply { @worker.post("{@path}/claims", "") }
+
+// A field of the newest claim, as JSON.
+pub fn TestCase.latest(self, field: Str) -> Text {
+  @worker.get("{@path}/claims?limit=1").json_at("items.0.{field}")
+}

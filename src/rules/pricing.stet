@@ -5,7 +5,8 @@ import ./money { Amount, Money }
 import ./promises { allowed_pence, case_pence, earned_pence }
 import ./work { Approval, Line }
 
-pub data Stage is Row { id: Int, fixed_fee: Amount }
+pub data Stage { id: Int, fixed_fee: Amount }
+pub Stage is Row
 
 // What a case's fee scheme says.
 pub data Terms { threshold: Amount, stages: List<Stage> }

@@ -1,0 +1,128 @@
+// A claim prices all of a case's billed work, and says what's due beyond the claim before it. It's
+// never changed afterward.
+import error
+import format { Flat }
+import json { Json }
+import sql { Row }
+import server/db { Page, Tx }
+import server/http { Created }
+import server/verbs { Verbs }
+import ./access { CaseFile, LockedCase, Office, User }
+import ./case_file
+import ./fields { Paging }
+import ./rules/money { Money }
+import ./rules/pricing { Basis, Price, StagePrice }
+import ./rules/settlement { Settlement }
+import ./rules/work { Line }
+
+pub fn add_routes(edit router: http.Router<Text>) {
+  router.change("POST /cases/:case_id/claims", submit)
+  router.query("GET /cases/:case_id/claims", list_claims)
+}
+
+// ## Reading
+
+data Stored is Row {
+  case_id: Int,
+  number: Int,
+  made_by: Int,
+  made_at: Moment,
+  basis: Basis,
+  allowed_time: Money,
+  total: Money,
+  settlement: Settlement,
+}
+
+data StoredStage is Row { case_id: Int, claim_number: Int, price: StagePrice }
+
+data Claim is Json {
+  number: Int,
+  made_by: Int,
+  made_at: Moment,
+  price: Flat<Price>,
+  settlement: Flat<Settlement>,
+}
+
+fn with_stages(edit tx: Tx, file: CaseFile, stored: [Stored]) -> List<Claim> {
+  numbers = stored.map(each => each.number)
+  all_stages = tx.all<StoredStage>("""
+    select * from {access.claim_stages(file)} where claim_number = any({numbers}) order by stage_id
+    """)
+
+  stored.map(each => {
+    Stored { number, made_by, made_at, basis, allowed_time, total, settlement, .. } = each
+    stages = all_stages.filter(stage => stage.claim_number == number).map(stage => stage.price)
+    price = Price { basis, allowed_time, stages, total }
+    Claim { number, made_by, made_at, price: Flat(price), settlement: Flat(settlement) }
+  })
+}
+
+// The newest is first, since that's where the case stands.
+fn list_claims(user: User, edit tx: Tx, case_id: Int, paging: Paging) -> Page<Claim> {
+  file = access.read_case(edit tx, user, case_id)
+  page = tx.page<Stored>(access.claims(file), "number desc", paging.page())
+  Page { items: with_stages(edit tx, file, page.items), next: page.next }
+}
+
+fn latest(edit tx: Tx, file: CaseFile) -> Claim? {
+  stored = tx.all<Stored>("select * from {access.claims(file)} order by number desc limit 1")
+  var found = with_stages(edit tx, file, stored)
+  found.pop()
+}
+
+// ## Writing
+
+data UnbilledLine is Row { id: Int, line: Line }
+
+// Bills each line that an approval covers. The others stay unbilled, in case one is granted later.
+fn submit(office: Office, edit tx: Tx, case_id: Int) -> Created<Claim> {
+  locked = access.lock_case(edit tx, office.caller, case_id)
+  file = locked.file
+  approvals = case_file.approvals(edit tx, file)
+  to_bill = tx.all<UnbilledLine>("select * from {access.lines(file)} where claim_number is null")
+    .filter(unbilled => approvals.any(each => each.approval.covers(unbilled.line)))
+
+  has_waiting_payment = case_file.payments(edit tx, file).any(each => each.deducted_in is none)
+  if to_bill.is_empty() and not has_waiting_payment {
+    fail error.conflict("there's no approved work to bill", code: "nothing_to_claim")
+  }
+
+  lines = case_file.billed_lines(edit tx, file) + to_bill.map(unbilled => unbilled.line)
+  price = case_file.price(edit tx, file, lines)
+  previous = latest(edit tx, file)
+  issued = issue(edit tx, locked, price, previous)
+  tx.execute("""
+    update {access.locked_lines(locked)} set claim_number = {issued.number}
+    where id = any({to_bill.map(unbilled => unbilled.id)})
+    """)
+  Created(issued)
+}
+
+// Saves the case's next claim, and marks the interim payments that it deducts.
+fn issue(edit tx: Tx, locked: LockedCase, price: Price, previous: Claim?) -> Claim {
+  (case_id, made_by, made_at) = (locked.file.id, locked.by, Clock.now())
+  number = (previous?.number else 0) + 1
+  before = case_file.payments(edit tx, locked.file)
+  var after = copy before
+  settled = settlement.settle(edit after, number, price.total, total_of(previous))
+
+  Price { basis, allowed_time, total, .. } = price
+  tx.insert(access.locked_claims(locked), Stored {
+    case_id,
+    number,
+    made_by,
+    made_at,
+    basis,
+    allowed_time,
+    total,
+    settlement: settled,
+  })
+
+  stages = price.stages.map(stage => StoredStage { case_id, claim_number: number, price: stage })
+  _ = tx.insert_all(access.locked_claim_stages(locked), stages)
+  for i, payment in before { tx.save(access.locked_payments(locked), payment, after[i]) }
+
+  Claim { number, made_by, made_at, price: Flat(price), settlement: Flat(settled) }
+}
+
+fn total_of(previous: Claim?) -> Money { previous.map(each => each.price.value.total) else 0 }
