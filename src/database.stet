@@ -143,5 +143,43 @@ pub Migrations is db.Schema {
         alter table interim_payment add foreign key (case_id, deducted_in) references fee_claim
         """,
     ),
+    db_rules.always(
+      "claim_adds_up",
+      "fee_claim",
+      """
+        total = (
+          select coalesce(sum(s.fixed_fee + s.hourly_fee + s.expenses), 0) from claim_stage s
+          where s.case_id = fee_claim.case_id and s.claim_number = fee_claim.number)
+        and interim_deducted = (
+          select coalesce(sum(p.amount), 0) from interim_payment p
+          where p.case_id = fee_claim.case_id and p.deducted_in = fee_claim.number)
+        """,
+    ),
+    db_rules.on_insert(
+      "claim_follows_the_last",
+      "fee_claim",
+      """
+        (new.number = 1 and new.previous_total = 0) or exists (
+          select 1 from fee_claim earlier
+          where earlier.case_id = new.case_id and earlier.number = new.number - 1
+            and earlier.total = new.previous_total)
+        """,
+    ),
+    db_rules.on_insert(
+      "claim_deducts_all_payments",
+      "fee_claim",
+      """
+        not exists (
+          select 1 from interim_payment p where p.case_id = new.case_id and p.deducted_in is null)
+        """,
+    ),
+    db_rules.on_update("claim_is_final", "fee_claim", "false"),
+    db_rules.on_update("claim_stage_is_final", "claim_stage", "false"),
+    db_rules.on_update(
+      "line_is_billed_once",
+      "line",
+      "old.claim_number is null or new.claim_number = old.claim_number",
+    ),
+    db_rules.on_delete("billed_line_stays", "line", "old.claim_number is null"),
   ]
 }
