@@ -8,6 +8,7 @@ import server/row
 import server/verbs { Verbs }
 import ./access { Manager, User }
 import ./case_file { StoredApproval }
+import ./claims
 import ./fields { Day }
 import ./rules/money { Amount, Money }
 import ./rules/work { Approval, Kind, Line }
@@ -67,6 +68,7 @@ fn add_approval(manager: Manager, edit tx: Tx, case_id: Int, new: Given) -> Crea
     insert into {access.locked_approvals(locked)} (case_id, stage_id, kind, starts_on, ends_on, amount)
     values ({case_id}, {stage_id}, {kind}, {starts_on}, {ends_on}, {amount}) returning *
     """))
+  claims.recalculate(edit tx, locked, :approval_changed)
   Created(view(added, case_file.lines(edit tx, locked.file)))
 }
 
@@ -99,10 +101,12 @@ fn amend_approval(
   check_fits(after.approval, all.filter(each => each.id != id))
 
   tx.save(access.locked_approvals(locked), StoredApproval { id, approval: before }, after)
+  claims.recalculate(edit tx, locked, :approval_changed)
   view(after, case_file.lines(edit tx, locked.file))
 }
 
 fn withdraw_approval(manager: Manager, edit tx: Tx, case_id: Int, id: Int) {
   locked = access.lock_case(edit tx, http.caller_of_staff(manager), case_id)
   tx.must_change("delete from {access.locked_approvals(locked)} where id = {id}")
+  claims.recalculate(edit tx, locked, :approval_changed)
 }

@@ -18,13 +18,20 @@ import ./rules/work { Line }
 pub fn add_routes(edit router: http.Router<Text>) {
   router.change("POST /cases/:case_id/claims", submit)
   router.query("GET /cases/:case_id/claims", list_claims)
+  router.query("GET /cases/:case_id/estimate", estimate)
 }
+
+// Why a claim was made. The office submits one, and the service makes the others by itself.
+pub type Reason = submitted | approval_changed
+pub Reason is Json
+pub Reason is Row
 
 // ## Reading
 
 data Stored is Row {
   case_id: Int,
   number: Int,
+  reason: Reason,
   made_by: Int,
   made_at: Moment,
   basis: Basis,
@@ -37,6 +44,7 @@ data StoredStage is Row { case_id: Int, claim_number: Int, price: StagePrice }
 
 data Claim is Json {
   number: Int,
+  reason: Reason,
   made_by: Int,
   made_at: Moment,
   price: Flat<Price>,
@@ -50,10 +58,10 @@ fn with_stages(edit tx: Tx, file: CaseFile, stored: [Stored]) -> List<Claim> {
     """)
 
   stored.map(each => {
-    Stored { number, made_by, made_at, basis, allowed_time, total, settlement, .. } = each
+    Stored { number, reason, made_by, made_at, basis, allowed_time, total, settlement, .. } = each
     stages = all_stages.filter(stage => stage.claim_number == number).map(stage => stage.price)
     price = Price { basis, allowed_time, stages, total }
-    Claim { number, made_by, made_at, price: Flat(price), settlement: Flat(settlement) }
+    Claim { number, reason, made_by, made_at, price: Flat(price), settlement: Flat(settlement) }
   })
 }
 
@@ -68,6 +76,22 @@ fn latest(edit tx: Tx, file: CaseFile) -> Claim? {
   stored = tx.all<Stored>("select * from {access.claims(file)} order by number desc limit 1")
   var found = with_stages(edit tx, file, stored)
   found.pop()
+}
+
+fn next_number(previous: Claim?) -> Int { (previous?.number else 0) + 1 }
+fn total_of(previous: Claim?) -> Money { previous.map(each => each.price.value.total) else 0 }
+
+data Estimate is Json { price: Flat<Price>, settlement: Flat<Settlement> }
+
+// What a claim would say if it were submitted now.
+fn estimate(office: Office, edit tx: Tx, case_id: Int) -> Estimate {
+  file = access.read_case(edit tx, office.caller, case_id)
+  lines = case_file.lines(edit tx, file)
+  price = case_file.price(edit tx, file, lines)
+  previous = latest(edit tx, file)
+  var payments = case_file.payments(edit tx, file)
+  settled = settlement.settle(edit payments, next_number(previous), price.total, total_of(previous))
+  Estimate { price: Flat(price), settlement: Flat(settled) }
 }
 
 // ## Writing
@@ -90,7 +114,7 @@ fn submit(office: Office, edit tx: Tx, case_id: Int) -> Created<Claim> {
   lines = case_file.billed_lines(edit tx, file) + to_bill.map(unbilled => unbilled.line)
   price = case_file.price(edit tx, file, lines)
   previous = latest(edit tx, file)
-  issued = issue(edit tx, locked, price, previous)
+  issued = issue(edit tx, locked, :submitted, price, previous)
   tx.execute("""
     update {access.locked_lines(locked)} set claim_number = {issued.number}
     where id = any({to_bill.map(unbilled => unbilled.id)})
@@ -98,10 +122,19 @@ fn submit(office: Office, edit tx: Tx, case_id: Int) -> Created<Claim> {
   Created(issued)
 }
 
+// Call this after any change that can alter the price of billed work. It makes a new claim if the
+// latest one is now wrong, and bills no more lines.
+pub fn recalculate(edit tx: Tx, locked: LockedCase, reason: Reason) {
+  previous = latest(edit tx, locked.file) else return
+  lines = case_file.billed_lines(edit tx, locked.file)
+  price = case_file.price(edit tx, locked.file, lines)
+  if price != previous.price.value { _ = issue(edit tx, locked, reason, price, previous) }
+}
+
 // Saves the case's next claim, and marks the interim payments that it deducts.
-fn issue(edit tx: Tx, locked: LockedCase, price: Price, previous: Claim?) -> Claim {
+fn issue(edit tx: Tx, locked: LockedCase, reason: Reason, price: Price, previous: Claim?) -> Claim {
   (case_id, made_by, made_at) = (locked.file.id, locked.by, Clock.now())
-  number = (previous?.number else 0) + 1
+  number = next_number(previous)
   before = case_file.payments(edit tx, locked.file)
   var after = copy before
   settled = settlement.settle(edit after, number, price.total, total_of(previous))
@@ -110,6 +143,7 @@ fn issue(edit tx: Tx, locked: LockedCase, price: Price, previous: Claim?) -> Cla
   tx.insert(access.locked_claims(locked), Stored {
     case_id,
     number,
+    reason,
     made_by,
     made_at,
     basis,
@@ -122,7 +156,5 @@ fn issue(edit tx: Tx, locked: LockedCase, price: Price, previous: Claim?) -> Cla
   _ = tx.insert_all(access.locked_claim_stages(locked), stages)
   for i, payment in before { tx.save(access.locked_payments(locked), payment, after[i]) }
 
-  Claim { number, made_by, made_at, price: Flat(price), settlement: Flat(settled) }
+  Claim { number, reason, made_by, made_at, price: Flat(price), settlement: Flat(settled) }
 }
-
-fn total_of(previous: Claim?) -> Money { previous.map(each => each.price.value.total) else 0 }

@@ -1,7 +1,7 @@
 import keys
 import tasks
 import server/scenarios
-import ./scenes { admin, approved_case, with_server }
+import ./scenes { admin, approved_case, new_case, with_server }
 
 with scenarios
 with Keys, keys.KeyChecks = scenes.test_keys()
@@ -62,5 +62,45 @@ test "when a claim is submitted three times at once, the work is billed once" {
     _ = case.work(case.advice, 60)
     expect tasks.map_index(3, _ => case.submit().status()).sorted() == [201, 409, 409]
     expect case.latest("due") == "50.00"
+  })
+}
+
+test "an estimate is the claim that would be made, and saves nothing" {
+  with_server(() => {
+    case = approved_case("ann")
+    _ = case.work(case.advice, 1400)
+    _ = case.submit()
+    _ = case.work(case.court, 200)
+    _ = case.pay("R1", 150)
+    estimated = case.worker.get("{case.path}/estimate")
+    expect estimated.json_at("due") == "1250.00" and case.latest("number") == "1"
+
+    submitted = case.submit()
+    for field in ["basis", "stages", "total", "previous_total", "interim_deducted", "due"] {
+      expect estimated.json_at(field) == submitted.json_at(field)
+    }
+  })
+}
+
+test "a claim is recalculated when an approval changes" {
+  with_server(() => {
+    case = new_case("ann")
+    path = "{case.path}/approvals/{case.approve(case.advice, "time", 1000).int_at("id")}"
+    _ = case.work(case.advice, 800, "2027-02-01")
+    _ = case.work(case.advice, 800, "2027-02-02")
+    expect case.submit().json_at("total") == "200.00"
+    _ = case.work(case.advice, 5)  // No recalculation bills this.
+
+    _ = admin().patch(path, `{"amount":2000}`)
+    expect case.latest("reason") == `"approval_changed"` and case.latest("due") == "1400.00"
+    _ = admin().patch(path, `{"amount":3000}`)
+    expect case.latest("number") == "2"
+
+    _ = admin().patch(path, `{"starts_on":"2027-02-02"}`)
+    expect case.latest("due") == "-1400.00"
+    _ = case.approve(case.advice, "time", 900, "2027-02-01", "2027-02-01")
+    expect case.latest("due") == "1400.00"
+    _ = admin().delete(path)
+    expect case.latest("total") == "200.00"
   })
 }

@@ -181,5 +181,9 @@ pub Migrations is db.Schema {
       "old.claim_number is null or new.claim_number = old.claim_number",
     ),
     db_rules.on_delete("billed_line_stays", "line", "old.claim_number is null"),
+    db.step(
+      "add_claim_reason",
+      "alter table fee_claim add reason text not null default 'submitted'",
+    ),
   ]
 }
