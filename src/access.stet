@@ -24,6 +24,18 @@ pub type User = SignedIn<Text>
 pub type Office = verbs.HasRole<Text, 1>  // a caseworker or a manager
 pub type Manager = Staff<Text>
 
+// A manager outranks an assessor, but mustn't assess the office's own claims.
+pub check Assessor { pub caller: User }
+
+pub Assessor is verbs.Caller<Text> {
+  checks = ["assessor"]
+
+  fn admit(take by: User, _given: (), edit _tx: verbs.NoDatabase) -> Assessor {
+    if by.role != Int(Role.assessor) { fail error.forbidden("only an assessor may do that") }
+    Assessor { caller: by }
+  }
+}
+
 fn is_in_office(user: User) -> Bool { user.role >= Int(Role.caseworker) }
 
 // The first migration adds this account, which is a manager's.
@@ -112,13 +124,15 @@ pub Cases is row_ids.Table {
 
 pub fn office_cases(_: Office) -> sql.Writable<Cases, sql.Everyone> { Cases.rows() }
 
-// The office shares all of its cases.
+// The office shares all of its cases. An assessor sees those that have a claim.
 pub fn visible_cases(user: User) -> sql.Writable<Cases, sql.Everyone> {
-  if is_in_office(user) { Cases.rows() } else { Cases.rows().where("false") }
+  if is_in_office(user) { return Cases.rows() }
+  Cases.rows()
+    .where("exists (select 1 from {Claims.rows()} made where made.case_id = legal_case.id)")
 }
 
 // A case that the caller may read. The tables under a case can only be reached with one of these.
-pub check CaseFile { pub id: Int, pub scheme_id: Int }
+pub check CaseFile { pub id: Int, pub scheme_id: Int, sees_unbilled: Bool }
 
 // A case that no other transaction can change until this one ends. Transactions are at read
 // committed, so every write to a case's rows has to take one of these, before it reads them.
@@ -128,13 +142,16 @@ data CaseRow is Row { id: Int, scheme_id: Int }
 
 pub fn read_case(edit tx: Tx, user: User, id: Int) -> CaseFile {
   found = error.found(tx.find<CaseRow>(visible_cases(user), id))
-  CaseFile { id, scheme_id: found.scheme_id }
+  CaseFile { id, scheme_id: found.scheme_id, sees_unbilled: is_in_office(user) }
 }
 
 pub fn lock_case(edit tx: Tx, user: User, id: Int) -> LockedCase {
   found = error.found(tx.find_for_update<CaseRow>(visible_cases(user), id))
   by = user.id.to_int() else panic("sign_in gives an account's id")
-  LockedCase { file: CaseFile { id, scheme_id: found.scheme_id }, by }
+  LockedCase {
+    file: CaseFile { id, scheme_id: found.scheme_id, sees_unbilled: is_in_office(user) },
+    by,
+  }
 }
 
 // ## Approvals
@@ -169,7 +186,8 @@ pub Lines is row_ids.Table {
 }
 
 pub fn lines(file: CaseFile) -> sql.Rows<Lines> {
-  Lines.rows().where("case_id = {file.id}").read_only()
+  rows = Lines.rows().where("case_id = {file.id}").read_only()
+  if file.sees_unbilled { rows } else { rows.where("claim_number is not null") }
 }
 
 pub fn locked_lines(locked: LockedCase) -> sql.Writable<Lines, sql.Everyone> {
@@ -220,4 +238,26 @@ pub fn locked_claims(locked: LockedCase) -> sql.Writable<Claims, sql.Everyone> {
 
 pub fn locked_claim_stages(locked: LockedCase) -> sql.Writable<ClaimStages, sql.Everyone> {
   ClaimStages.rows().restrict_to("case_id = {locked.file.id}")
+}
+
+// ## Cuts
+
+pub type Cuts {}
+
+Cuts is tables.Shared {
+  name = "cut"
+  fixed = ["case_id", "line_id", "amount"]
+}
+
+pub Cuts is row_ids.Table {
+  Key = Int
+  fn column() -> row_ids.Column { Cuts.whole().ids_in("id") }
+}
+
+pub fn cuts(file: CaseFile) -> sql.Rows<Cuts> {
+  Cuts.rows().where("case_id = {file.id}").read_only()
+}
+
+pub fn locked_cuts(locked: LockedCase) -> sql.Writable<Cuts, sql.Everyone> {
+  Cuts.rows().restrict_to("case_id = {locked.file.id}")
 }

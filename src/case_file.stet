@@ -27,6 +27,13 @@ pub fn approvals(edit tx: Tx, file: CaseFile) -> List<StoredApproval> {
   tx.all<StoredApproval>("select * from {access.approvals(file)} order by id")
 }
 
+pub data StoredLine { id: Int, line: Line }
+pub StoredLine is Row
+
+pub fn line(edit tx: Tx, file: CaseFile, id: Int) -> StoredLine {
+  error.found(tx.find<StoredLine>(access.lines(file), id))
+}
+
 pub fn lines(edit tx: Tx, file: CaseFile) -> List<Line> {
   tx.all<Line>("select stage_id, kind, worked_on, value, cut from {access.lines(file)}")
 }

@@ -8,12 +8,11 @@ import server/db { Page, Tx }
 import server/http { Created }
 import server/verbs { Verbs }
 import ./access { CaseFile, LockedCase, Office, User }
-import ./case_file
+import ./case_file { StoredLine }
 import ./fields { Paging }
 import ./rules/money { Money }
 import ./rules/pricing { Basis, Price, StagePrice }
 import ./rules/settlement { Settlement }
-import ./rules/work { Line }
 
 pub fn add_routes(edit router: http.Router<Text>) {
   router.change("POST /cases/:case_id/claims", submit)
@@ -22,7 +21,7 @@ pub fn add_routes(edit router: http.Router<Text>) {
 }
 
 // Why a claim was made. The office submits one, and the service makes the others by itself.
-pub type Reason = submitted | approval_changed
+pub type Reason = submitted | approval_changed | line_cut
 pub Reason is Json
 pub Reason is Row
 
@@ -96,14 +95,12 @@ fn estimate(office: Office, edit tx: Tx, case_id: Int) -> Estimate {
 
 // ## Writing
 
-data UnbilledLine is Row { id: Int, line: Line }
-
 // Bills each line that an approval covers. The others stay unbilled, in case one is granted later.
 fn submit(office: Office, edit tx: Tx, case_id: Int) -> Created<Claim> {
   locked = access.lock_case(edit tx, office.caller, case_id)
   file = locked.file
   approvals = case_file.approvals(edit tx, file)
-  to_bill = tx.all<UnbilledLine>("select * from {access.lines(file)} where claim_number is null")
+  to_bill = tx.all<StoredLine>("select * from {access.lines(file)} where claim_number is null")
     .filter(unbilled => approvals.any(each => each.approval.covers(unbilled.line)))
 
   has_waiting_payment = case_file.payments(edit tx, file).any(each => each.deducted_in is none)

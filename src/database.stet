@@ -185,5 +185,20 @@ pub Migrations is db.Schema {
       "add_claim_reason",
       "alter table fee_claim add reason text not null default 'submitted'",
     ),
+    db.step(
+      "create_cut",
+      """
+        create table cut (
+          id bigserial primary key,
+          case_id bigint not null references legal_case,
+          line_id bigint not null references line,
+          amount numeric(18, 2) not null check (amount > 0),
+          reason text not null,
+          cut_by bigint not null references account,
+          cut_at timestamptz not null);
+        create index on cut (case_id, id);
+        create index on cut (line_id)
+        """,
+    ),
   ]
 }

@@ -13,6 +13,7 @@ import ./accounts
 import ./approvals
 import ./cases
 import ./claims
+import ./cuts
 import ./database
 import ./lines
 import ./payments
@@ -26,6 +27,7 @@ fn add_routes(edit router: http.Router<Text>) {
   lines.add_routes(edit router)
   payments.add_routes(edit router)
   claims.add_routes(edit router)
+  cuts.add_routes(edit router)
   router.health("/healthz", () => true)
 }
 

@@ -105,3 +105,8 @@ pub fn TestCase.submit(self) -> Reply { @worker.post("{@path}/claims", "") }
 pub fn TestCase.latest(self, field: Str) -> Text {
   @worker.get("{@path}/claims?limit=1").json_at("items.0.{field}")
 }
+
+pub fn TestCase.cut(self, client: TestClient, line_id: Int, amount: Money) -> Reply {
+  body = json.object().put("amount", amount).text("reason", "Too long")
+  client.post("{@path}/lines/{line_id}/cuts", body.finish())
+}

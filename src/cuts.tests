@@ -1,0 +1,51 @@
+import keys
+import tasks
+import server/scenarios
+import ./scenes { admin, approved_case, new_user, with_server }
+
+with scenarios
+with Keys, keys.KeyChecks = scenes.test_keys()
+
+test "a cut that drops a case to the threshold puts it back on its fixed fee" {
+  with_server(() => {
+    (case, assessor) = (approved_case("ann"), new_user("asa", "assessor"))
+    _ = case.work(case.advice, 1000)
+    line_id = case.work(case.advice, 600).int_at("id")
+    _ = case.submit()
+
+    expect case.cut(assessor, line_id, 99.99).status() == 201
+    expect case.latest("basis") == `"hourly"` and case.latest("due") == "-99.99"
+    _ = case.cut(assessor, line_id, 0.01)
+    expect case.latest("basis") == `"fixed_fee"` and case.latest("due") == "-1300.01"
+    expect case.latest("reason") == `"line_cut"`
+    expect case.worker.get("{case.path}/lines").json_at("items.1.cut") == "100.00"
+    expect case.worker.get("{case.path}/cuts").int_at("items.size") == 2
+  })
+}
+
+test "cuts that are made at once can't take more than a line is worth" {
+  with_server(() => {
+    (case, assessor) = (approved_case("ann"), new_user("asa", "assessor"))
+    line_id = case.work(case.advice, 100).int_at("id")
+    _ = case.submit()
+    statuses = tasks.map_index(3, _ => case.cut(assessor, line_id, 50).status())
+    expect statuses.sorted() == [201, 201, 409]
+    expect case.latest("total") == "0.00"
+  })
+}
+
+test "only an assessor cuts, and sees nothing that's unbilled" {
+  with_server(() => {
+    (case, assessor) = (approved_case("ann"), new_user("asa", "assessor"))
+    billed = case.work(case.advice, 100).int_at("id")
+    expect assessor.get("{case.path}/lines").status() == 404
+    _ = case.submit()
+    unbilled = case.work(case.advice, 30).int_at("id")
+
+    for client in [case.worker, admin()] { expect case.cut(client, billed, 1).status() == 403 }
+    expect case.cut(assessor, unbilled, 1).status() == 404
+    expect assessor.get("{case.path}/lines").int_at("items.size") == 1
+    expect assessor.get("{case.path}/approvals").json_at("items.0.used") == "100.00"
+    expect assessor.get("{case.path}/estimate").status() == 403
+  })
+}
