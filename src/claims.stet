@@ -21,7 +21,7 @@ pub fn add_routes(edit router: http.Router<Text>) {
 }
 
 // Why a claim was made. The office submits one, and the service makes the others by itself.
-pub type Reason = submitted | approval_changed | line_cut
+pub type Reason = submitted | approval_changed | line_cut | appeal_decided
 pub Reason is Json
 pub Reason is Row
 

@@ -1,4 +1,5 @@
-// An assessor cuts billed lines, and each cut recalculates the case's claim.
+// An assessor cuts billed lines, the office appeals, and an assessor decides. Each cut and each
+// decision recalculates the case's claim.
 import error
 import json { Json }
 import sql { Row }
@@ -7,16 +8,18 @@ import server/http { Created }
 import server/row
 import server/row_ids { Id }
 import server/verbs { Verbs }
-import ./access { Assessor, Cuts, User }
+import ./access { Assessor, Cuts, Office, User }
 import ./case_file { StoredLine }
 import ./claims
 import ./fields { Note, Paging }
-import ./rules/assessment { Refusal }
-import ./rules/money { Payable }
+import ./rules/assessment { Appeal, Cut, Refusal }
+import ./rules/money { Amount, Payable }
 
 pub fn add_routes(edit router: http.Router<Text>) {
   router.change("POST /cases/:case_id/lines/:line_id/cuts", cut_line)
   router.query("GET /cases/:case_id/cuts", list_cuts)
+  router.change("POST /cases/:case_id/cuts/:id/appeal", appeal)
+  router.change("POST /cases/:case_id/cuts/:id/decision", decide)
 }
 
 data View is Row {
@@ -27,14 +30,25 @@ data View is Row {
   reason: Text,
   cut_by: Int,
   cut_at: Moment,
+  appeal: Appeal,
+  grounds: Text?,
+  appealed_at: Moment?,
+  restored: Amount,
+  decided_by: Int?,
+  decided_at: Moment?,
 }
 
 View is Json { writes_null = true }
+
+data Stored is Row { id: Int, line_id: Int, cut: Cut }
 
 fn refused(refusal: Refusal) -> error.Error {
   match refusal {
     :more_than_is_left =>
       error.conflict("that's more than is left of the line", code: "cut_too_large")
+    :already_appealed => error.conflict("that cut has been appealed", code: "already_appealed")
+    :no_open_appeal => error.conflict("that cut has no open appeal", code: "no_open_appeal")
+    :more_than_was_cut => error.conflict("that's more than was cut", code: "more_than_was_cut")
   }
 }
 
@@ -64,4 +78,39 @@ fn cut_line(
 fn list_cuts(user: User, edit tx: Tx, case_id: Int, paging: Paging) -> Page<View> {
   file = access.read_case(edit tx, user, case_id)
   tx.page<View>(access.cuts(file), "id", paging.page())
+}
+
+data NewAppeal is Json { grounds: Note }
+
+// The cut stands until the appeal is decided.
+fn appeal(office: Office, edit tx: Tx, case_id: Int, id: Int, new: NewAppeal) -> View {
+  locked = access.lock_case(edit tx, office.caller, case_id)
+  stored = error.found(tx.find<Stored>(access.cuts(locked.file), id))
+  cut = assessment.appeal(stored.cut) catch e { fail refused(e) }
+
+  row.required(tx.execute_one<View>("""
+    update {access.locked_cuts(locked)}
+    set appeal = {cut.appeal}, grounds = {new.grounds}, appealed_at = now()
+    where id = {id} returning *
+    """))
+}
+
+data Decision is Json { restored: Amount }
+
+fn decide(assessor: Assessor, edit tx: Tx, case_id: Int, id: Int, decision: Decision) -> View {
+  locked = access.lock_case(edit tx, assessor.caller, case_id)
+  stored = error.found(tx.find<Stored>(access.cuts(locked.file), id))
+  before = case_file.line(edit tx, locked.file, stored.line_id)
+  (cut, line) = assessment.decide(stored.cut, before.line, decision.restored) catch e {
+    fail refused(e)
+  }
+
+  tx.save(access.locked_lines(locked), before, StoredLine { id: before.id, line })
+  decided = row.required(tx.execute_one<View>("""
+    update {access.locked_cuts(locked)}
+    set appeal = {cut.appeal}, restored = {cut.restored}, decided_by = {locked.by}, decided_at = now()
+    where id = {id} returning *
+    """))
+  claims.recalculate(edit tx, locked, :appeal_decided)
+  decided
 }

@@ -49,3 +49,39 @@ test "only an assessor cuts, and sees nothing that's unbilled" {
     expect assessor.get("{case.path}/estimate").status() == 403
   })
 }
+
+test "an appeal that's partly won can lift a case over the threshold again" {
+  with_server(() => {
+    (case, assessor) = (approved_case("ann"), new_user("asa", "assessor"))
+    _ = case.work(case.advice, 1000)
+    line_id = case.work(case.advice, 600).int_at("id")
+    _ = case.submit()
+    cut_id = case.cut(assessor, line_id, 200).int_at("id")
+    expect case.decide(assessor, cut_id, 150).text_at("code") == "no_open_appeal"
+
+    expect case.appeal(cut_id).text_at("appeal") == "open"
+    expect case.latest("total") == "200.00"
+    for client in [case.worker, admin()] { expect case.decide(client, cut_id, 150).status() == 403 }
+    expect case.decide(assessor, cut_id, 150).text_at("appeal") == "decided"
+    expect case.latest("reason") == `"appeal_decided"` and case.latest("due") == "1350.00"
+  })
+}
+
+test "an appeal restores no more than its own cut, and is only heard once" {
+  with_server(() => {
+    (case, assessor) = (approved_case("ann"), new_user("asa", "assessor"))
+    line_id = case.spend(case.advice, 100).int_at("id")
+    _ = case.submit()
+    first = case.cut(assessor, line_id, 30).int_at("id")
+    second = case.cut(assessor, line_id, 50).int_at("id")
+    for cut_id in [first, second] { _ = case.appeal(cut_id) }
+
+    expect case.decide(assessor, first, 30.01).text_at("code") == "more_than_was_cut"
+    statuses = tasks.map_index(2, _ => case.decide(assessor, first, 30).status())
+    expect statuses.sorted() == [200, 409] and case.latest("total") == "50.00"
+
+    // An appeal that fails changes nothing, so it makes no new claim.
+    expect case.decide(assessor, second, 0).status() == 200 and case.latest("number") == "4"
+    expect case.appeal(second).text_at("code") == "already_appealed"
+  })
+}

@@ -200,5 +200,27 @@ pub Migrations is db.Schema {
         create index on cut (line_id)
         """,
     ),
+    db.step(
+      "add_appeals",
+      """
+        alter table cut
+          add appeal text not null default 'not_made',
+          add grounds text,
+          add appealed_at timestamptz,
+          add restored numeric(18, 2) not null default 0,
+          add decided_by bigint references account,
+          add decided_at timestamptz,
+          add constraint restores_no_more_than_cut check (restored between 0 and amount),
+          add constraint restores_once_decided check (restored = 0 or appeal = 'decided')
+        """,
+    ),
+    db_rules.on_update("decision_is_final", "cut", "old.appeal <> 'decided'"),
+    db_rules.always(
+      "line_agrees_with_its_cuts",
+      "line",
+      """
+        line.cut = (select coalesce(sum(c.amount - c.restored), 0) from cut c where c.line_id = line.id)
+        """,
+    ),
   ]
 }

@@ -3,7 +3,7 @@ import keys
 import sql
 import server/scenarios
 import server/test_db
-import ./scenes { approved_case, with_server }
+import ./scenes { approved_case, new_user, with_server }
 
 with scenarios
 with Keys, keys.KeyChecks = scenes.test_keys()
@@ -69,5 +69,21 @@ test "the database refuses overlapping approvals, and a threshold below the fixe
     set_up_claim()
     expect refusal(["update approval set kind = 'time'"]).contains("approvals_never_overlap")
     expect refusal(["update scheme set threshold = 499"]).contains("threshold_covers_fixed_fees")
+  })
+}
+
+test "the database refuses to restore more than was cut" {
+  with_server(() => {
+    (case, assessor) = (approved_case("ann"), new_user("asa", "assessor"))
+    line_id = case.work(case.advice, 60).int_at("id")
+    _ = case.submit()
+    cut_id = case.cut(assessor, line_id, 20).int_at("id")
+    expect refusal(["update line set cut = 0"]).contains("line_agrees_with_its_cuts")
+    too_much: Sql = "update cut set appeal = 'decided', restored = 21"
+    expect refusal([too_much]).contains("restores_no_more_than_cut")
+
+    _ = case.appeal(cut_id)
+    _ = case.decide(assessor, cut_id, 5)
+    expect refusal(["update cut set grounds = 'Again'"]).contains("decision_is_final")
   })
 }

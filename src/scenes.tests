@@ -110,3 +110,11 @@ pub fn TestCase.cut(self, client: TestClient, line_id: Int, amount: Money) -> Re
   body = json.object().put("amount", amount).text("reason", "Too long")
   client.post("{@path}/lines/{line_id}/cuts", body.finish())
 }
+
+pub fn TestCase.appeal(self, cut_id: Int) -> Reply {
+  @worker.post("{@path}/cuts/{cut_id}/appeal", `{"grounds":"It took that long"}`)
+}
+
+pub fn TestCase.decide(self, client: TestClient, cut_id: Int, restored: Money) -> Reply {
+  client.post("{@path}/cuts/{cut_id}/decision", json.object().put("restored", restored).finish())
+}
