@@ -261,3 +261,13 @@ pub fn cuts(file: CaseFile) -> sql.Rows<Cuts> {
 pub fn locked_cuts(locked: LockedCase) -> sql.Writable<Cuts, sql.Everyone> {
   Cuts.rows().restrict_to("case_id = {locked.file.id}")
 }
+
+// ## Reports
+// These span all cases.
+
+pub fn office_approvals(_: Office) -> sql.Rows<Approvals> { Approvals.rows().read_only() }
+pub fn office_lines(_: Office) -> sql.Rows<Lines> { Lines.rows().read_only() }
+pub fn office_payments(_: Office) -> sql.Rows<Payments> { Payments.rows().read_only() }
+
+// Only a billed line can be cut, so an assessor may see these too.
+pub fn all_cuts(_: User) -> sql.Rows<Cuts> { Cuts.rows().read_only() }

@@ -222,5 +222,14 @@ pub Migrations is db.Schema {
         line.cut = (select coalesce(sum(c.amount - c.restored), 0) from cut c where c.line_id = line.id)
         """,
     ),
+    db.step(
+      "index_reports",
+      """
+        create index on line (case_id) where claim_number is null;
+        create index on interim_payment (case_id) where deducted_in is null;
+        create index on cut (appealed_at, id) where appeal = 'open';
+        create index on approval (ends_on)
+        """,
+    ),
   ]
 }

@@ -17,6 +17,7 @@ import ./cuts
 import ./database
 import ./lines
 import ./payments
+import ./reports
 import ./schemes
 
 fn add_routes(edit router: http.Router<Text>) {
@@ -28,6 +29,7 @@ fn add_routes(edit router: http.Router<Text>) {
   payments.add_routes(edit router)
   claims.add_routes(edit router)
   cuts.add_routes(edit router)
+  reports.add_routes(edit router)
   router.health("/healthz", () => true)
 }
 
