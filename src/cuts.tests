@@ -1,6 +1,6 @@
 import keys
 import tasks
-import server/scenarios
+import server/scenarios { becomes_true }
 import ./scenes { admin, approved_case, new_user, with_server }
 
 with scenarios
@@ -83,5 +83,22 @@ test "an appeal restores no more than its own cut, and is only heard once" {
     // An appeal that fails changes nothing, so it makes no new claim.
     expect case.decide(assessor, second, 0).status() == 200 and case.latest("number") == "4"
     expect case.appeal(second).text_at("code") == "already_appealed"
+  })
+}
+
+test "a cut and its recalculation are saved together and once, whatever fails" {
+  set_time_limit(5m)
+  with_server(() => {
+    case = approved_case("ann")
+    assessor = new_user("asa", "assessor").with_header("idempotency-key", "k")
+    line_id = case.work(case.advice, 1000).int_at("id")
+    _ = case.work(case.advice, 600)
+    _ = case.submit()
+    _ = case.pay("R1", 150)
+
+    _ = simulate(() => case.cut(assessor, line_id, 100))
+    expect becomes_true(5m, () => case.cut(assessor, line_id, 100).end is :status(201))
+    expect case.worker.get("{case.path}/cuts").int_at("items.size") == 1
+    expect case.latest("number") == "2" and case.latest("due") == "-1550.00"
   })
 }

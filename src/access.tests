@@ -1,0 +1,79 @@
+// These tests find each route by themselves, including any that's added later.
+import keys
+import server/access_test { Customer }
+import server/request_search
+import server/scenarios
+import server/test_db
+import ./scenes { admin, approved_case, new_user, with_server }
+
+with scenarios
+with Keys, keys.KeyChecks = scenes.test_keys()
+
+// A case with something in each state, which has been through every route that's hard to guess.
+fn set_up_office(name: Str) -> Customer {
+  case = approved_case(name)
+  (manager, assessor) =
+    (new_user("{name} manager", "manager"), new_user("{name} assessor", "assessor"))
+  spare = manager.post(
+    "{case.path}/approvals",
+    """
+      \{"stage_id":{case.court},"kind":"time","starts_on":"2027-03-01","ends_on":"2027-03-31","amount":9}
+      """,
+  )
+  _ = manager.delete("{case.path}/approvals/{spare.int_at("id")}")
+  _ = case.worker.delete("{case.path}/lines/{case.work(case.advice, 1).int_at("id")}")
+  line_id = case.work(case.advice, 1400).int_at("id")
+  _ = case.spend(case.court, 1900)
+  _ = case.pay("{name} 1", 150)
+  _ = case.submit()
+  cut_ids = List.filled_by(3, _ => case.cut(assessor, line_id, 10).int_at("id"))
+  for cut_id in cut_ids[..2] { _ = case.appeal(cut_id) }
+  _ = case.decide(assessor, cut_ids[0], 5)
+  _ = case.pay("{name} 2", 40)
+  _ = case.work(case.court, 5)
+
+  // No approval covers this line, so it stays unbilled when the test submits a claim.
+  _ = case.worker.post(
+    "{case.path}/time",
+    """
+      \{"stage_id":{case.court},"worked_on":"1999-02-15","minutes":5,"description":"{name} unbilled"}
+      """,
+  )
+  report = "/reports/approvals-nearly-used?ends_from=2027-01-01&percent=50&limit=1"
+  _ = case.worker.get("{report}&after={case.worker.get(report).text_at("next")}")
+
+  Customer {
+    people: [manager, copy case.worker, assessor],
+    never_sees: [
+      (
+        [assessor],
+        "select description from line where claim_number is null and description like '% unbilled'",
+      ),
+    ],
+    never_changes: [
+      ([manager, case.worker], "select id, amount, restored from cut"),
+      ([case.worker, assessor], "select * from approval"),
+      ([case.worker, assessor], "select id, amount from interim_payment"),
+      ([case.worker, assessor], "select id, name, role, token_hash::text from account"),
+      ([case.worker, assessor], "select * from scheme"),
+    ],
+    refused: [
+      (case.worker, "POST PATCH DELETE /cases/:case_id/approvals/*"),
+      (
+        assessor,
+        "POST PATCH DELETE /* except /cases/:case_id/lines/:line_id/cuts /cases/:case_id/cuts/:id/decision",
+      ),
+    ],
+  }
+}
+
+// There's one office, so its people share their cases.
+test "each role stays within its own job" {
+  set_time_limit(10m)
+  access_test.run(with_server, set_up_office, [:shared("/*")], read_rows: test_db.rows)
+}
+
+test "no request panics or breaks one of the database's rules" (seed: request_search.Seed) {
+  set_time_limit(10m)
+  request_search.run(with_server, seed, set_up_office)
+}
