@@ -1,0 +1,88 @@
+#!/usr/bin/env python3
+"""Fills one case to every quota with the largest amounts, and takes it through each route."""
+import os
+import sys
+import time
+from concurrent.futures import ThreadPoolExecutor
+
+sys.dont_write_bytecode = True
+from service import ADMIN, Client, running
+
+PORT = int(os.environ["PORT"])
+STAGES, LINES, PAYMENTS, MOST = 50, 10_000, 1000, 100_000_000
+NAME, NOTE = "\U0001F4C1" * 200, "\U0001F4C1" * 4000
+
+
+def timed(client, method, path, body=None):
+    start = time.monotonic()
+    reply = client.ok(method, path, body)
+    print(f"{time.monotonic() - start:6.3f} s  {method} {path}")
+    return reply
+
+
+def send_all(requests):
+    def send_share(share):
+        client = Client(PORT, ADMIN)
+        for path, body in requests[share::4]:
+            client.ok("POST", path, body)
+
+    with ThreadPoolExecutor(4) as pool:
+        list(pool.map(send_share, range(4)))
+
+
+def is_over_quota(request):
+    status, reply = Client(PORT, ADMIN).send("POST", *request)
+    return (status, reply["code"]) == (409, "over_quota")
+
+
+with running(PORT):
+    admin = Client(PORT, ADMIN)
+    stages = [{"name": NAME, "fixed_fee": MOST // STAGES, "hourly_rate": 1_000_000}] * STAGES
+    scheme = timed(admin, "POST", "/schemes", {"name": NAME, "threshold": MOST, "stages": stages})
+    opened = admin.ok("POST", "/cases", {"reference": NAME, "client": NAME, "scheme_id": scheme["id"]})
+    case = f"/cases/{opened['id']}"
+    token = admin.new_token("assessor")
+
+    def approval(stage_id, kind, day):
+        limits = {"starts_on": day, "ends_on": day, "amount": MOST}
+        return f"{case}/approvals", {"stage_id": stage_id, "kind": kind, **limits}
+
+    def line(stage_id, kind, day, description):
+        body = {"stage_id": stage_id, "worked_on": day, "description": description}
+        if kind == "time":
+            return f"{case}/time", {**body, "minutes": 1440}
+        return f"{case}/expenses", {**body, "amount": MOST}
+
+    def payment(number):
+        return f"{case}/interim-payments", {"reference": f"R{number}", "paid_on": "2020-03-01", "amount": MOST}
+
+    scopes = [
+        (stage["id"], kind, day)
+        for stage in scheme["stages"]
+        for kind in ("time", "expense")
+        for day in ("2020-01-01", "2020-01-02")
+    ]
+    send_all([line(*scopes[n % len(scopes)], NOTE if n < 200 else "Work") for n in range(LINES)])
+    send_all([approval(*scope) for scope in scopes])
+    send_all([payment(n) for n in range(PAYMENTS)])
+    assert is_over_quota(approval(scopes[0][0], "time", "2020-01-03"))
+    assert is_over_quota(line(*scopes[0], "Work")) and is_over_quota(payment(PAYMENTS))
+
+    admin, assessor = Client(PORT, ADMIN), Client(PORT, token)
+    assert timed(admin, "GET", "/reports/unbilled-work")["items"][0]["lines"] == LINES
+    estimate = timed(admin, "GET", f"{case}/estimate")
+    claim = timed(admin, "POST", f"{case}/claims")
+    assert estimate["due"] == claim["due"] == (len(scopes) - PAYMENTS) * MOST
+
+    first = timed(admin, "GET", f"{case}/lines")["items"][0]
+    cut = timed(assessor, "POST", f"{case}/lines/{first['id']}/cuts", {"amount": 1, "reason": NOTE})
+    timed(admin, "POST", f"{case}/cuts/{cut['id']}/appeal", {"grounds": NOTE})
+    timed(assessor, "GET", "/reports/open-appeals")
+    timed(assessor, "POST", f"{case}/cuts/{cut['id']}/decision", {"restored": 1})
+    amended = f"{case}/approvals/{first['approval_id']}"
+    timed(admin, "PATCH", amended, {"amount": 1})
+    timed(admin, "DELETE", amended)
+    assert timed(admin, "GET", f"{case}/claims")["items"][0]["total"] == (len(scopes) - 1) * MOST
+    assert len(timed(admin, "GET", f"{case}/approvals")["items"]) == len(scopes) - 1
+    assert len(timed(admin, "GET", f"{case}/interim-payments")["items"]) == PAYMENTS
+    assert len(timed(admin, "GET", "/reports/approvals-nearly-used?ends_from=2020-01-01")["items"]) == 100
