@@ -47,6 +47,13 @@ pub fn price(terms: Terms, approvals: [Approval], lines: [Line]) -> Price {
     stage.fixed_fee.units + stage.hourly_fee.units + stage.expenses.units
   })
 
+  // Each stage's figures come from that stage's own work.
+  claim every stage in result.stages {
+    stage.allowed_time.units == allowed_pence(stage.stage_id, :time, approvals, lines)
+      and stage.expenses.units == allowed_pence(stage.stage_id, :expense, approvals, lines)
+      and if result.basis == :hourly { stage.hourly_fee == stage.allowed_time }
+  }
+
   allowed_time = terms.stages.sum(stage => work.allowed(stage.id, :time, approvals, lines))
   basis: Basis = if allowed_time > terms.threshold { :hourly } else { :fixed_fee }
   stages = terms.stages.map(stage => price_stage(stage, basis, approvals, lines))
