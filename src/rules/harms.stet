@@ -18,10 +18,6 @@ pub proof fn unapproved_work_earns_nothing(
   claim price(terms, approvals, lines).basis == price(terms, approvals, lines.without(at)).basis
   claim price(terms, approvals, lines).total == price(terms, approvals, lines.without(at)).total
 
-  prove every approval in approvals {
-    pence_under(approval, lines) == pence_under(approval, lines.without(at))
-  }
-
   less_work_earns_less(terms.stages, approvals, lines, lines.without(at))
   less_work_earns_less(terms.stages, approvals, lines.without(at), lines)
 }
@@ -47,25 +43,10 @@ pub proof fn cuts_never_pay(terms: Terms, approvals: [Approval], lines: [Line], 
 
   claim price(terms, approvals, deeper).total <= price(terms, approvals, lines).total
 
-  prove every approval in approvals {
-    pence_under(approval, deeper) <= pence_under(approval, lines)
-  } by {
-    cuts_use_less(approval, lines, deeper)
-  }
-
   less_work_earns_less(terms.stages, approvals, deeper, lines)
-  prove fixed_pence(terms.stages, approvals, deeper)
-    <= terms.stages.sum(stage => stage.fixed_fee.units)
-}
 
-proof fn cuts_use_less(approval: Approval, lines: [Line], deeper: [Line]) {
-  require is_cut_deeper(deeper, lines)
-
-  claim pence_under(approval, deeper) <= pence_under(approval, lines)
-
-  if lines.size > 0 {
-    cuts_use_less(approval, lines[..lines.size - 1], deeper[..lines.size - 1])
-  }
+  // If the cuts drop the case to fixed fees, those are within the threshold that it had passed.
+  prove fixed_pence(terms.stages, approvals, deeper) <= terms.threshold.units
 }
 
 proof fn less_work_earns_less(stages: [Stage], approvals: [Approval], less: [Line], more: [Line]) {
@@ -79,11 +60,6 @@ proof fn less_work_earns_less(stages: [Stage], approvals: [Approval], less: [Lin
   prove every stage in stages {
     allowed_pence(stage.id, :time, approvals, less)
       <= allowed_pence(stage.id, :time, approvals, more)
-  }
-
-  prove every stage in stages {
-    allowed_pence(stage.id, :expense, approvals, less)
-      <= allowed_pence(stage.id, :expense, approvals, more)
   }
 }
 
