@@ -19,4 +19,27 @@
 4. A successful appeal restores no more than was cut.
 5. Every interim payment is deducted exactly once, and no work is paid for twice.
 6. A cut never raises what a case earns, and winning an appeal never lowers it.
-7. Only an assessor cuts a line or decides an appeal, and an assessor sees nothing that's unbilled.
+7. Only an assessor cuts a line or decides an appeal, and an assessor sees no unbilled work.
+
+## Other rules
+- A line's value is its minutes at its stage's rate, rounded to the nearest penny, with halves up.
+- An approval includes its first and last days. Two for one stage and kind of work can't share a day.
+- An approval's amount limits the work that's allowed, and not the fixed fee. A cut makes room under
+  it for other work.
+- Work outside every approval can be recorded, and stays unbilled until an approval covers it. Work
+  that's only over an approval's amount is billed, and is paid if the amount is raised later.
+- Work can't be dated after today, in the time zone that's furthest ahead.
+- A stage earns its fixed fee once any of its time is allowed, and loses it if all of that is cut.
+- A scheme never changes. A case can be deleted while it's empty, a line until it's billed, and an
+  interim payment until it's deducted. Claims and decisions are final.
+- The service only makes a claim by itself when billed work's figures change, and that claim bills
+  no new lines. Like any other, it deducts the interim payments that are waiting.
+- A claim can be submitted just to deduct an interim payment.
+- An interim payment's reference is trimmed and put in capitals, and is unique within its case.
+- A line can be cut several times. Each cut can be appealed once, with no deadline, and stands until
+  the decision. Any assessor may decide, including the one who made the cut.
+- Managers hand out every token, including assessors', so they're trusted not to use those.
+- The admin's token is only changed by its setting, and can't be revoked through the API.
+- A scheme has at most 50 stages, and a case 200 approvals, 10,000 lines and 1,000 interim payments.
+  An amount is at most 100,000,000, an hourly rate 1,000,000, and a line of time 1,440 minutes. A
+  name has at most 200 characters, and a description, a reason or an appeal's grounds 4,000.

@@ -1,4 +1,102 @@
 # Legal Aid Fee Claims
 
 An HTTP service on Postgres that matches a legal aid office's recorded work to funding approvals,
-and decides whether each case earns a fixed fee or is paid by the hour.
+and decides whether each case earns fixed fees or is paid by the hour.
+
+Each claim prices all of a case's billed work again. What's `due` is that `total`, less the previous
+claim's total and any new interim payments, so it's below zero when the office owes money back. A
+cut, an appeal's decision or a changed approval makes a new claim by itself. NOTES.md has the rules,
+and the questions that the spec left open.
+
+## Running it
+
+It needs Postgres 14 or later. `with-database` starts a development database unless `DATABASE_URL`
+names one. `HOST`, `PORT` and `HOSTS` say where it listens and which names it answers to.
+
+    stet build
+    export ADMIN_TOKEN=$(openssl rand -hex 16)
+    kit/bin/with-database tmp/main &
+
+Once it's listening, this takes a case over the threshold, has it cut back under, and appeals:
+
+    post() { curl -s "127.0.0.1:8080$2" -H "Authorization: Bearer $1" --json "${3:-}"; echo; }
+    post $ADMIN_TOKEN /accounts '{"name": "Asa", "role": "assessor"}'
+    ASSESSOR=$(post $ADMIN_TOKEN /accounts/2/token | cut -d '"' -f 4)
+
+    post $ADMIN_TOKEN /schemes '{"name": "Housing", "threshold": 600,
+      "stages": [{"name": "Advice", "fixed_fee": 200, "hourly_rate": 60}]}'
+    post $ADMIN_TOKEN /cases '{"reference": "H/1", "client": "Jo Bloggs", "scheme_id": 1}'
+    post $ADMIN_TOKEN /cases/1/approvals '{"stage_id": 1, "kind": "time", "amount": 800,
+      "starts_on": "2026-01-01", "ends_on": "2026-12-31"}'
+    post $ADMIN_TOKEN /cases/1/time '{"stage_id": 1, "worked_on": "2026-05-04", "minutes": 660,
+      "description": "Preparing for the hearing"}'
+    post $ADMIN_TOKEN /cases/1/interim-payments '{"reference": "R1", "paid_on": "2026-06-01", "amount": 100}'
+
+    post $ADMIN_TOKEN /cases/1/claims                                             # hourly, 560 due
+    post $ASSESSOR /cases/1/lines/1/cuts '{"amount": 90, "reason": "Too long"}'   # fixed, 460 owed back
+    post $ADMIN_TOKEN /cases/1/cuts/1/appeal '{"grounds": "The bundle had 900 pages"}'
+    post $ASSESSOR /cases/1/cuts/1/decision '{"restored": 60}'                    # hourly, 430 due
+    curl -s 127.0.0.1:8080/cases/1/claims -H "Authorization: Bearer $ADMIN_TOKEN"
+
+## Routes
+
+The office is its caseworkers and managers, and `ADMIN_TOKEN` is a manager's. An assessor only sees
+cases that have a claim, and their billed lines.
+
+| Route | Who | Body, or what it does |
+|-|-|-|
+| `POST /accounts` | manager | `name`, `role` (`caseworker`, `manager` or `assessor`) |
+| `GET /accounts` | manager | |
+| `POST`, `DELETE /accounts/:id/token` | manager | Replaces or revokes the token |
+| `POST /schemes` | manager | `name`, `threshold`, `stages` (each `name`, `fixed_fee`, `hourly_rate`) |
+| `GET /schemes`, `/schemes/:id` | all | |
+| `POST /cases` | office | `reference`, `client`, `scheme_id` |
+| `GET /cases?reference=`, `/cases/:id` | all | |
+| `DELETE /cases/:id` | office | |
+| `GET /reports/unbilled-work` | office | Each case's unbilled lines, and payments to deduct |
+| `GET /reports/open-appeals` | all | Oldest first |
+| `GET /reports/approvals-nearly-used` | office | At least `?percent=` used (80), and ending on or after `?ends_from=` (today) |
+| `GET /healthz` | anyone | |
+
+These are under `/cases/:id`:
+
+| Route | Who | Body, or what it does |
+|-|-|-|
+| `POST /approvals` | manager | `stage_id`, `kind` (`time` or `expense`), `starts_on`, `ends_on`, `amount` |
+| `PATCH`, `DELETE /approvals/:id` | manager | Changes the dates or the amount, or withdraws it |
+| `POST /time` | office | `stage_id`, `worked_on`, `minutes`, `description` |
+| `POST /expenses` | office | `stage_id`, `worked_on`, `amount`, `description` |
+| `DELETE /lines/:id` | office | |
+| `POST /interim-payments` | manager | `reference`, `paid_on`, `amount` |
+| `DELETE /interim-payments/:id` | manager | |
+| `GET /estimate` | office | What a claim would say now |
+| `POST /claims` | office | Bills every line that an approval covers |
+| `POST /lines/:id/cuts` | assessor | `amount`, `reason` |
+| `POST /cuts/:id/appeal` | office | `grounds` |
+| `POST /cuts/:id/decision` | assessor | `restored`, which is 0 if the appeal fails |
+| `GET /approvals`, `/lines`, `/interim-payments`, `/claims`, `/cuts` | all | The newest claim is first |
+
+Amounts are numbers with up to two decimal places. A list has `items`, and if it has a `next`, pass
+that as `?after=`. A refusal has an `error`, and often a `code`. Send an `idempotency-key` header
+to make a write safe to retry.
+
+## What's proved, and what isn't
+
+**Proved,** of the calculations in src/rules/:
+- Work counts only within an approval's stage, kind and dates, and up to its amount. A line that no
+  approval covers changes neither how a case is paid nor how much.
+- If a case's approvals don't overlap, no more is allowed than was recorded and left uncut.
+- A case is hourly exactly when its allowed time is over the threshold, and no stage gets both fees.
+- If the threshold is at least the sum of the fixed fees, a cut never raises what a case earns, and
+  restoring one never lowers it.
+- An appeal restores no more than its cut took, and a cut is appealed and decided only once.
+- A claim deducts each waiting interim payment, and none that was deducted before. If the books
+  balanced before it, what's been due and paid comes to exactly its total afterward.
+
+**Checked by the database at every commit:** approvals don't overlap, a threshold covers its fixed
+fees, no stage has both fees, no appeal restores more than its cut, and a line agrees with its cuts.
+Each claim adds up, follows on from the last and leaves no payment waiting.
+
+**Only tested:** that the routes load the right rows for those calculations, save their answers and
+recalculate after each change; who may do what; the reports; and retries, crashes and races. The
+tests include random histories against a plain model, and two copies of the built program racing.
