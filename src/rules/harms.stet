@@ -22,6 +22,23 @@ pub proof fn unapproved_work_earns_nothing(
   less_work_earns_less(terms.stages, approvals, lines.without(at), lines)
 }
 
+// ## Stages
+
+// A stage that has no approved work gets nothing, whatever the case's other stages have earned.
+pub proof fn idle_stage_earns_nothing(terms: Terms, approvals: [Approval], lines: [Line], id: Int) {
+  require every line in lines {
+    if line.stage_id == id {
+      every approval in approvals { not is_within(line, approval) }
+    }
+  }
+
+  claim every stage in price(terms, approvals, lines).stages {
+    if stage.stage_id == id {
+      stage.fixed_fee == 0 and stage.hourly_fee == 0 and stage.expenses == 0
+    }
+  }
+}
+
 // ## Cuts
 
 // The same lines, each cut by as much or more.

@@ -54,6 +54,14 @@ pub fn price(terms: Terms, approvals: [Approval], lines: [Line]) -> Price {
       and if result.basis == :hourly { stage.hourly_fee == stage.allowed_time }
   }
 
+  // On fixed fees, a stage that has allowed time gets its own fee, and any other gets none.
+  claim every i, stage in terms.stages {
+    has_time = allowed_pence(stage.id, :time, approvals, lines) > 0
+    if result.basis == :fixed_fee {
+      result.stages[i].fixed_fee == if has_time { stage.fixed_fee } else { 0 }
+    }
+  }
+
   allowed_time = terms.stages.sum(stage => work.allowed(stage.id, :time, approvals, lines))
   basis: Basis = if allowed_time > terms.threshold { :hourly } else { :fixed_fee }
   stages = terms.stages.map(stage => price_stage(stage, basis, approvals, lines))

@@ -30,6 +30,12 @@ test "only a stage that has allowed time earns its fixed fee" {
   expect price_of([line(1, :time, 10, cut: 10), line(2, :expense, 25)]).total == 25
 }
 
+test "each stage gets its own fixed fee" {
+  priced = price_of([line(2, :time, 10), line(1, :time, 10)])
+  expect priced.stages[0] is StagePrice { stage_id: 1, fixed_fee: 200, .. }
+  expect priced.stages[1] is StagePrice { stage_id: 2, fixed_fee: 300, .. }
+}
+
 test "time has to pass the threshold, and not just reach it" {
   expect price_of([line(1, :time, 1500)]) is Price { basis: :fixed_fee, total: 200, .. }
   expect price_of([line(1, :time, 1500.01)]) is Price { basis: :hourly, total: 1500.01, .. }

@@ -33,6 +33,13 @@ pub fn Approval.overlaps(self, other: Approval) -> Bool {
     if @covers(line) and other.covers(line) { result }
   }
 
+  // Nor is an approval refused for nothing: work on the later of the first days is under both.
+  claim if result and @starts_on <= @ends_on and other.starts_on <= other.ends_on {
+    day = if @starts_on <= other.starts_on { other.starts_on } else { @starts_on }
+    line = Line { stage_id: @stage_id, kind: @kind, worked_on: day, value: 0 }
+    is_within(line, self) and is_within(line, other)
+  }
+
   is_same_scope = @stage_id == other.stage_id and @kind == other.kind
   is_same_scope and @starts_on <= other.ends_on and other.starts_on <= @ends_on
 }
