@@ -231,5 +231,41 @@ pub Migrations is db.Schema {
         create index on approval (ends_on)
         """,
     ),
+    // This is a plain trigger, since a db_rules rule that read the scheme would have the claims of
+    // all cases take turns to commit. It needs no lock, as a scheme never changes. 23R01 is the
+    // code that db_rules raises, so a request fails with 500 and the log names the rule.
+    db.step(
+      "claim_follows_its_scheme",
+      """
+        create function claim_follows_its_scheme() returns trigger language plpgsql as $$
+        declare
+          terms scheme := (
+            select scheme from scheme join legal_case on legal_case.scheme_id = scheme.id
+            where legal_case.id = new.case_id);
+          is_hourly boolean := new.allowed_time > terms.threshold;
+        begin
+          if (
+            select new.basis = case when is_hourly then 'hourly' else 'fixed_fee' end
+              and new.allowed_time = sum(paid.allowed_time)
+              and every(stage.id is not null and paid.stage_id is not null)
+              and every(paid.hourly_fee = case when is_hourly then paid.allowed_time else 0 end)
+              and every(paid.fixed_fee =
+                case when is_hourly or paid.allowed_time = 0 then 0 else stage.fixed_fee end)
+            from (select * from stage where scheme_id = terms.id) stage
+              full join (
+                select * from claim_stage where case_id = new.case_id and claim_number = new.number
+              ) paid on paid.stage_id = stage.id
+          ) is not true then
+            raise sqlstate '23R01' using constraint = 'claim_follows_its_scheme';
+          end if;
+          return null;
+        end $$;
+        create constraint trigger claim_follows_its_scheme after insert on fee_claim
+          initially deferred for each row execute function claim_follows_its_scheme()
+        """,
+    ),
+    db_rules.on_update("scheme_is_final", "scheme", "false"),
+    db_rules.on_update("stage_is_final", "stage", "false"),
+    db_rules.on_update("case_keeps_its_scheme", "legal_case", "new.scheme_id = old.scheme_id"),
   ]
 }

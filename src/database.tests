@@ -3,18 +3,18 @@ import keys
 import sql
 import server/scenarios
 import server/test_db
-import ./scenes { approved_case, new_user, with_server }
+import ./scenes { approved_case, new_case, new_user, with_server }
 
 with scenarios
 with Keys, keys.KeyChecks = scenes.test_keys()
 
-// Runs the statements in one transaction, and returns why it was refused.
+// Runs the statements in one transaction, and returns the status and the reason if it's refused.
 fn refusal(statements: [Sql]) -> Text {
   with db.Pool = db.new_pool(), db.Db = test_db.of_scene() {
     db.transaction(tx => {
       for statement in statements { tx.execute(db.unchecked(statement)) }
     }) catch e {
-      return "{e.detail()}"
+      return "{e.status} {e.detail()}"
     }
   }
 
@@ -52,7 +52,7 @@ test "the database refuses a claim that pays or deducts twice, or skips a paymen
       "insert into fee_claim values (1, 2, 1, now(), 'fixed_fee', 60, 200, 200, 190, -190)"
     pays_twice: Sql =
       "insert into fee_claim values (1, 2, 1, now(), 'fixed_fee', 60, 200, 0, 40, 160)"
-    stage: Sql = "insert into claim_stage values (1, 2, 1, 60, 200, 0, 0)"
+    stage: Sql = "insert into claim_stage values (1, 2, 1, 60, 200, 0, 0), (1, 2, 2, 0, 0, 0, 0)"
     both_ways: Sql = "insert into claim_stage values (1, 2, 1, 60, 140, 60, 0)"
     deduct: Sql = "update interim_payment set deducted_in = 2 where deducted_in is null"
 
@@ -85,5 +85,92 @@ test "the database refuses to restore more than was cut" {
     _ = case.appeal(cut_id)
     _ = case.decide(assessor, cut_id, 5)
     expect refusal(["update cut set grounds = 'Again'"]).contains("decision_is_final")
+  })
+}
+
+// Bills every line, in a first claim that's written by hand. Each stage has its id, its allowed
+// time, its fixed fee and its hourly fee.
+fn claim_by_hand(basis: Str, allowed_time: Int, stages: [(Int, Int, Int, Int)]) -> Text {
+  total = stages.sum(((_, _, fixed_fee, hourly_fee)) => fixed_fee + hourly_fee)
+  var statements: List<Sql> = [
+    "insert into fee_claim values (1, 1, 1, now(), {basis}, {allowed_time}, {total}, 0, 0, {total})",
+    "update line set claim_number = 1",
+  ]
+
+  for (id, time, fixed_fee, hourly_fee) in stages {
+    statements.push(
+      "insert into claim_stage values (1, 1, {id}, {time}, {fixed_fee}, {hourly_fee}, 0)"
+    )
+  }
+
+  refusal(statements)
+}
+
+// It's a 500, like any broken rule, so that the request search would report it.
+const off_scheme: Str = "500 it broke the rule claim_follows_its_scheme"
+
+test "the database gives a case at the threshold each stage's own fixed fee, and nothing else" {
+  with_server(() => {
+    case = approved_case("ann")
+    _ = case.work(case.advice, 1400)
+    _ = case.work(case.court, 100)
+    good = [(1, 1400, 200, 0), (2, 100, 300, 0)]
+    by_the_hour = [(1, 1400, 0, 1400), (2, 100, 0, 100)]
+    swapped = [(1, 1400, 300, 0), (2, 100, 200, 0)]
+    mixed = [(1, 1400, 0, 1400), (2, 100, 300, 0)]
+
+    expect claim_by_hand("hourly", 1500, by_the_hour) == off_scheme
+    expect claim_by_hand("hourly", 1501, by_the_hour) == off_scheme
+    expect claim_by_hand("hourly", 1500, good) == off_scheme
+    for stages in [by_the_hour, swapped, mixed] {
+      expect claim_by_hand("fixed_fee", 1500, stages) == off_scheme
+    }
+
+    expect claim_by_hand("fixed_fee", 1500, good) == "it was saved"
+  })
+}
+
+test "the database pays a case over the threshold for just its allowed time" {
+  with_server(() => {
+    case = approved_case("ann")
+    _ = case.work(case.advice, 1400)
+    _ = case.work(case.court, 101)
+    good = [(1, 1400, 0, 1400), (2, 101, 0, 101)]
+    fixed_fees = [(1, 1400, 200, 0), (2, 101, 300, 0)]
+    mixed = [(1, 1400, 0, 1400), (2, 101, 300, 0)]
+    too_much = [(1, 1400, 0, 1401), (2, 101, 0, 101)]
+
+    expect claim_by_hand("fixed_fee", 1501, fixed_fees) == off_scheme
+    for stages in [fixed_fees, mixed, too_much] {
+      expect claim_by_hand("hourly", 1501, stages) == off_scheme
+    }
+
+    expect claim_by_hand("hourly", 1501, good) == "it was saved"
+  })
+}
+
+test "the database has a claim list just its scheme's stages, and pays no idle one" {
+  with_server(() => {
+    (case, other) = (approved_case("ann"), new_case("bo"))
+    _ = case.work(case.advice, 60)
+    advice = (1, 60, 200, 0)
+    idle = (2, 0, 0, 0)
+    foreign = (other.advice, 0, 0, 0)
+
+    expect claim_by_hand("fixed_fee", 0, []) == off_scheme
+    expect claim_by_hand("fixed_fee", 60, [advice]) == off_scheme
+    expect claim_by_hand("fixed_fee", 60, [advice, idle, foreign]) == off_scheme
+    expect claim_by_hand("fixed_fee", 60, [advice, (2, 0, 300, 0)]) == off_scheme
+    expect claim_by_hand("fixed_fee", 60, [advice, idle]) == "it was saved"
+  })
+}
+
+test "the database keeps a case on the terms that it was opened under" {
+  with_server(() => {
+    _ = (new_case("ann"), new_case("bo"))
+    expect refusal(["update scheme set threshold = 1600"]).contains("scheme_is_final")
+    expect refusal(["update stage set fixed_fee = 1"]).contains("stage_is_final")
+    expect refusal(["update legal_case set scheme_id = 1"]).contains("case_keeps_its_scheme")
+    expect refusal(["update legal_case set client = 'Joe'"]) == "it was saved"
   })
 }
