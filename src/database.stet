@@ -267,5 +267,61 @@ pub Migrations is db.Schema {
     db_rules.on_update("scheme_is_final", "scheme", "false"),
     db_rules.on_update("stage_is_final", "stage", "false"),
     db_rules.on_update("case_keeps_its_scheme", "legal_case", "new.scheme_id = old.scheme_id"),
+    // A case's latest claim allows just the billed work that its approvals cover now. The trigger
+    // above ties the fees to that, so a route that forgets to recalculate can't commit. A db_rules
+    // rule would also price the case again for each unbilled line that's recorded.
+    db.step(
+      "latest_claim_is_current",
+      """
+        create function latest_claim_is_current() returns trigger language plpgsql as $$
+        declare
+          changed bigint;
+          this_check text;
+        begin
+          foreach changed in array array[old.case_id, new.case_id] loop
+            -- This runs at the commit, so one check does for all the lines that a claim bills.
+            this_check := changed || ' at ' || statement_timestamp();
+            continue when changed is null or this_check = current_setting('app.last_check', true);
+            perform set_config('app.last_check', this_check, true);
+
+            -- A writer that didn't lock the case waits here, and then sees what the others saved.
+            perform from legal_case where id = changed for no key update;
+            if exists (
+              select 1 from claim_stage paid
+              where paid.case_id = changed
+                and paid.claim_number = (select max(number) from fee_claim where case_id = changed)
+                and (paid.allowed_time, paid.expenses) <> (
+                  select coalesce(sum(allowed) filter (where kind = 'time'), 0),
+                    coalesce(sum(allowed) filter (where kind = 'expense'), 0)
+                  from approval, lateral (
+                    select least(approval.amount, coalesce(sum(value - cut), 0)) as allowed from line
+                    where line.case_id = changed and line.claim_number is not null
+                      and line.stage_id = approval.stage_id and line.kind = approval.kind
+                      and line.worked_on between approval.starts_on and approval.ends_on) covered
+                  where approval.case_id = changed and approval.stage_id = paid.stage_id)
+            ) then
+              raise sqlstate '23R01' using constraint = 'latest_claim_is_current';
+            end if;
+          end loop;
+          return null;
+        end $$;
+        create constraint trigger latest_claim_is_current after insert on fee_claim
+          initially deferred for each row execute function latest_claim_is_current();
+        create constraint trigger latest_claim_is_current after insert or update or delete on approval
+          initially deferred for each row execute function latest_claim_is_current();
+        create constraint trigger latest_claim_is_current after insert or update on line
+          initially deferred for each row when (new.claim_number is not null)
+          execute function latest_claim_is_current()
+        """,
+    ),
+    db.step(
+      "index_billed_lines",
+      """
+        create index concurrently if not exists billed_lines
+        on line (case_id, stage_id, kind, worked_on) where claim_number is not null
+        """,
+    ),
+    db_rules.on_delete("claim_stays", "fee_claim", "false"),
+    db_rules.on_delete("claim_stage_stays", "claim_stage", "false"),
   ]
 }

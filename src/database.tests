@@ -1,18 +1,20 @@
 // No route should be able to break these rules, so these tests write to the database directly.
 import keys
 import sql
+import tasks
 import server/scenarios
 import server/test_db
-import ./scenes { approved_case, new_case, new_user, with_server }
+import ./scenes { admin, approved_case, new_case, new_user, with_server }
 
 with scenarios
 with Keys, keys.KeyChecks = scenes.test_keys()
 
-// Runs the statements in one transaction, and returns the status and the reason if it's refused.
+// Runs the statements in one transaction, at the server's isolation level. If it's refused, this
+// returns the status and the reason.
 fn refusal(statements: [Sql]) -> Text {
   with db.Pool = db.new_pool(), db.Db = test_db.of_scene() {
-    db.transaction(tx => {
-      for statement in statements { tx.execute(db.unchecked(statement)) }
+    db.read_committed(tx => {
+      for statement in statements { _ = tx.execute_and_count(db.unchecked(statement)) }
     }) catch e {
       return "{e.status} {e.detail()}"
     }
@@ -40,6 +42,7 @@ test "the database keeps claims, billed lines and deducted payments as they are"
     expect refusal(["update interim_payment set paid_on = '2027-01-01'"])
       .contains("payment_is_final")
     expect refusal(["delete from interim_payment"]).contains("deducted_payment_stays")
+    expect refusal(["delete from claim_stage where stage_id = 2"]).contains("claim_stage_stays")
   })
 }
 
@@ -67,14 +70,16 @@ test "the database refuses a claim that pays or deducts twice, or skips a paymen
 test "the database refuses overlapping approvals, and a threshold below the fixed fees" {
   with_server(() => {
     set_up_claim()
-    expect refusal(["update approval set kind = 'time'"]).contains("approvals_never_overlap")
+    overlap: Sql = "update approval set kind = 'time' where stage_id = 2"
+    expect refusal([overlap]).contains("approvals_never_overlap")
     expect refusal(["update scheme set threshold = 499"]).contains("threshold_covers_fixed_fees")
   })
 }
 
 test "the database refuses to restore more than was cut" {
   with_server(() => {
-    (case, assessor) = (approved_case("ann"), new_user("asa", "assessor"))
+    (case, assessor) = (new_case("ann"), new_user("asa", "assessor"))
+    _ = case.approve(case.advice, "time", 30)  // So the price is the same with or without the cut.
     line_id = case.work(case.advice, 60).int_at("id")
     _ = case.submit()
     cut_id = case.cut(assessor, line_id, 20).int_at("id")
@@ -172,5 +177,94 @@ test "the database keeps a case on the terms that it was opened under" {
     expect refusal(["update stage set fixed_fee = 1"]).contains("stage_is_final")
     expect refusal(["update legal_case set scheme_id = 1"]).contains("case_keeps_its_scheme")
     expect refusal(["update legal_case set client = 'Joe'"]) == "it was saved"
+  })
+}
+
+const out_of_date: Str = "500 it broke the rule latest_claim_is_current"
+
+test "the database refuses to change what billed work earns without a new claim" {
+  with_server(() => {
+    (case, other) = (new_case("ann"), new_case("bo"))
+    _ = case.approve(case.advice, "time", 100)
+    _ = case.approve(case.advice, "expense", 100)
+    _ = (case.work(case.advice, 60), case.spend(case.advice, 130), case.submit())
+    _ = case.work(case.advice, 5)
+
+    changes: List<Sql> = [
+      "update approval set amount = 59.99 where kind = 'time'",
+      "update approval set amount = 100.01 where kind = 'expense'",
+      "update approval set starts_on = '2027-02-16'",
+      "update approval set ends_on = '2027-02-14'",
+      "update approval set stage_id = {case.court}",
+      "update approval set case_id = {other.id}",
+      "delete from approval",
+      "update line set claim_number = 1 where claim_number is null",
+      """
+        insert into line (case_id, stage_id, kind, worked_on, minutes, description, value, recorded_by, claim_number)
+        values (1, 1, 'time', '2027-02-15', 1, 'Call', 1, 1, 1)
+        """,
+    ]
+
+    for change in changes { expect refusal([change]) == out_of_date }
+
+    // These leave the price as it is.
+    expect refusal(["update approval set amount = 60 where kind = 'time'"]) == "it was saved"
+    one_day: Sql = "update approval set starts_on = '2027-02-15', ends_on = '2027-02-15'"
+    expect refusal([one_day]) == "it was saved"
+  })
+}
+
+test "the database refuses a cut or a new approval that isn't followed by a claim" {
+  with_server(() => {
+    (case, _) = (new_case("ann"), new_user("asa", "assessor"))
+    approval_id = case.approve(case.advice, "time", 100).int_at("id")
+    _ = (case.work(case.advice, 60), case.submit())
+    cut: Sql = "insert into cut values (1, 1, 1, 10, 'Too long', 3, now())"
+    expect refusal([cut, "update line set cut = 10"]) == out_of_date
+
+    _ = admin().delete("{case.path}/approvals/{approval_id}")
+    again: Sql = "insert into approval values (2, 1, 1, 'time', '2027-02-01', '2027-02-28', 100)"
+    expect refusal([again]) == out_of_date
+
+    // Nor can the first claim be brought back, by deleting the one that replaced it.
+    expect refusal([
+      "delete from claim_stage where claim_number = 2",
+      "delete from fee_claim where number = 2",
+    ]).contains("claim_stays")
+  })
+}
+
+test "the database refuses a claim for work that no approval allows, or that leaves some out" {
+  with_server(() => {
+    case = new_case("ann")
+    _ = case.approve(case.advice, "time", 1550)
+    _ = (case.work(case.advice, 1000), case.work(case.advice, 600, "2027-01-31"))
+    idle = (2, 0, 0, 0)
+
+    expect claim_by_hand("hourly", 1550, [(1, 1550, 0, 1550), idle]) == out_of_date
+    expect claim_by_hand("fixed_fee", 999, [(1, 999, 200, 0), idle]) == out_of_date
+    _ = case.work(case.advice, 600)
+    expect claim_by_hand("hourly", 1600, [(1, 1600, 0, 1600), idle]) == out_of_date
+    expect claim_by_hand("hourly", 1550, [(1, 1550, 0, 1550), idle]) == "it was saved"
+  })
+}
+
+test "two writers that don't lock the case can't leave its claim out of date together" {
+  with_server(() => {
+    case = new_case("ann")
+    _ = case.approve(case.advice, "expense", 100)
+    _ = (case.spend(case.advice, 100), case.submit(), case.spend(case.advice, 50))
+
+    // Either of these alone leaves 100 allowed.
+    changes: List<Sql> = [
+      "update approval set amount = 150",
+      "update line set claim_number = 1 where claim_number is null",
+    ]
+
+    // A test runs one statement at a time, so the checks only overlap if they precede the commits.
+    check_now: Sql = "set constraints all immediate"
+    outcomes = tasks.map_index(2, i => refusal([changes[i], check_now]))
+    expect outcomes.count(outcome => outcome == out_of_date) == 1
+    expect outcomes.has("it was saved")
   })
 }
