@@ -191,7 +191,13 @@ pub fn lines(file: CaseFile) -> sql.Rows<Lines> {
 }
 
 pub fn locked_lines(locked: LockedCase) -> sql.Writable<Lines, sql.Everyone> {
-  Lines.rows().restrict_to("case_id = {locked.file.id}")
+  rows = Lines.rows().restrict_to("case_id = {locked.file.id}")
+  if locked.file.sees_unbilled { rows } else { rows.where("claim_number is not null") }
+}
+
+// No write to these can change the price of billed work.
+pub fn unbilled_lines(_: Office, locked: LockedCase) -> sql.Writable<Lines, sql.Everyone> {
+  Lines.rows().restrict_to("case_id = {locked.file.id} and claim_number is null")
 }
 
 // ## Interim payments

@@ -52,7 +52,14 @@ fn check_fits(approval: Approval, others: [StoredApproval]) {
   }
 }
 
+// Each time that a case's approvals were taken to be written, that case was then recalculated.
+spec fn has_recalculated() -> Bool {
+  after access.locked_approvals(case) returned _ { claims.recalculate(locked: case) returned _ }
+}
+
 fn add_approval(manager: Manager, edit tx: Tx, case_id: Int, new: Given) -> Created<View> {
+  claim if succeeds { has_recalculated() }
+
   locked = access.lock_case(edit tx, http.caller_of_staff(manager), case_id)
   case_file.check_stage(edit tx, locked.file, new.stage_id)
 
@@ -87,6 +94,8 @@ fn amend_approval(
   id: Int,
   patch: http.Patch<Limits>,
 ) -> View {
+  claim if succeeds { has_recalculated() }
+
   locked = access.lock_case(edit tx, http.caller_of_staff(manager), case_id)
   all = case_file.approvals(edit tx, locked.file)
   before = error.found(all.first_where(each => each.id == id).map(each => each.approval))
@@ -106,6 +115,8 @@ fn amend_approval(
 }
 
 fn withdraw_approval(manager: Manager, edit tx: Tx, case_id: Int, id: Int) {
+  claim if succeeds { has_recalculated() }
+
   locked = access.lock_case(edit tx, http.caller_of_staff(manager), case_id)
   tx.must_change("delete from {access.locked_approvals(locked)} where id = {id}")
   claims.recalculate(edit tx, locked, :approval_changed)

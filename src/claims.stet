@@ -97,6 +97,8 @@ fn estimate(office: Office, edit tx: Tx, case_id: Int) -> Estimate {
 
 // Bills each line that an approval covers. The others stay unbilled, in case one is granted later.
 fn submit(office: Office, edit tx: Tx, case_id: Int) -> Created<Claim> {
+  claim before access.locked_lines(case) { issue(locked: case) returned _ }
+
   locked = access.lock_case(edit tx, office.caller, case_id)
   file = locked.file
   approvals = case_file.approvals(edit tx, file)
@@ -122,6 +124,15 @@ fn submit(office: Office, edit tx: Tx, case_id: Int) -> Created<Claim> {
 // Call this after any change that can alter the price of billed work. It makes a new claim if the
 // latest one is now wrong, and bills no more lines.
 pub fn recalculate(edit tx: Tx, locked: LockedCase, reason: Reason) {
+  // If the case has a claim, its billed lines are priced, and the latest claim then has that price.
+  claim if succeeds {
+    latest returned none or any case_file.price(_, _, priced) returned now {
+      is_billed_work = any case_file.billed_lines returned billed { billed == priced }
+      was_current = any latest returned some(saved) { saved.price.value == now }
+      is_billed_work and (was_current or any issue returned made { made.price.value == now })
+    }
+  }
+
   previous = latest(edit tx, locked.file) else return
   lines = case_file.billed_lines(edit tx, locked.file)
   price = case_file.price(edit tx, locked.file, lines)

@@ -52,6 +52,11 @@ fn refused(refusal: Refusal) -> error.Error {
   }
 }
 
+// Each time that a case's lines were taken to be written, that case was then recalculated.
+spec fn has_recalculated() -> Bool {
+  after access.locked_lines(case) returned _ { claims.recalculate(locked: case) returned _ }
+}
+
 data NewCut is Json { amount: Payable, reason: Note }
 
 // An assessor can't see an unbilled line, so that gets 404.
@@ -62,6 +67,8 @@ fn cut_line(
   line_id: Int,
   new: NewCut,
 ) -> Created<View> {
+  claim if succeeds { has_recalculated() }
+
   locked = access.lock_case(edit tx, assessor.caller, case_id)
   before = case_file.line(edit tx, locked.file, line_id)
   line = assessment.reduce(before.line, new.amount) catch e { fail refused(e) }
@@ -98,6 +105,8 @@ fn appeal(office: Office, edit tx: Tx, case_id: Int, id: Int, new: NewAppeal) ->
 data Decision is Json { restored: Amount }
 
 fn decide(assessor: Assessor, edit tx: Tx, case_id: Int, id: Int, decision: Decision) -> View {
+  claim if succeeds { has_recalculated() }
+
   locked = access.lock_case(edit tx, assessor.caller, case_id)
   stored = error.found(tx.find<Stored>(access.cuts(locked.file), id))
   before = case_file.line(edit tx, locked.file, stored.line_id)

@@ -76,7 +76,7 @@ fn record_time(office: Office, edit tx: Tx, case_id: Int, new: NewTime) -> Creat
   rate = case_file.stage_rate(edit tx, locked.file, new.stage_id)
   value = money.value_of_time(new.minutes, rate)
   line = Line { stage_id: new.stage_id, kind: :time, worked_on: new.worked_on, value }
-  record(edit tx, locked, line, new.minutes, new.description)
+  record(office, edit tx, locked, line, new.minutes, new.description)
 }
 
 data NewExpense is Json { stage_id: Int, worked_on: Day, amount: Payable, description: Note }
@@ -91,10 +91,11 @@ fn record_expense(office: Office, edit tx: Tx, case_id: Int, new: NewExpense) ->
     value: new.amount,
   }
 
-  record(edit tx, locked, line, none, new.description)
+  record(office, edit tx, locked, line, none, new.description)
 }
 
 fn record(
+  office: Office,
   edit tx: Tx,
   locked: LockedCase,
   line: Line,
@@ -111,7 +112,7 @@ fn record(
   }
 
   added = row.required(tx.execute_one<Stored>("""
-    insert into {access.locked_lines(locked)}
+    insert into {access.unbilled_lines(office, locked)}
       (case_id, stage_id, kind, worked_on, value, minutes, description, recorded_by)
     values ({locked.file.id}, {line.stage_id}, {line.kind}, {line.worked_on}, {line.value},
       {minutes}, {description}, {locked.by})
@@ -134,5 +135,5 @@ fn delete_line(office: Office, edit tx: Tx, case_id: Int, id: Int) {
     fail error.conflict("a claim has billed that line", code: "already_billed")
   }
 
-  tx.must_change("delete from {access.locked_lines(locked)} where id = {id}")
+  tx.must_change("delete from {access.unbilled_lines(office, locked)} where id = {id}")
 }

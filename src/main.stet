@@ -20,6 +20,16 @@ import ./payments
 import ./reports
 import ./schemes
 
+// Only these handlers can change what billed work earns, and each claims that it brings the case's
+// claim up to date. Give a new one such a claim before you list it.
+claim never uses access.locked_approvals except [
+  approvals.add_approval,
+  approvals.amend_approval,
+  approvals.withdraw_approval,
+]
+
+claim never uses access.locked_lines except [claims.submit, cuts.cut_line, cuts.decide]
+
 fn add_routes(edit router: http.Router<Text>) {
   accounts.add_routes(edit router)
   schemes.add_routes(edit router)
