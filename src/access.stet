@@ -31,6 +31,8 @@ pub Assessor is verbs.Caller<Text> {
   checks = ["assessor"]
 
   fn admit(take by: User, _given: (), edit _tx: verbs.NoDatabase) -> Assessor {
+    claim succeeds == (by.role == Int(Role.assessor))
+
     if by.role != Int(Role.assessor) { fail error.forbidden("only an assessor may do that") }
     Assessor { caller: by }
   }

@@ -323,5 +323,39 @@ pub Migrations is db.Schema {
     ),
     db_rules.on_delete("claim_stays", "fee_claim", "false"),
     db_rules.on_delete("claim_stage_stays", "claim_stage", "false"),
+    db_rules.on_insert(
+      "only_an_assessor_cuts",
+      "cut",
+      """
+        new.appeal = 'not_made'
+        and exists (select 1 from account where id = new.cut_by and role = 'assessor')
+        """,
+    ),
+    db_rules.on_update(
+      "only_an_assessor_decides",
+      "cut",
+      """
+        new.appeal <> 'decided'
+        or exists (select 1 from account where id = new.decided_by and role = 'assessor')
+        """,
+    ),
+    db_rules.on_update(
+      "cut_is_appealed_then_decided",
+      "cut",
+      """
+        (new.line_id, new.amount) = (old.line_id, old.amount)
+        and (old.appeal, new.appeal) in (('not_made', 'open'), ('open', 'decided'))
+        """,
+    ),
+    db_rules.on_delete("cut_stays", "cut", "false"),
+    // Assessors are shown every cut, so one on an unbilled line would give that line away.
+    db.step(
+      "only_billed_lines_are_cut",
+      """
+        alter table line add constraint only_billed_lines_are_cut
+          check (cut = 0 or claim_number is not null) not valid
+        """,
+    ),
+    db.step("validate_cut_lines", "alter table line validate constraint only_billed_lines_are_cut"),
   ]
 }

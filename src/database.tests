@@ -268,3 +268,57 @@ test "two writers that don't lock the case can't leave its claim out of date tog
     expect outcomes.has("it was saved")
   })
 }
+
+// A billed line with a cut of 20, and an unbilled line. Account 1 is a manager, 2 is a caseworker
+// and 3 is an assessor. The approval is so small that no cut here changes the price.
+fn set_up_cut() {
+  (case, assessor) = (new_case("ann"), new_user("asa", "assessor"))
+  _ = case.approve(case.advice, "time", 10)
+  _ = (case.work(case.advice, 60), case.submit(), case.work(case.advice, 60))
+  expect case.cut(assessor, 1, 20).status() == 201
+}
+
+fn cut_by_hand(line_id: Int, by: Int) -> Text {
+  refusal([
+    "insert into cut values (2, 1, {line_id}, 5, 'Too long', {by}, now())",
+    "update line set cut = cut + 5 where id = {line_id}",
+  ])
+}
+
+fn decide_by_hand(by: Int?) -> Text {
+  refusal([
+    "update cut set appeal = 'decided', restored = 5, decided_by = {by}",
+    "update line set cut = 15 where id = 1",
+  ])
+}
+
+test "the database lets only an assessor cut, and only a billed line" {
+  with_server(() => {
+    set_up_cut()
+    for by in [1, 2] { expect cut_by_hand(1, by).contains("only_an_assessor_cuts") }
+    expect cut_by_hand(2, by: 3).contains("only_billed_lines_are_cut")
+    expect cut_by_hand(1, by: 3) == "it was saved"
+  })
+}
+
+test "the database undoes a cut only by an assessor's decision on an open appeal" {
+  with_server(() => {
+    set_up_cut()
+    out_of_turn = "cut_is_appealed_then_decided"
+    expect refusal(["delete from cut", "update line set cut = 0"]).contains("cut_stays")
+    expect refusal([
+      "update cut set appeal = 'open', amount = 1",
+      "update line set cut = 1 where id = 1",
+    ]).contains(out_of_turn)
+    expect decide_by_hand(3).contains(out_of_turn)
+
+    expect refusal(["update cut set appeal = 'open'"]) == "it was saved"
+    expect refusal(["update cut set appeal = 'not_made'"]).contains(out_of_turn)
+    expect decide_by_hand(none).contains("only_an_assessor_decides")
+    for by in [1, 2] {
+      expect decide_by_hand(by).contains("only_an_assessor_decides")
+    }
+
+    expect decide_by_hand(3) == "it was saved"
+  })
+}

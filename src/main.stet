@@ -18,6 +18,7 @@ import ./database
 import ./lines
 import ./payments
 import ./reports
+import ./rules/assessment
 import ./schemes
 
 // Only these handlers can change what billed work earns, and each claims that it brings the case's
@@ -29,6 +30,10 @@ claim never uses access.locked_approvals except [
 ]
 
 claim never uses access.locked_lines except [claims.submit, cuts.cut_line, cuts.decide]
+
+// Whichever route cuts a line or decides an appeal, that request's caller is an assessor.
+claim before assessment.reduce inside http.run_route { access.Assessor.admit returned _ }
+claim before assessment.decide inside http.run_route { access.Assessor.admit returned _ }
 
 fn add_routes(edit router: http.Router<Text>) {
   accounts.add_routes(edit router)
