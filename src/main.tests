@@ -1,100 +1,80 @@
-// Runs random histories of one case on the real server and on a plain model, and compares them
-// after each step. The model is in whole pounds, and calls none of the server's code.
-import json
+// Runs random histories of one case on the real server and on the model in model.tests, and
+// compares them after each step.
+import json { Json }
 import keys
 import random
 import server/scenarios { Reply, TestClient }
+import ./model { Claim, Entry, Grant, Model, Payment, Reduction, Scheme, Stage }
 import ./rules/money { Money }
-import ./scenes { TestCase, admin, new_case, new_user, with_server }
+import ./scenes { TestCase, admin, case_json, new_user, with_server }
 
 with scenarios
 with Keys, keys.KeyChecks = scenes.test_keys()
 
-// These are the figures in `scenes.scheme_json`. Stages are 0 and 1, and days are in February.
-const threshold = 1500
-const fixed_fees = [200, 300]
-
-data Grant { id: Int, stage: Int, is_time: Bool, from: Int, to: Int, amount: Int }
-data Entry { id: Int, stage: Int, is_time: Bool, day: Int, value: Int, is_billed: Bool = false }
-
-data Reduction {
-  id: Int,
-  entry_id: Int,
-  amount: Int,
-  is_appealed: Bool = false,
-  restored: Int? = none,
+// At 60 an hour a minute is worth 1, so figures often land on a limit. The other rates need
+// rounding, and half of the values at 52.50 end in half a penny.
+const housing = Scheme {
+  id: 1,
+  threshold: 1500,
+  stages: [
+    Stage { id: 1, fixed_fee: 200, hourly_rate: 60 },
+    Stage { id: 2, fixed_fee: 300.25, hourly_rate: 52.50 },
+  ],
 }
 
-type Model {
-  grants: List<Grant> = [],
-  entries: List<Entry> = [],
-  reductions: List<Reduction> = [],
-  paid: Int = 0,
+data NewStage is Json { name: Text = "Stage", fixed_fee: Money, hourly_rate: Money }
+
+fn add_scheme(scheme: Scheme) {
+  stages = scheme.stages.map(stage => NewStage {
+    fixed_fee: stage.fixed_fee,
+    hourly_rate: stage.hourly_rate,
+  })
+
+  body = json.object().text("name", "Scheme {scheme.id}").put("threshold", scheme.threshold)
+  expect json.decode<Scheme>(admin().post("/schemes", body.put("stages", stages).finish()).body)
+    == scheme
 }
 
-fn Grant.has(self, entry: Entry) -> Bool {
-  (@stage, @is_time) == (entry.stage, entry.is_time) and @from <= entry.day <= @to
+type Run { case: TestCase, model: Model, assessor: TestClient, rng: random.Rng }
+
+// ## Drawing values
+
+// Some hundreds, which may be out by a penny or by more.
+fn Run.amount(edit self, most_hundreds: Int) -> Money {
+  pence = [0, 0, 0, 1, -1, @rng.below(10_000)][@rng.below(6)]
+  Money.units(10_000 * (1 + @rng.below(most_hundreds)) + pence)
 }
 
-fn Model.worth(self, entry: Entry) -> Int {
-  cuts = @reductions.filter(cut => cut.entry_id == entry.id)
-  entry.value - cuts.sum(cut => cut.amount) + cuts.sum(cut => cut.restored else 0)
+// An amount that's often at a limit, or a penny to either side.
+fn Run.amount_near(edit self, limit: Money, most_hundreds: Int) -> Money {
+  if limit <= 0.01 or @rng.below(2) == 0 { return @amount(most_hundreds) }
+  limit + Money.units(@rng.below(3) - 1)
 }
 
-fn Model.used(self, grant: Grant, entries: [Entry]) -> Int {
-  entries.filter(entry => grant.has(entry)).sum(entry => @worth(entry))
+fn Run.stage(edit self) -> Stage { @model.scheme.stages[@rng.below(@model.scheme.stages.size)] }
+
+fn Run.kind(edit self) -> Text {
+  if @rng.below(3) > 0 { "time" } else { "expense" }
 }
 
-fn Model.earned(self, entries: [Entry]) -> Int {
-  var time = [0, 0], expenses = 0
-  for grant in @grants {
-    allowed = min(@used(grant, entries), grant.amount)
-    if grant.is_time { time[grant.stage] += allowed } else { expenses += allowed }
-  }
+fn date(day: Int) -> Text { "2027-02-{day.zero_pad(2)}" }
 
-  if time.sum() > threshold { return time.sum() + expenses }
-  expenses + [0, 1].sum(stage => if time[stage] > 0 { fixed_fees[stage] } else { 0 })
-}
-
-fn Model.clashes(self, grant: Grant) -> Bool {
-  for day in grant.from..=grant.to {
-    entry = Entry { id: 0, stage: grant.stage, is_time: grant.is_time, day, value: 0 }
-    if @grants.any(other => other.id != grant.id and other.has(entry)) { return true }
-  }
-
-  false
+fn Run.new_grant(edit self) -> Grant {
+  first = 1 + @rng.below(3)
+  (from, to) = (date(first), date(first + @rng.below(4)))
+  Grant { id: 0, stage_id: @stage().id, kind: @kind(), from, to, amount: @amount(25) }
 }
 
 // ## Steps
 
-type Run { case: TestCase, assessor: TestClient, rng: random.Rng, model: Model = Model {} }
-
-fn date(day: Int) -> Text { "2027-02-{day.zero_pad(2)}" }
-
-fn Run.stage_id(self, stage: Int) -> Int {
-  if stage == 0 { @case.advice } else { @case.court }
-}
-
-// Round figures often land exactly on a limit.
-fn Run.hundreds(edit self, most: Int) -> Int { 100 * (1 + @rng.below(most)) }
-
-fn Run.new_grant(edit self) -> Grant {
-  (stage, is_time, from) = (@rng.below(2), @rng.below(3) > 0, 1 + @rng.below(3))
-  Grant { id: 0, stage, is_time, from, to: from + @rng.below(4), amount: @hundreds(25) }
-}
+fn expect_status(reply: Reply, status: Int) { expect reply.status() == status }
 
 fn Run.approve(edit self) {
   grant = @new_grant()
-  kind = if grant.is_time { "time" } else { "expense" }
-  reply = @case.approve(
-    @stage_id(grant.stage),
-    kind,
-    Money(grant.amount),
-    date(grant.from),
-    date(grant.to),
-  )
+  reply = @case.approve(grant.stage_id, grant.kind, grant.amount, grant.from, grant.to)
   if @model.clashes(grant) { return expect_status(reply, 409) }
   @model.grants.push(Grant { ..grant, id: reply.int_at("id") })
+  @model.recalculate("approval_changed")
 }
 
 fn Run.amend(edit self) {
@@ -102,110 +82,124 @@ fn Run.amend(edit self) {
   at = @rng.below(@model.grants.size)
   path = "{@case.path}/approvals/{@model.grants[at].id}"
   if @rng.below(4) == 0 {
+    expect_status(admin().delete(path), 204)
     _ = @model.grants.remove(at)
-    return expect_status(admin().delete(path), 204)
+  } else {
+    Grant { from, to, amount, .. } = @new_grant()
+    grant = Grant { ..@model.grants[at], from, to, amount }
+    body = json.object().text("starts_on", from).text("ends_on", to).put("amount", amount)
+    reply = admin().patch(path, body.finish())
+    if @model.clashes(grant) { return expect_status(reply, 409) }
+    expect_status(reply, 200)
+    @model.grants[at] = grant
   }
 
-  Grant { from, to, amount, .. } = @new_grant()
-  grant = Grant { ..@model.grants[at], from, to, amount }
-  body = json.object().text("starts_on", date(from)).text("ends_on", date(to)).int("amount", amount)
-  reply = admin().patch(path, body.finish())
-  if @model.clashes(grant) { return expect_status(reply, 409) }
-  @model.grants[at] = grant
+  @model.recalculate("approval_changed")
 }
 
 fn Run.record(edit self) {
-  (stage, is_time, day) = (@rng.below(2), @rng.below(3) > 0, 2 + @rng.below(4))
-  value = @hundreds(12)
-  reply = if is_time {
-    @case.work(@stage_id(stage), value, date(day))
+  (stage, kind, worked_on) = (@stage(), @kind(), date(2 + @rng.below(4)))
+  minutes = 100 * (1 + @rng.below(12)) + @rng.below(2) * @rng.below(60)
+  value = if kind == "time" { stage.value_of(minutes) } else { @amount(12) }
+  reply = if kind == "time" {
+    @case.work(stage.id, minutes, worked_on)
   } else {
-    @case.spend(@stage_id(stage), Money(value), date(day))
+    @case.spend(stage.id, value, worked_on)
   }
 
-  @model.entries.push(Entry { id: reply.int_at("id"), stage, is_time, day, value })
+  @model.entries.push(Entry { id: reply.int_at("id"), stage_id: stage.id, kind, worked_on, value })
 }
 
 fn Run.pay(edit self) {
-  amount = @hundreds(5)
-  expect_status(@case.pay("R{@model.paid}", Money(amount)), 201)
-  @model.paid += amount
+  amount = @amount(5)
+  reply = @case.pay("R{@model.payments.last()?.id else 0}", amount)
+  @model.payments.push(Payment { id: reply.int_at("id"), amount })
 }
 
 fn Run.submit(edit self) {
-  _ = @case.submit()
-  for edit entry in @model.entries {
-    if @model.grants.any(grant => grant.has(entry)) { entry.is_billed = true }
-  }
+  expect_status(@case.submit(), if @model.submit() { 201 } else { 409 })
 }
 
+// A cut often takes the whole line, or just what the case is over its threshold by.
 fn Run.cut(edit self) {
   if @model.entries.is_empty() { return }
   entry = @model.entries[@rng.below(@model.entries.size)]
-  amount = @hundreds(6)
-  reply = @case.cut(@assessor, entry.id, Money(amount))
-  if not entry.is_billed { return expect_status(reply, 404) }
+  excess = @model.estimate(@model.billed()).allowed_time - @model.scheme.threshold
+  amount = @amount_near(if excess > 0 { excess } else { @model.worth(entry) }, 6)
+  reply = @case.cut(@assessor, entry.id, amount)
+  if entry.claim_number is none { return expect_status(reply, 404) }
   if amount > @model.worth(entry) { return expect_status(reply, 409) }
-  @model.reductions.push(Reduction { id: reply.int_at("id"), entry_id: entry.id, amount })
+  @model.reductions.push(Reduction { id: reply.int_at("id"), line_id: entry.id, amount })
+  @model.recalculate("line_cut")
 }
 
 fn Run.appeal_or_decide(edit self) {
   if @model.reductions.is_empty() { return }
-  (at, restored) = (@rng.below(@model.reductions.size), 100 * @rng.below(5))
-  edit cut = @model.reductions[at]
-  if not cut.is_appealed {
-    cut.is_appealed = true
+  at = @rng.below(@model.reductions.size)
+  cut = @model.reductions[at]
+  if cut.appeal == "not_made" {
+    @model.reductions[at].appeal = "open"
     return expect_status(@case.appeal(cut.id), 200)
   }
 
-  reply = @case.decide(@assessor, cut.id, Money(restored))
-  if cut.restored is not none or restored > cut.amount { return expect_status(reply, 409) }
-  cut.restored = restored
+  restored = if @rng.below(5) == 0 { 0 } else { @amount_near(cut.amount, 4) }
+  reply = @case.decide(@assessor, cut.id, restored)
+  if cut.appeal == "decided" or restored > cut.amount { return expect_status(reply, 409) }
+  expect_status(reply, 200)
+  @model.reductions[at] = Reduction { ..cut, appeal: "decided", restored }
+  @model.recalculate("appeal_decided")
 }
 
 // ## Comparing
 
-fn expect_status(reply: Reply, status: Int) { expect reply.status() == status }
-
-fn Run.column(self, path: Str, field: Str) -> List<Money> {
-  reply = @case.worker.get(path)
-  List.filled_by(reply.int_at("items.size"), i => {
-    Money.read(reply.json_at("items.{i}.{field}")) else panic("{field} is a number")
-  })
+fn Run.list<T: Json + Owned>(self, path: Str) -> List<T> {
+  json.decode<List<T>>(@case.worker.get(path).json_at("items"))
 }
 
+data Usage is Json { used: Money, remaining: Money }
+data Unbilled is Json { unapproved: Money, interim_waiting: Money }
+data OpenAppeal is Json { cut_id: Int, amount: Money }
+
 fn Run.compare(self) {
-  model = @model
-  (billed, unbilled) = (
-    model.entries.filter(entry => entry.is_billed),
-    model.entries.filter(entry => not entry.is_billed),
-  )
-  estimate = @case.worker.get("{@case.path}/estimate")
-  expect estimate.json_at("total") == "{model.earned(model.entries)}.00"
+  (model, path) = (@model, @case.path)
+  expect @list<Claim>("{path}/claims") == model.claims.reversed()
+  expect json.decode<Claim>(@case.worker.get("{path}/estimate").body)
+    == model.estimate(model.entries)
+  expect @list<Entry>("{path}/lines") == model.entries
+  expect @list<Payment>("{path}/interim-payments") == model.payments
+  expect @list<Reduction>("{path}/cuts") == model.reductions
 
-  // However the case got here, the office ends up with just what its billed work earns.
-  dues = @column("{@case.path}/claims", "due").sum()
-  waiting = @column("/reports/unbilled-work", "interim_waiting").sum()
-  expect dues + Money(model.paid) - waiting == Money(model.earned(billed))
+  usages = model.grants.map(grant => {
+    used = model.used(grant, model.entries)
+    Usage { used, remaining: grant.amount - used }
+  })
 
-  unapproved = unbilled.filter(entry => not model.grants.any(grant => grant.has(entry)))
-  expect @column("/reports/unbilled-work", "unapproved").sum()
-    == Money(unapproved.sum(entry => entry.value))
+  expect @list<Usage>("{path}/approvals") == usages
+  expect @list<Usage>("/reports/approvals-nearly-used?ends_from=2027-01-01")
+    == usages.filter(usage => usage.used >= usage.remaining * 4)
 
-  used = model.grants.map(grant => (model.used(grant, model.entries), grant.amount))
-  nearly = used.filter(((spent, amount)) => 5 * spent >= 4 * amount).map(each => Money(each.0))
-  expect @column("/reports/approvals-nearly-used?ends_from=2027-01-01", "used") == nearly
+  unbilled = @list<Unbilled>("/reports/unbilled-work")
+  expect unbilled.sum(row => row.interim_waiting) == model.waiting()
+  expect unbilled.sum(row => row.unapproved)
+    == model.unbilled().filter(entry => not model.is_approved(entry)).sum(entry => entry.value)
 
-  open = model.reductions.filter(cut => cut.is_appealed and cut.restored is none)
-  expect @column("/reports/open-appeals", "amount").sum() == Money(open.sum(cut => cut.amount))
+  open = model.reductions.filter(cut => cut.appeal == "open")
+  expect @list<OpenAppeal>("/reports/open-appeals").sorted_by(row => row.cut_id)
+    == open.map(cut => OpenAppeal { cut_id: cut.id, amount: cut.amount })
 }
 
 test "the server agrees with a plain model" {
   set_time_limit(5m)
   seed = each(0..8)
   with_server(() => {
+    scheme = housing
+    add_scheme(scheme)
+    worker = new_user("ann", "caseworker")
+    id = worker.post("/cases", case_json("H/1", scheme.id)).int_at("id")
+    (advice, court) = (scheme.stages[0].id, scheme.stages[1].id)
     var run = Run {
-      case: new_case("ann"),
+      case: TestCase { id, path: "/cases/{id}", worker, advice, court },
+      model: Model { scheme },
       assessor: new_user("asa", "assessor"),
       rng: random.new(u64(seed)),
     }
