@@ -1,5 +1,5 @@
-// Runs random histories of one case on the real server and on the model in model.tests, and
-// compares them after each step.
+// Runs random histories of three cases at once, on the real server and on the model in model.tests,
+// and compares them after each step.
 import json { Json }
 import keys
 import random
@@ -22,6 +22,17 @@ const housing = Scheme {
   ],
 }
 
+// Its threshold is as low as it may be, and one of its stages has no fixed fee.
+const family = Scheme {
+  id: 2,
+  threshold: 650.75,
+  stages: [
+    Stage { id: 3, fixed_fee: 450.75, hourly_rate: 71.33 },
+    Stage { id: 4, fixed_fee: 0, hourly_rate: 48.24 },
+    Stage { id: 5, fixed_fee: 200, hourly_rate: 30 },
+  ],
+}
+
 data NewStage is Json { name: Text = "Stage", fixed_fee: Money, hourly_rate: Money }
 
 fn add_scheme(scheme: Scheme) {
@@ -35,7 +46,15 @@ fn add_scheme(scheme: Scheme) {
     == scheme
 }
 
+// One case's history.
 type Run { case: TestCase, model: Model, assessor: TestClient, rng: random.Rng }
+
+fn Run.new(scheme: Scheme, worker: TestClient, assessor: TestClient, seed: Int) -> Run {
+  id = worker.post("/cases", case_json("Case {seed}", scheme.id)).int_at("id")
+  (advice, court) = (scheme.stages[0].id, scheme.stages[1].id)
+  case = TestCase { id, path: "/cases/{id}", worker, advice, court }
+  Run { case, model: Model { scheme }, assessor, rng: random.new(u64(seed)) }
+}
 
 // ## Drawing values
 
@@ -62,7 +81,7 @@ fn date(day: Int) -> Text { "2027-02-{day.zero_pad(2)}" }
 fn Run.new_grant(edit self) -> Grant {
   first = 1 + @rng.below(3)
   (from, to) = (date(first), date(first + @rng.below(4)))
-  Grant { id: 0, stage_id: @stage().id, kind: @kind(), from, to, amount: @amount(25) }
+  Grant { id: 0, stage_id: @stage().id, kind: @kind(), from, to, amount: @amount(40) }
 }
 
 // ## Steps
@@ -85,7 +104,8 @@ fn Run.amend(edit self) {
     expect_status(admin().delete(path), 204)
     _ = @model.grants.remove(at)
   } else {
-    Grant { from, to, amount, .. } = @new_grant()
+    Grant { from, to, .. } = @new_grant()
+    amount = @amount_near(@model.used(@model.grants[at], @model.billed()), 40)
     grant = Grant { ..@model.grants[at], from, to, amount }
     body = json.object().text("starts_on", from).text("ends_on", to).put("amount", amount)
     reply = admin().patch(path, body.finish())
@@ -97,8 +117,20 @@ fn Run.amend(edit self) {
   @model.recalculate("approval_changed")
 }
 
+// Most work is on the first or last day of an approval.
+fn Run.new_scope(edit self) -> (Stage, Text, Text) {
+  if @model.grants.is_empty() or @rng.below(3) == 0 {
+    return (@stage(), @kind(), date(1 + @rng.below(6)))
+  }
+
+  grant = @model.grants[@rng.below(@model.grants.size)]
+  stage =
+    @model.scheme.stages.first_where(each => each.id == grant.stage_id) else panic("it has one")
+  (stage, grant.kind, if @rng.below(2) == 0 { grant.from } else { grant.to })
+}
+
 fn Run.record(edit self) {
-  (stage, kind, worked_on) = (@stage(), @kind(), date(2 + @rng.below(4)))
+  (stage, kind, worked_on) = @new_scope()
   minutes = 100 * (1 + @rng.below(12)) + @rng.below(2) * @rng.below(60)
   value = if kind == "time" { stage.value_of(minutes) } else { @amount(12) }
   reply = if kind == "time" {
@@ -110,10 +142,28 @@ fn Run.record(edit self) {
   @model.entries.push(Entry { id: reply.int_at("id"), stage_id: stage.id, kind, worked_on, value })
 }
 
+fn Run.delete_line(edit self) {
+  if @model.entries.is_empty() { return }
+  at = @rng.below(@model.entries.size)
+  reply = @case.worker.delete("{@case.path}/lines/{@model.entries[at].id}")
+  if @model.entries[at].claim_number is not none { return expect_status(reply, 409) }
+  expect_status(reply, 204)
+  _ = @model.entries.remove(at)
+}
+
 fn Run.pay(edit self) {
   amount = @amount(5)
-  reply = @case.pay("R{@model.payments.last()?.id else 0}", amount)
+  reply = @case.pay("R{@model.payments.size}", amount)
   @model.payments.push(Payment { id: reply.int_at("id"), amount })
+}
+
+// The last payment is the likeliest to be still waiting. Deleting it frees its reference.
+fn Run.delete_payment(edit self) {
+  payment = @model.payments.last() else return
+  reply = admin().delete("{@case.path}/interim-payments/{payment.id}")
+  if payment.deducted_in is not none { return expect_status(reply, 409) }
+  expect_status(reply, 204)
+  _ = @model.payments.pop()
 }
 
 fn Run.submit(edit self) {
@@ -122,10 +172,12 @@ fn Run.submit(edit self) {
 
 // A cut often takes the whole line, or just what the case is over its threshold by.
 fn Run.cut(edit self) {
-  if @model.entries.is_empty() { return }
-  entry = @model.entries[@rng.below(@model.entries.size)]
+  entries = if @rng.below(4) == 0 { copy @model.entries } else { @model.billed() }
+  if entries.is_empty() { return }
+  entry = entries[@rng.below(entries.size)]
   excess = @model.estimate(@model.billed()).allowed_time - @model.scheme.threshold
-  amount = @amount_near(if excess > 0 { excess } else { @model.worth(entry) }, 6)
+  amount =
+    @amount_near(if 0 < excess < @model.worth(entry) { excess } else { @model.worth(entry) }, 6)
   reply = @case.cut(@assessor, entry.id, amount)
   if entry.claim_number is none { return expect_status(reply, 404) }
   if amount > @model.worth(entry) { return expect_status(reply, 409) }
@@ -135,7 +187,9 @@ fn Run.cut(edit self) {
 
 fn Run.appeal_or_decide(edit self) {
   if @model.reductions.is_empty() { return }
-  at = @rng.below(@model.reductions.size)
+  any_cut = @rng.below(@model.reductions.size)
+  undecided = @model.reductions.find_where(each => each.appeal != "decided") else any_cut
+  at = if @rng.below(2) == 0 { undecided } else { any_cut }
   cut = @model.reductions[at]
   if cut.appeal == "not_made" {
     @model.reductions[at].appeal = "open"
@@ -150,73 +204,146 @@ fn Run.appeal_or_decide(edit self) {
   @model.recalculate("appeal_decided")
 }
 
-// ## Comparing
-
-fn Run.list<T: Json + Owned>(self, path: Str) -> List<T> {
-  json.decode<List<T>>(@case.worker.get(path).json_at("items"))
+fn Run.step(edit self) {
+  match @rng.below(27) {
+    0 => @approve()
+    1..=2 => @amend()
+    3..=4 => @pay()
+    5 => @delete_payment()
+    6..=11 => @record()
+    12 => @delete_line()
+    13..=15 => @submit()
+    16..=19 => @cut()
+    else => @appeal_or_decide()
+  }
 }
 
-data Usage is Json { used: Money, remaining: Money }
-data Unbilled is Json { unapproved: Money, interim_waiting: Money }
-data OpenAppeal is Json { cut_id: Int, amount: Money }
+// Nothing of another case's can be changed through this one's path.
+fn Run.reach_for(self, other: Model) {
+  path = @case.path
+  for grant in other.grants {
+    expect_status(admin().patch("{path}/approvals/{grant.id}", `{"amount":1}`), 404)
+    expect_status(admin().delete("{path}/approvals/{grant.id}"), 404)
+  }
+
+  for entry in other.entries {
+    expect_status(@case.cut(@assessor, entry.id, 0.01), 404)
+    expect_status(admin().delete("{path}/lines/{entry.id}"), 404)
+  }
+
+  for payment in other.payments {
+    expect_status(admin().delete("{path}/interim-payments/{payment.id}"), 404)
+  }
+
+  for cut in other.reductions {
+    expect_status(@case.appeal(cut.id), 404)
+    expect_status(@case.decide(@assessor, cut.id, 0), 404)
+  }
+}
+
+// ## Comparing
+
+fn list<T: Json + Owned>(path: Str) -> List<T> {
+  json.decode<List<T>>(admin().get(path).json_at("items"))
+}
+
+data Usage is Json { id: Int, used: Money, remaining: Money }
+
+fn usages(model: Model) -> List<Usage> {
+  model.grants.map(grant => {
+    used = model.used(grant, model.entries)
+    Usage { id: grant.id, used, remaining: grant.amount - used }
+  })
+}
 
 fn Run.compare(self) {
   (model, path) = (@model, @case.path)
-  expect @list<Claim>("{path}/claims") == model.claims.reversed()
-  expect json.decode<Claim>(@case.worker.get("{path}/estimate").body)
-    == model.estimate(model.entries)
-  expect @list<Entry>("{path}/lines") == model.entries
-  expect @list<Payment>("{path}/interim-payments") == model.payments
-  expect @list<Reduction>("{path}/cuts") == model.reductions
+  expect list<Claim>("{path}/claims") == model.claims.reversed()
+  expect json.decode<Claim>(admin().get("{path}/estimate").body) == model.estimate(model.entries)
+  expect list<Entry>("{path}/lines") == model.entries
+  expect list<Payment>("{path}/interim-payments") == model.payments
+  expect list<Reduction>("{path}/cuts") == model.reductions
+  expect list<Usage>("{path}/approvals") == usages(model)
+}
 
-  usages = model.grants.map(grant => {
-    used = model.used(grant, model.entries)
-    Usage { used, remaining: grant.amount - used }
-  })
+data Unbilled is Json {
+  case_id: Int,
+  lines: Int,
+  oldest: Text?,
+  time: Money,
+  expenses: Money,
+  unapproved: Money,
+  interim_waiting: Money,
+}
 
-  expect @list<Usage>("{path}/approvals") == usages
-  expect @list<Usage>("/reports/approvals-nearly-used?ends_from=2027-01-01")
-    == usages.filter(usage => usage.used >= usage.remaining * 4)
+fn Run.unbilled(self) -> Unbilled {
+  entries = @model.unbilled()
+  Unbilled {
+    case_id: @case.id,
+    lines: entries.size,
+    oldest: entries.map(entry => entry.worked_on).min(),
+    time: entries.filter(entry => entry.kind == "time").sum(entry => entry.value),
+    expenses: entries.filter(entry => entry.kind == "expense").sum(entry => entry.value),
+    unapproved: entries.filter(entry => not @model.is_approved(entry)).sum(entry => entry.value),
+    interim_waiting: @model.waiting(),
+  }
+}
 
-  unbilled = @list<Unbilled>("/reports/unbilled-work")
-  expect unbilled.sum(row => row.interim_waiting) == model.waiting()
-  expect unbilled.sum(row => row.unapproved)
-    == model.unbilled().filter(entry => not model.is_approved(entry)).sum(entry => entry.value)
+data NearlyUsed is Json { approval_id: Int, case_id: Int, used: Money, remaining: Money }
 
-  open = model.reductions.filter(cut => cut.appeal == "open")
-  expect @list<OpenAppeal>("/reports/open-appeals").sorted_by(row => row.cut_id)
-    == open.map(cut => OpenAppeal { cut_id: cut.id, amount: cut.amount })
+// At least four fifths used.
+fn Run.nearly_used(self) -> List<NearlyUsed> {
+  usages(@model)
+    .filter(usage => usage.used >= usage.remaining * 4)
+    .map((Usage { id, used, remaining }) => NearlyUsed {
+      approval_id: id,
+      case_id: @case.id,
+      used,
+      remaining,
+    })
+}
+
+data OpenAppeal is Json { cut_id: Int, case_id: Int, amount: Money }
+
+fn Run.open_appeals(self) -> List<OpenAppeal> {
+  @model.reductions
+    .filter(cut => cut.appeal == "open")
+    .map(cut => OpenAppeal { cut_id: cut.id, case_id: @case.id, amount: cut.amount })
+}
+
+fn compare_reports(runs: [Run]) {
+  expect list<Unbilled>("/reports/unbilled-work")
+    == runs.map(run => run.unbilled()).filter(row => row.lines > 0 or row.interim_waiting > 0)
+  expect list<NearlyUsed>("/reports/approvals-nearly-used?ends_from=2027-01-01")
+    == runs.flat_map(run => run.nearly_used()).sorted_by(row => row.approval_id)
+  expect list<OpenAppeal>("/reports/open-appeals").sorted_by(row => row.cut_id)
+    == runs.flat_map(run => run.open_appeals()).sorted_by(row => row.cut_id)
 }
 
 test "the server agrees with a plain model" {
-  set_time_limit(5m)
+  set_time_limit(10m)
   seed = each(0..8)
   with_server(() => {
-    scheme = housing
-    add_scheme(scheme)
-    worker = new_user("ann", "caseworker")
-    id = worker.post("/cases", case_json("H/1", scheme.id)).int_at("id")
-    (advice, court) = (scheme.stages[0].id, scheme.stages[1].id)
-    var run = Run {
-      case: TestCase { id, path: "/cases/{id}", worker, advice, court },
-      model: Model { scheme },
-      assessor: new_user("asa", "assessor"),
-      rng: random.new(u64(seed)),
-    }
+    for scheme in [housing, family] { add_scheme(scheme) }
+    (worker, assessor) = (new_user("ann", "caseworker"), new_user("asa", "assessor"))
+    schemes = [housing, family, housing]
+    var runs = List.filled_by(3, i => Run(schemes[i], worker, assessor, 3 * seed + i))
 
-    for _ in 0..5 { run.approve() }
-    for _ in 0..60 {
-      match run.rng.below(16) {
-        0 => run.approve()
-        1 => run.amend()
-        2 => run.pay()
-        3..=6 => run.record()
-        7..=8 => run.submit()
-        9..=11 => run.cut()
-        else => run.appeal_or_decide()
+    for turn in 0..110 {
+      for i in 0..runs.size {
+        if turn < 6 { runs[i].approve() } else { runs[i].step() }
+        runs[i].compare()
       }
 
-      run.compare()
+      compare_reports(runs)
     }
+
+    for i, run in runs { run.reach_for(runs[(i + 1) % runs.size].model) }
+    for run in runs { run.compare() }
+
+    // The history went far enough to be worth comparing.
+    made = runs.flat_map(run => run.model.claims)
+    expect Set.of(made.map(each => each.basis)).size == 2
+    expect Set.of(made.map(each => each.reason)).size == 4
   })
 }
