@@ -4,6 +4,7 @@ import error
 import json { Json }
 import sql { Row }
 import time { Date }
+import unicode
 import server/db { Tx }
 import server/http { Created }
 import server/row
@@ -41,12 +42,19 @@ fn record_payment(manager: Manager, edit tx: Tx, case_id: Int, new: NewPayment) 
     fail error.conflict("the case has too many interim payments", code: "over_quota")
   }
 
-  added = tx.execute_one<View>("""
+  // An earlier release trimmed and capitalized only ASCII, so look for its spelling too.
+  reference = unicode.nfc(unicode.upper(unicode.trim(new.reference)))
+  spellings: List<Text> = [reference, new.reference.trim().upper_ascii()]
+  payments = access.payments(locked.file)
+  if tx.one<Int>("select id from {payments} where reference = any({spellings}) limit 1")
+      is not none {
+    fail error.conflict("that payment is recorded", code: "reference_taken")
+  }
+
+  Created(row.required(tx.execute_one<View>("""
     insert into {access.locked_payments(locked)} (case_id, reference, paid_on, amount)
-    values ({case_id}, {new.reference.trim().upper_ascii()}, {new.paid_on}, {new.amount})
-    on conflict (case_id, reference) do nothing returning *
-    """)
-  Created(added else fail error.conflict("that payment is recorded", code: "reference_taken"))
+    values ({case_id}, {reference}, {new.paid_on}, {new.amount}) returning *
+    """)))
 }
 
 data Listed is Json { items: List<View> }

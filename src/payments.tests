@@ -1,6 +1,8 @@
 import keys
 import tasks
+import server/db
 import server/scenarios
+import server/test_db
 import ./scenes { admin, new_case, with_server }
 
 with scenarios
@@ -25,5 +27,32 @@ test "a payment is only recorded once, though one remittance may pay several cas
     expect tasks.map_index(2, _ => case.pay("R1", 150).status()).sorted() == [201, 409]
     expect case.pay(" r1 ", 150).text_at("code") == "reference_taken"
     expect new_case("bo").pay("R1", 150).status() == 201
+  })
+}
+
+// A reference that's pasted from a remittance may end in a no-break space.
+test "a payment isn't recorded again with other spaces or capitals in any alphabet" {
+  with_server(() => {
+    case = new_case("ann")
+    expect case.pay("réf 1\u{a0}", 150).text_at("reference") == "RÉF 1"
+    for again in ["RÉF 1", "réf 1", "\u{a0}RÉF 1", "re\u{301}f 1"] {
+      expect case.pay(again, 150).text_at("code") == "reference_taken"
+    }
+
+    expect case.pay("réf 2", 150).status() == 201
+    expect case.pay("\u{a0}", 150).status() == 400
+  })
+}
+
+test "a payment that an earlier release recorded isn't recorded again" {
+  with_server(() => {
+    case = new_case("ann")
+    with db.Pool = db.new_pool(), db.Db = test_db.of_scene() {
+      _ = db.execute(
+        db.unchecked("insert into interim_payment values (9, 1, 'RéF 1', '2027-02-20', 150)")
+      )
+    }
+
+    expect case.pay("réf 1", 150).text_at("code") == "reference_taken"
   })
 }
