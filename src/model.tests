@@ -71,12 +71,16 @@ pub fn Model.is_approved(self, entry: Entry) -> Bool { @grants.any(grant => gran
 // If two approvals share a day, then one of them has the other's first day.
 pub fn Model.clashes(self, grant: Grant) -> Bool {
   @grants.any(other => {
-    is_rival = other.id != grant.id and other.stage_id == grant.stage_id and other.kind == grant.kind
+    is_rival =
+      other.id != grant.id and other.stage_id == grant.stage_id and other.kind == grant.kind
     is_rival and (other.from <= grant.from <= other.to or grant.from <= other.from <= grant.to)
   })
 }
 
-pub fn Model.billed(self) -> List<Entry> { @entries.filter(entry => entry.claim_number is not none) }
+pub fn Model.billed(self) -> List<Entry> {
+  @entries.filter(entry => entry.claim_number is not none)
+}
+
 pub fn Model.unbilled(self) -> List<Entry> { @entries.filter(entry => entry.claim_number is none) }
 
 pub fn Model.waiting(self) -> Money {
