@@ -10,6 +10,9 @@
   squeeze time out and drop the case below the threshold, so that winning an appeal lost money.
 - **May a threshold be lower than the fixed fees?** Such a scheme is refused, since passing its
   threshold could pay the office less, and a cut could then pay it more.
+- **May an assessor count the gaps in ids?** Lines and cases are numbered in order across the office.
+  So an assessor can tell how many earlier ones are hidden or deleted, though not what they hold or
+  which case a line is on. Hiding that would take random ids, which would change the API.
 - **What are the funder's figures?** SPEC.md gives none, so a manager enters them as a fee scheme.
 
 ## Rules that must always hold
@@ -20,6 +23,7 @@
 5. Every interim payment is deducted exactly once, and no work is paid for twice.
 6. A cut never raises what a case earns, and winning an appeal never lowers it.
 7. Only an assessor cuts a line or decides an appeal, and an assessor sees no unbilled work.
+8. A case's latest claim is the price of its billed work, under its approvals and cuts as they are now.
 
 ## Other rules
 - A line's value is its minutes at its stage's rate, rounded to the nearest penny, with halves up.

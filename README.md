@@ -87,16 +87,38 @@ to make a write safe to retry.
   approval covers changes neither how a case is paid nor how much.
 - If a case's approvals don't overlap, no more is allowed than was recorded and left uncut.
 - A case is hourly exactly when its allowed time is over the threshold, and no stage gets both fees.
+  On fixed fees, a stage gets its own fee if it has allowed time. With no approved work, it gets nothing.
 - If the threshold is at least the sum of the fixed fees, a cut never raises what a case earns, and
   restoring one never lowers it.
 - An appeal restores no more than its cut took, and a cut is appealed and decided only once.
 - A claim deducts each waiting interim payment, and none that was deducted before. If the books
   balanced before it, what's been due and paid comes to exactly its total afterward.
 
-**Checked by the database at every commit:** approvals don't overlap, a threshold covers its fixed
-fees, no stage has both fees, no appeal restores more than its cut, and a line agrees with its cuts.
-Each claim adds up, follows on from the last and leaves no payment waiting.
+**Proved,** of the routes. These are about which functions are called, and not what their SQL does:
+- A handler that changes an approval, cuts a line or decides an appeal then recalculates that case,
+  and submitting makes a claim before it marks lines as billed. The compiler lets no other handler
+  ask src/access.stet to write approvals or billed lines.
+- Recalculating a claimed case prices the billed lines that it loads, and makes a claim at that price
+  unless the latest one has it already.
+- On any route, a cut or a decision is only worked out for a caller who has the assessor's role.
 
-**Only tested:** that the routes load the right rows for those calculations, save their answers and
-recalculate after each change; who may do what; the reports; and retries, crashes and races. The
-tests include random histories against a plain model, and two copies of the built program racing.
+**Checked by the database at every commit,** whichever route or program wrote the rows:
+- A case's latest claim allows just the billed work that its approvals cover, less cuts and up to
+  their amounts. The database works that out again by itself.
+- A new claim is hourly exactly when it's over the threshold. It lists its scheme's stages, each with
+  just the fee that this gives it.
+- Each claim adds up, follows on from the last and leaves no payment waiting. Claims, decisions and a
+  scheme's figures never change.
+- Approvals don't overlap, and a threshold covers its fixed fees.
+- A line is only cut once it's billed, and agrees with its cuts. A cut and a decision name an assessor.
+  Only a decision on its open appeal undoes a cut, and restores no more than it took.
+
+The first two of those are triggers, which didn't check the rows that were saved before they were added.
+
+**Only tested:**
+- That valid requests are accepted and saved as they were sent, which lines a claim bills, and the
+  reports. Random histories of three cases are compared with a plain model, claim by claim.
+- That an assessor sees no unbilled work. Scenes run with and without it, and each reply to the
+  assessor has to be the same. That leaves out timing, and the gaps in later ids (see NOTES.md).
+- Signing in, the rest of who may do what, and that a payment's reference is only accepted once.
+- Retries, crashes and races, including two copies of the built program racing.
