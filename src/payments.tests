@@ -54,5 +54,15 @@ test "a payment that an earlier release recorded isn't recorded again" {
     }
 
     expect case.pay("réf 1", 150).text_at("code") == "reference_taken"
+    expect case.pay("RÉF 1", 150).status() == 409
+  })
+}
+
+test "a payment isn't recorded again under a reference that looks the same" {
+  with_server(() => {
+    case = new_case("ann")
+    expect case.pay("LAA 12-3", 150).status() == 201
+    again = each("LAA\u{a0}12-3", "LAA  12-3", "LAA 12-3\u{200b}", "LAA 12\u{2011}3")
+    expect case.pay(again, 150).status() == 409
   })
 }
