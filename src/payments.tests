@@ -1,5 +1,7 @@
 import keys
+import random
 import tasks
+import unicode
 import server/db
 import server/scenarios
 import server/test_db
@@ -44,15 +46,20 @@ test "a payment isn't recorded again with other spaces or capitals in any alphab
   })
 }
 
+// Adds a payment to the first case, without going through the server.
+fn store_payment(reference: Str, amount: Int) {
+  with db.Pool = db.new_pool(), db.Db = test_db.of_scene() {
+    _ = db.execute(db.unchecked("""
+      insert into interim_payment (case_id, reference, paid_on, amount)
+      values (1, {reference}, '2027-02-20', {amount})
+      """))
+  }
+}
+
 test "a payment that an earlier release recorded isn't recorded again" {
   with_server(() => {
     case = new_case("ann")
-    with db.Pool = db.new_pool(), db.Db = test_db.of_scene() {
-      _ = db.execute(
-        db.unchecked("insert into interim_payment values (9, 1, 'RéF 1', '2027-02-20', 150)")
-      )
-    }
-
+    store_payment("RéF 1", 150)
     expect case.pay("réf 1", 150).text_at("code") == "reference_taken"
     expect case.pay("RÉF 1", 150).status() == 409
   })
@@ -64,5 +71,82 @@ test "a payment isn't recorded again under a reference that looks the same" {
     expect case.pay("LAA 12-3", 150).status() == 201
     again = each("LAA\u{a0}12-3", "LAA  12-3", "LAA 12-3\u{200b}", "LAA 12\u{2011}3")
     expect case.pay(again, 150).status() == 409
+  })
+}
+
+// ## References that read the same
+
+fn pick(edit rng: random.Rng, choices: [Text]) -> Text { choices[rng.below(choices.size)] }
+
+// A character that has one of Unicode's properties. Each of its ranges is as likely as any other.
+fn char_with(edit rng: random.Rng, property: Str) -> Text {
+  ranges = unicode.property_ranges(property) else panic("Unicode has that property")
+  at = 2 * rng.below(ranges.size / 2)
+  code = ranges[at] + rng.below(ranges[at + 1] - ranges[at] + 1)
+  "{Char.of(u32(code)) else panic("it isn't a surrogate")}"
+}
+
+fn spaces(edit rng: random.Rng, least: Int) -> Text {
+  List.filled_by(least + rng.below(2), _ => char_with(edit rng, "White_Space")).join("")
+}
+
+// Each row has ways to write one letter, and no two rows have the same letter.
+const letters: List<List<Text>> = [
+  ["R", "r", "\u{ff32}"],
+  ["E", "e"],
+  ["É", "é", "e\u{301}", "E\u{301}"],
+  ["SS", "ß", "ẞ", "ss"],
+  ["I", "i", "ı"],
+  ["FI", "fi", "\u{fb01}"],
+  ["Σ", "σ", "ς"],
+  ["Ж", "ж"],
+  ["7", "\u{ff17}"],
+]
+
+// The reference "{number} {first}-{second}", as someone might type or paste it.
+fn written(edit rng: random.Rng, number: Int, first: Int, second: Int) -> Text {
+  parts: List<Text> = [
+    spaces(edit rng, 0),
+    "{number}",
+    spaces(edit rng, 1),
+    pick(edit rng, letters[first]),
+    if rng.below(4) == 0 { "\u{2212}" } else { char_with(edit rng, "Dash_Punctuation") },
+    pick(edit rng, letters[second]),
+    spaces(edit rng, 0),
+  ]
+
+  parts
+    .map(part => {
+      if rng.below(4) == 0 {
+        part + char_with(edit rng, "Default_Ignorable_Code_Point")
+      } else {
+        part
+      }
+    })
+    .join("")
+}
+
+test "a payment is deducted once however it's written, and no other is mistaken for it" {
+  set_time_limit(2m)
+  with_server(() => {
+    case = new_case("ann")
+    var rng = random.new(1)
+    for number in 0..100 {
+      (first, second) = (rng.below(letters.size), rng.below(letters.size))
+      reference = written(edit rng, number, first, second)
+
+      // A stored reference may have been written by any release, so in any way.
+      if number % 2 == 0 {
+        expect case.pay(reference, 1).status() == 201
+      } else {
+        store_payment(reference, 1)
+      }
+
+      expect case.pay(written(edit rng, number, first, second), 1).status() == 409
+      other = (second + 1 + rng.below(letters.size - 1)) % letters.size
+      expect case.pay(written(edit rng, number, first, other), 1).status() == 201
+    }
+
+    expect case.submit().json_at("interim_deducted") == "200.00"
   })
 }
