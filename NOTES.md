@@ -39,8 +39,9 @@
 - The service only makes a claim by itself when billed work's figures change, and that claim bills
   no new lines. Like any other, it deducts the interim payments that are waiting.
 - A claim can be submitted just to deduct an interim payment.
-- An interim payment's reference is trimmed and put in capitals, in any alphabet, and is unique
-  within its case.
+- An interim payment's reference is trimmed and put in capitals. It's refused if it reads the same
+  as another in its case, whatever its capitals, invisible characters and kinds of space or dash.
+  `R1`, `R 1` and `R-1` are different, and so are lookalike letters from different alphabets.
 - A line can be cut several times. Each cut can be appealed once, with no deadline, and stands until
   the decision. Any assessor may decide, including the one who made the cut.
 - Managers hand out every token, including assessors', so they're trusted not to use those.

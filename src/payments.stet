@@ -34,20 +34,31 @@ data View is Row {
 
 View is Json { writes_null = true }
 
+// References are typed, or pasted from a remittance, so they're compared by how they read. This is
+// never stored, so it also applies to those that were recorded before it last changed.
+fn reading_of(reference: Str) -> Text {
+  visible = unicode.split_where(reference, c => is_invisible(c)).join("")
+  letters = unicode.name_key(unicode.upper(unicode.nfkc(visible)))
+  unicode.words(unicode.split_where(letters, c => is_dash(c)).join("-")).join(" ")
+}
+
+fn is_invisible(c: Char) -> Bool {
+  unicode.is_default_ignorable(c) or (unicode.category(c) == :control and not c.is_space())
+}
+
+fn is_dash(c: Char) -> Bool { unicode.category(c) == :dash_punctuation or c == '\u{2212}' }
+
 // The funder's reference keeps one payment from being entered, and so deducted, twice.
 fn record_payment(manager: Manager, edit tx: Tx, case_id: Int, new: NewPayment) -> Created<View> {
   locked = access.lock_case(edit tx, http.caller_of_staff(manager), case_id)
-  count = row.required(tx.one<Int>("select count(*) from {access.payments(locked.file)}"))
-  if count >= max_payments {
+  recorded = tx.all<Text>("select reference from {access.payments(locked.file)}")
+  if recorded.size >= max_payments {
     fail error.conflict("the case has too many interim payments", code: "over_quota")
   }
 
-  // An earlier release trimmed and capitalized only ASCII, so look for its spelling too.
   reference = unicode.nfc(unicode.upper(unicode.trim(new.reference)))
-  spellings: List<Text> = [reference, new.reference.trim().upper_ascii()]
-  payments = access.payments(locked.file)
-  if tx.one<Int>("select id from {payments} where reference = any({spellings}) limit 1")
-      is not none {
+  key = reading_of(reference)
+  if recorded.any(other => reading_of(other) == key) {
     fail error.conflict("that payment is recorded", code: "reference_taken")
   }
 
