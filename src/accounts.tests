@@ -37,3 +37,11 @@ test "a token stops working once it's replaced or revoked" {
     expect second.get("/accounts").status() == 401
   })
 }
+
+test "a manager can't take a token for the admin's account, or be told that it's revoked" {
+  with_server(() => {
+    reply = new_user("max", "manager").call(each("POST", "DELETE"), "/accounts/1/token", "")
+    expect reply.status() == 409
+    expect admin().get("/accounts").status() == 200
+  })
+}
