@@ -1,5 +1,6 @@
 import keys
-import server/scenarios { anonymous }
+import random
+import server/scenarios { TestClient, anonymous }
 import ./scenes { new_user, admin, with_server, with_token }
 
 with scenarios
@@ -43,5 +44,37 @@ test "a manager can't take a token for the admin's account, or be told that it's
     reply = new_user("max", "manager").call(each("POST", "DELETE"), "/accounts/1/token", "")
     expect reply.status() == 409
     expect admin().get("/accounts").status() == 200
+  })
+}
+
+data Issued { account_id: Int, client: TestClient, is_current: Bool = true }
+
+// The model believes each reply: a success ends all of that account's earlier tokens.
+test "an account has one token at most, which ends when a reply says so" {
+  var rng = random.new(u64(each(0..3)))
+  with_server(() => {
+    var tokens: List<Issued> = [Issued { account_id: 1, client: admin() }]
+    for role in ["manager", "caseworker", "assessor"] {
+      tokens.push(Issued { account_id: tokens.size + 1, client: new_user(role, role) })
+    }
+
+    for _ in 0..25 {
+      (by, account_id) = (rng.below(2) * rng.below(tokens.size), 1 + rng.below(4))
+      method = if rng.below(3) == 0 { "DELETE" } else { "POST" }
+      reply = tokens[by].client.call(method, "/accounts/{account_id}/token", "")
+      for edit token in tokens {
+        if reply.status() < 300 and token.account_id == account_id { token.is_current = false }
+      }
+
+      if reply.status() == 201 {
+        tokens.push(Issued { account_id, client: with_token("next", reply.text_at("token")) })
+      }
+
+      for token in tokens {
+        expect token.client.get("/schemes").status() == if token.is_current { 200 } else { 401 }
+      }
+    }
+
+    expect tokens.size > 6
   })
 }
