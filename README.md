@@ -47,7 +47,7 @@ cases that have a claim, and their billed lines.
 |-|-|-|
 | `POST /accounts` | manager | `name`, `role` (`caseworker`, `manager` or `assessor`) |
 | `GET /accounts` | manager | |
-| `POST`, `DELETE /accounts/:id/token` | manager | Replaces or revokes the token |
+| `POST`, `DELETE /accounts/:id/token` | manager | Replaces or revokes the token, except the admin's |
 | `POST /schemes` | manager | `name`, `threshold`, `stages` (each `name`, `fixed_fee`, `hourly_rate`) |
 | `GET /schemes`, `/schemes/:id` | all | |
 | `POST /cases` | office | `reference`, `client`, `scheme_id` |

@@ -1,4 +1,5 @@
 // Managers add accounts, and hand out their tokens.
+import error
 import json { Json }
 import sql { Row }
 import server/auth
@@ -37,11 +38,17 @@ fn list_accounts(manager: Manager, paging: Paging) -> Page<Account> {
 // The account's last token stops working.
 fn replace_token(manager: Manager, edit tx: Tx, id: Int) -> http.Response {
   token = auth.new_token()
-  tx.must_change("update {access.accounts(manager)} set token_hash = {token.hash} where id = {id}")
+  set_token(manager, edit tx, id, token.hash)
   http.json_with_token(201, "token", token)
 }
 
 // The account stays, since its name is on the work that it recorded.
-fn revoke_token(manager: Manager, edit tx: Tx, id: Int) {
-  tx.must_change("update {access.accounts(manager)} set token_hash = null where id = {id}")
+fn revoke_token(manager: Manager, edit tx: Tx, id: Int) { set_token(manager, edit tx, id, none) }
+
+fn set_token(manager: Manager, edit tx: Tx, id: Int, hash: [u8; 32]?) {
+  if id == access.admin_id {
+    fail error.conflict("only ADMIN_TOKEN sets the admin's token", code: "admin_token")
+  }
+
+  tx.must_change("update {access.accounts(manager)} set token_hash = {hash} where id = {id}")
 }

@@ -1,6 +1,10 @@
 import keys
 import random
+import server/db { Schema }
 import server/scenarios { TestClient, anonymous }
+import server/test_db
+import ./database
+import ./main
 import ./scenes { new_user, admin, with_server, with_token }
 
 with scenarios
@@ -44,6 +48,19 @@ test "a manager can't take a token for the admin's account, or be told that it's
     reply = new_user("max", "manager").call(each("POST", "DELETE"), "/accounts/1/token", "")
     expect reply.status() == 409
     expect admin().get("/accounts").status() == 200
+  })
+}
+
+test "a token that an earlier release stored for the admin's account no longer works" {
+  earlier_steps = database.Migrations.steps[..40]
+  inserts: List<Sql> = [
+    "update account set token_hash = sha256('for the admin')",
+    "insert into account (name, role, token_hash) values ('max', 'manager', sha256('for max'))",
+  ]
+
+  test_db.run(main.main, earlier_steps, inserts: inserts, () => {
+    expect with_token("second admin", "for the admin").get("/accounts").status() == 401
+    expect with_token("max", "for max").get("/accounts").status() == 200
   })
 }
 

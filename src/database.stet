@@ -357,5 +357,14 @@ pub Migrations is db.Schema {
         """,
     ),
     db.step("validate_cut_lines", "alter table line validate constraint only_billed_lines_are_cut"),
+    // A stored token would be a second one beside ADMIN_TOKEN, and would outlast a change to it.
+    db.step(
+      "admin_has_no_stored_token",
+      """
+        update account set token_hash = null where id = 1;
+        alter table account add constraint admin_has_no_stored_token
+          check (id <> 1 or token_hash is null)
+        """,
+    ),
   ]
 }
