@@ -1,7 +1,8 @@
 import keys
 import random
+import tasks
 import server/db { Schema }
-import server/scenarios { TestClient, anonymous }
+import server/scenarios { TestClient, anonymous, wait }
 import server/test_db
 import ./database
 import ./main
@@ -61,6 +62,22 @@ test "a token that an earlier release stored for the admin's account no longer w
   test_db.run(main.main, earlier_steps, inserts: inserts, () => {
     expect with_token("second admin", "for the admin").get("/accounts").status() == 401
     expect with_token("max", "for max").get("/accounts").status() == 200
+  })
+}
+
+test "a manager can't undo their revocation with a request that they began before it" {
+  with_server(() => {
+    manager = new_user("max", "manager").with_slow_body(800ms)
+    statuses = tasks.map_index(2, i => {
+      if i == 0 {
+        return manager.post("/accounts/2/token", "\{      \}").status()
+      }
+
+      wait(400ms)
+      admin().delete("/accounts/2/token").status()
+    })
+
+    expect statuses == [401, 204]
   })
 }
 
