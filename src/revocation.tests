@@ -1,0 +1,82 @@
+// Once a token's replacement or revocation has been answered, that token saves nothing more, even
+// in a request that had already begun. test/revoked-while-busy.py has requests that are waiting
+// for a lock.
+import keys
+import tasks
+import server/scenarios { wait }
+import server/test_db
+import ./scenes { admin, approved_case, case_json, new_user, scheme_json, with_server, with_token }
+
+with scenarios
+with Keys, keys.KeyChecks = scenes.test_keys()
+
+// Adds accounts 2 and 3, and all that the writes below need to succeed.
+fn set_up() {
+  (case, assessor) = (approved_case("ann"), new_user("asa", "assessor"))
+  _ = (case.work(case.advice, 100), case.submit(), case.work(case.advice, 5))
+  _ = (case.cut(assessor, 1, 10), case.cut(assessor, 1, 10), case.appeal(1), case.pay("R1", 40))
+  expect case.worker.post("/cases", case_json("Empty", 1)).status() == 201
+}
+
+// Each has a role, a method, a path and a body. A route that reads no body still waits for one.
+fn writes() -> List<(Text, Text, Text, Text)> {
+  unread = `{      }`
+  line = `{"stage_id":1,"worked_on":"2027-02-15","description":"Call",`
+  approval =
+    `{"stage_id":1,"kind":"time","starts_on":"2026-01-01","ends_on":"2026-01-31","amount":9}`
+  payment = `{"reference":"R2","paid_on":"2027-02-20","amount":9}`
+  [
+    ("manager", "POST", "/accounts", `{"name":"bo","role":"manager"}`),
+    ("manager", "POST", "/accounts/2/token", unread),
+    ("manager", "DELETE", "/accounts/2/token", unread),
+    ("manager", "POST", "/schemes", scheme_json("Family")),
+    ("manager", "POST", "/cases/1/approvals", approval),
+    ("manager", "PATCH", "/cases/1/approvals/1", `{"amount":9}`),
+    ("manager", "DELETE", "/cases/1/approvals/1", unread),
+    ("manager", "POST", "/cases/1/interim-payments", payment),
+    ("manager", "DELETE", "/cases/1/interim-payments/1", unread),
+    ("caseworker", "POST", "/cases", case_json("New", 1)),
+    ("caseworker", "DELETE", "/cases/2", unread),
+    ("caseworker", "POST", "/cases/1/time", line + `"minutes":9}`),
+    ("caseworker", "POST", "/cases/1/expenses", line + `"amount":9}`),
+    ("caseworker", "DELETE", "/cases/1/lines/2", unread),
+    ("caseworker", "POST", "/cases/1/claims", unread),
+    ("caseworker", "POST", "/cases/1/cuts/2/appeal", `{"grounds":"Needed"}`),
+    ("assessor", "POST", "/cases/1/lines/1/cuts", `{"amount":9,"reason":"Long"}`),
+    ("assessor", "POST", "/cases/1/cuts/1/decision", `{"restored":9}`),
+  ]
+}
+
+fn saved_rows() -> List<List<Text?>> {
+  test_db.rows("""
+    select t::text from account t union select t::text from scheme t
+    union select t::text from legal_case t union select t::text from approval t
+    union select t::text from line t union select t::text from interim_payment t
+    union select t::text from fee_claim t union select t::text from cut t order by 1
+    """)
+}
+
+test "no route saves anything for a token whose end has been answered" {
+  set_time_limit(5m)
+  (role, method, path, body) = writes()[each(0..writes().size)]
+  ending = each("DELETE", "POST")
+  with_server(() => {
+    set_up()
+    client = new_user("leaver", role).with_slow_body(800ms)
+    (reply, rows_when_ended) = tasks.all(
+      () => client.call(method, path, body),
+      () => {
+        wait(400ms)
+        expect admin().call(ending, "/accounts/4/token", "").status() < 300
+        saved_rows()
+      },
+    )
+
+    expect saved_rows() == rows_when_ended
+    expect reply.status() == 401
+
+    // Only its token was at fault.
+    token = admin().post("/accounts/4/token", "").text_at("token")
+    expect with_token("leaver", token).call(method, path, body).status() < 300
+  })
+}
