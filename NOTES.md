@@ -24,6 +24,8 @@
 6. A cut never raises what a case earns, and winning an appeal never lowers it.
 7. Only an assessor cuts a line or decides an appeal, and an assessor sees no unbilled work.
 8. A case's latest claim is the price of its billed work, under its approvals and cuts as they are now.
+9. An account has one token at most. Once its revocation or replacement has been answered, it saves
+   nothing more, so that answer waits for the token's writes that are under way.
 
 ## Other rules
 - A line's value is its minutes at its stage's rate, rounded to the nearest penny, with halves up.

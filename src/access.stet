@@ -20,45 +20,106 @@ pub type Role = assessor | caseworker | manager
 pub Role is Json
 pub Role is Row
 
-pub type User = SignedIn<Text>
-pub type Office = verbs.HasRole<Text, 1>  // a caseworker or a manager
-pub type Manager = Staff<Text>
-
-// A manager outranks an assessor, but mustn't assess the office's own claims.
-pub check Assessor { pub caller: User }
-
-pub Assessor is verbs.Caller<Text> {
-  checks = ["assessor"]
-
-  fn admit(take by: User, _given: (), edit _tx: verbs.NoDatabase) -> Assessor {
-    claim succeeds == (by.role == Int(Role.assessor))
-
-    if by.role != Int(Role.assessor) { fail error.forbidden("only an assessor may do that") }
-    Assessor { caller: by }
-  }
-}
-
-fn is_in_office(user: User) -> Bool { user.role >= Int(Role.caseworker) }
-
 // The first migration adds this account, which is a manager's.
 pub const admin_id = 1
 
+// Whose token a request came with. The admin's is a setting, so it has no hash.
+pub type Identity { account_id: Int, token_hash: [u8; 32]? }
+
+pub type Router = http.Router<Identity>
+
 data TokenOwner is Row { id: Int, role: Role }
 
-// The admin's token is a setting. Every other is stored, as its hash.
-pub fn sign_in(request: http.SignInRequest, admin_token: keys.Key) -> auth.SignIn<Text> {
+pub fn sign_in(request: http.SignInRequest, admin_token: keys.Key) -> auth.SignIn<Identity> {
   proof = auth.verify_key("ADMIN_TOKEN", request.bearer(), admin_token) catch e {
     return auth.key_unavailable(e)
   }
 
   if proof is not none {
-    return auth.by_proof_lookup(proof, _ => :found("{admin_id}", Int(Role.manager)))
+    admin = Identity { account_id: admin_id, token_hash: none }
+    return auth.by_proof_lookup_with_id(proof, _ => :found(admin, Int(Role.manager)), id_of)
   }
 
-  auth.by_hash(request.bearer(), hash => {
-    owner = Accounts.whole().find_by_token<TokenOwner>("token_hash", hash) else return :unknown
-    :found("{owner.id}", Int(owner.role))
-  })
+  auth.by_hash_with_id(request.bearer(), find_token, id_of)
+}
+
+fn find_token(hash: [u8; 32]) -> auth.LookupResult<Identity> {
+  owner = Accounts.whole().find_by_token<TokenOwner>("token_hash", hash) else return :unknown
+  :found(Identity { account_id: owner.id, token_hash: hash }, Int(owner.role))
+}
+
+fn id_of(identity: Identity) -> Text { "{identity.account_id}" }
+
+// Anyone who's signed in. In a write, their token stays current until the commit. Each of the other
+// callers holds one of these, and only `let_in` makes one.
+pub check User { account_id: Int, is_in_office: Bool }
+
+// Each account's token has an advisory lock. Unlike a row's, those are granted in order, so a
+// stream of an account's writes can't put off its revocation.
+const token_locks: Sql = "current_schema() || ' token'"
+
+// What a caller's `admit` is told about the request.
+data Call { request: http.Request }
+
+fn let_in(by: SignedIn<Identity>, call: Call, edit tx: Tx) -> User {
+  Identity { account_id, token_hash } = by.id
+
+  // The token may have ended since `sign_in` looked it up, as while the body was being sent.
+  if call.request.may_write() and token_hash is some(hash) {
+    _ = tx.one<Int>(
+      "select 1 from pg_advisory_xact_lock_shared(hashtextextended({token_locks}, {account_id}))"
+    )
+    if tx.one<Int>("select id from {Accounts.readable(by.owner())} where token_hash = {hash}")
+        is none {
+      fail error.new(401, code: "token_ended")
+    }
+  }
+
+  User { account_id, is_in_office: by.role >= Int(Role.caseworker) }
+}
+
+pub User is verbs.Caller<Identity> {
+  checks = ["token"]
+
+  fn admit(take by: SignedIn<Identity>, call: Call, edit tx: Tx) -> User {
+    let_in(by, call, edit tx)
+  }
+}
+
+// A caseworker or a manager.
+pub check Office { pub caller: User }
+
+pub Office is verbs.Caller<Identity> {
+  checks = ["token"]
+  role = Int(Role.caseworker)
+
+  fn admit(take by: SignedIn<Identity>, call: Call, edit tx: Tx) -> Office {
+    Office { caller: let_in(by, call, edit tx) }
+  }
+}
+
+pub check Manager { pub caller: User, staff: Staff<Identity> }
+
+pub Manager is verbs.Caller<Identity> {
+  checks = ["token"]
+
+  fn admit(take by: Staff<Identity>, call: Call, edit tx: Tx) -> Manager {
+    Manager { caller: let_in(http.caller_of_staff(by), call, edit tx), staff: by }
+  }
+}
+
+// A manager outranks an assessor, but mustn't assess the office's own claims.
+pub check Assessor { pub caller: User }
+
+pub Assessor is verbs.Caller<Identity> {
+  checks = ["token", "assessor"]
+
+  fn admit(take by: SignedIn<Identity>, call: Call, edit tx: Tx) -> Assessor {
+    claim succeeds == (by.role == Int(Role.assessor) and let_in returned _)
+
+    if by.role != Int(Role.assessor) { fail error.forbidden("only an assessor may do that") }
+    Assessor { caller: let_in(by, call, edit tx) }
+  }
 }
 
 // ## Accounts
@@ -71,7 +132,15 @@ Accounts is tables.OfMember {
 }
 
 pub fn accounts(manager: Manager) -> sql.Writable<Accounts, sql.Everyone> {
-  Accounts.whole().for_staff(manager)
+  Accounts.whole().for_staff(manager.staff)
+}
+
+// Call this before changing an account's token. It waits for the writes that have been let in with
+// that token, and holds back the rest until the commit.
+pub fn lock_token(_: Manager, edit tx: Tx, account_id: Int) {
+  _ = tx.one<Int>(
+    "select 1 from pg_advisory_xact_lock(hashtextextended({token_locks}, {account_id}))"
+  )
 }
 
 // ## Fee schemes
@@ -128,7 +197,7 @@ pub fn office_cases(_: Office) -> sql.Writable<Cases, sql.Everyone> { Cases.rows
 
 // The office shares all of its cases. An assessor sees those that have a claim.
 pub fn visible_cases(user: User) -> sql.Writable<Cases, sql.Everyone> {
-  if is_in_office(user) { return Cases.rows() }
+  if user.is_in_office { return Cases.rows() }
   Cases.rows()
     .where("exists (select 1 from {Claims.rows()} made where made.case_id = legal_case.id)")
 }
@@ -144,15 +213,14 @@ data CaseRow is Row { id: Int, scheme_id: Int }
 
 pub fn read_case(edit tx: Tx, user: User, id: Int) -> CaseFile {
   found = error.found(tx.find<CaseRow>(visible_cases(user), id))
-  CaseFile { id, scheme_id: found.scheme_id, sees_unbilled: is_in_office(user) }
+  CaseFile { id, scheme_id: found.scheme_id, sees_unbilled: user.is_in_office }
 }
 
 pub fn lock_case(edit tx: Tx, user: User, id: Int) -> LockedCase {
   found = error.found(tx.find_for_update<CaseRow>(visible_cases(user), id))
-  by = user.id.to_int() else panic("sign_in gives an account's id")
   LockedCase {
-    file: CaseFile { id, scheme_id: found.scheme_id, sees_unbilled: is_in_office(user) },
-    by,
+    file: CaseFile { id, scheme_id: found.scheme_id, sees_unbilled: user.is_in_office },
+    by: user.account_id,
   }
 }
 

@@ -10,7 +10,7 @@ import server/verbs { Verbs }
 import ./access { Manager, Role }
 import ./fields { Name, Paging }
 
-pub fn add_routes(edit router: http.Router<Text>) {
+pub fn add_routes(edit router: access.Router) {
   router.change("POST /accounts", add_account)
   router.read("GET /accounts", list_accounts)
 
@@ -50,5 +50,6 @@ fn set_token(manager: Manager, edit tx: Tx, id: Int, hash: [u8; 32]?) {
     fail error.conflict("only ADMIN_TOKEN sets the admin's token", code: "admin_token")
   }
 
+  access.lock_token(manager, edit tx, id)
   tx.must_change("update {access.accounts(manager)} set token_hash = {hash} where id = {id}")
 }

@@ -15,7 +15,7 @@ import ./rules/work { Approval, Kind, Line }
 
 const max_approvals = 200  // for each case
 
-pub fn add_routes(edit router: http.Router<Text>) {
+pub fn add_routes(edit router: access.Router) {
   router.change("POST /cases/:case_id/approvals", add_approval)
   router.query("GET /cases/:case_id/approvals", list_approvals)
   router.change("PATCH /cases/:case_id/approvals/:id", amend_approval)
@@ -60,7 +60,7 @@ spec fn has_recalculated() -> Bool {
 fn add_approval(manager: Manager, edit tx: Tx, case_id: Int, new: Given) -> Created<View> {
   claim if succeeds { has_recalculated() }
 
-  locked = access.lock_case(edit tx, http.caller_of_staff(manager), case_id)
+  locked = access.lock_case(edit tx, manager.caller, case_id)
   case_file.check_stage(edit tx, locked.file, new.stage_id)
 
   Given { stage_id, kind, starts_on, ends_on, amount } = new
@@ -96,7 +96,7 @@ fn amend_approval(
 ) -> View {
   claim if succeeds { has_recalculated() }
 
-  locked = access.lock_case(edit tx, http.caller_of_staff(manager), case_id)
+  locked = access.lock_case(edit tx, manager.caller, case_id)
   all = case_file.approvals(edit tx, locked.file)
   before = error.found(all.first_where(each => each.id == id).map(each => each.approval))
 
@@ -117,7 +117,7 @@ fn amend_approval(
 fn withdraw_approval(manager: Manager, edit tx: Tx, case_id: Int, id: Int) {
   claim if succeeds { has_recalculated() }
 
-  locked = access.lock_case(edit tx, http.caller_of_staff(manager), case_id)
+  locked = access.lock_case(edit tx, manager.caller, case_id)
   tx.must_change("delete from {access.locked_approvals(locked)} where id = {id}")
   claims.recalculate(edit tx, locked, :approval_changed)
 }

@@ -9,7 +9,7 @@ import server/verbs { Verbs }
 import ./access { Cases, Office, User }
 import ./fields { Name, Paging }
 
-pub fn add_routes(edit router: http.Router<Text>) {
+pub fn add_routes(edit router: access.Router) {
   router.change("POST /cases", add_case)
   router.read("GET /cases", list_cases)
   router.read("GET /cases/:case_id", show_case)

@@ -14,7 +14,7 @@ import ./rules/money { Money }
 import ./rules/pricing { Basis, Price, StagePrice }
 import ./rules/settlement { Settlement }
 
-pub fn add_routes(edit router: http.Router<Text>) {
+pub fn add_routes(edit router: access.Router) {
   router.change("POST /cases/:case_id/claims", submit)
   router.query("GET /cases/:case_id/claims", list_claims)
   router.query("GET /cases/:case_id/estimate", estimate)

@@ -15,7 +15,7 @@ import ./fields { Note, Paging }
 import ./rules/assessment { Appeal, Cut, Refusal }
 import ./rules/money { Amount, Payable }
 
-pub fn add_routes(edit router: http.Router<Text>) {
+pub fn add_routes(edit router: access.Router) {
   router.change("POST /cases/:case_id/lines/:line_id/cuts", cut_line)
   router.query("GET /cases/:case_id/cuts", list_cuts)
   router.change("POST /cases/:case_id/cuts/:id/appeal", appeal)

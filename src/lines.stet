@@ -20,7 +20,7 @@ const max_lines = 10_000  // for each case
 // How far ahead of UTC the office's clock can be.
 const earliest_zone = 14h
 
-pub fn add_routes(edit router: http.Router<Text>) {
+pub fn add_routes(edit router: access.Router) {
   router.change("POST /cases/:case_id/time", record_time)
   router.change("POST /cases/:case_id/expenses", record_expense)
   router.query("GET /cases/:case_id/lines", list_lines)

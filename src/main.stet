@@ -35,7 +35,7 @@ claim never uses access.locked_lines except [claims.submit, cuts.cut_line, cuts.
 claim before assessment.reduce inside http.run_route { access.Assessor.admit returned _ }
 claim before assessment.decide inside http.run_route { access.Assessor.admit returned _ }
 
-fn add_routes(edit router: http.Router<Text>) {
+fn add_routes(edit router: access.Router) {
   accounts.add_routes(edit router)
   schemes.add_routes(edit router)
   cases.add_routes(edit router)

@@ -16,7 +16,7 @@ import ./rules/money { Payable }
 
 const max_payments = 1000  // for each case
 
-pub fn add_routes(edit router: http.Router<Text>) {
+pub fn add_routes(edit router: access.Router) {
   router.change("POST /cases/:case_id/interim-payments", record_payment)
   router.query("GET /cases/:case_id/interim-payments", list_payments)
   router.change("DELETE /cases/:case_id/interim-payments/:id", delete_payment)
@@ -50,7 +50,7 @@ fn is_dash(c: Char) -> Bool { unicode.category(c) == :dash_punctuation or c == '
 
 // The funder's reference keeps one payment from being entered, and so deducted, twice.
 fn record_payment(manager: Manager, edit tx: Tx, case_id: Int, new: NewPayment) -> Created<View> {
-  locked = access.lock_case(edit tx, http.caller_of_staff(manager), case_id)
+  locked = access.lock_case(edit tx, manager.caller, case_id)
   recorded = tx.all<Text>("select reference from {access.payments(locked.file)}")
   if recorded.size >= max_payments {
     fail error.conflict("the case has too many interim payments", code: "over_quota")
@@ -76,7 +76,7 @@ fn list_payments(user: User, edit tx: Tx, case_id: Int) -> Listed {
 }
 
 fn delete_payment(manager: Manager, edit tx: Tx, case_id: Int, id: Int) {
-  locked = access.lock_case(edit tx, http.caller_of_staff(manager), case_id)
+  locked = access.lock_case(edit tx, manager.caller, case_id)
   payment = error.found(tx.find<View>(access.payments(locked.file), id))
   if payment.deducted_in is not none {
     fail error.conflict("a claim has deducted that payment", code: "already_deducted")

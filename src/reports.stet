@@ -10,7 +10,7 @@ import ./fields { Day, Paging }
 import ./rules/money { Money }
 import ./rules/work { Kind }
 
-pub fn add_routes(edit router: http.Router<Text>) {
+pub fn add_routes(edit router: access.Router) {
   router.read("GET /reports/unbilled-work", unbilled_work)
   router.read("GET /reports/open-appeals", open_appeals)
   router.read("GET /reports/approvals-nearly-used", approvals_nearly_used)

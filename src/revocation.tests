@@ -80,3 +80,25 @@ test "no route saves anything for a token whose end has been answered" {
     expect with_token("leaver", token).call(method, path, body).status() < 300
   })
 }
+
+test "of two managers who revoke each other at once, one keeps their token" {
+  with_server(() => {
+    managers = [new_user("max", "manager"), new_user("mo", "manager")]
+    statuses = tasks.map_index(2, i => managers[i].delete("/accounts/{3 - i}/token").status())
+    expect statuses.sorted() == [204, 401]
+    for i, manager in managers {
+      expect manager.get("/accounts").status() == if statuses[i] == 204 { 200 } else { 401 }
+    }
+  })
+}
+
+test "a manager who replaces their own token twice at once ends up with one that works" {
+  with_server(() => {
+    manager = new_user("max", "manager")
+    replies = tasks
+      .map_index(2, _ => manager.post("/accounts/2/token", ""))
+      .sorted_by(reply => reply.status())
+    expect replies.map(reply => reply.status()) == [201, 401]
+    expect with_token("max", replies[0].text_at("token")).get("/accounts").status() == 200
+  })
+}

@@ -12,7 +12,7 @@ import ./fields { Name, Paging }
 import ./rules/money { Amount, HourlyRate }
 import ./rules/pricing
 
-pub fn add_routes(edit router: http.Router<Text>) {
+pub fn add_routes(edit router: access.Router) {
   router.change("POST /schemes", add_scheme)
   router.read("GET /schemes", list_schemes)
   router.query("GET /schemes/:id", show_scheme)
