@@ -30,3 +30,15 @@ test "a scheme's figures have to make sense" {
     expect admin().get("/schemes").int_at("items.size") == 0
   })
 }
+
+// Many JSON writers escape all but ASCII, which takes up to 12 bytes a character.
+test "a scheme may have 50 stages with the longest names, however they're written" {
+  with_server(() => {
+    name = `\ud842\udfb7`.repeat(200)
+    stage = "\{\"name\":\"{name}\",\"fixed_fee\":200,\"hourly_rate\":60}"
+    stages = List.filled(50, stage).join(",")
+    added =
+      admin().post("/schemes", "\{\"name\":\"{name}\",\"threshold\":10000,\"stages\":[{stages}]}")
+    expect added.status() == 201 and added.int_at("stages.size") == 50
+  })
+}
