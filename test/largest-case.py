@@ -54,7 +54,8 @@ with running(PORT):
         return f"{case}/expenses", {**body, "amount": MOST}
 
     def payment(number):
-        return f"{case}/interim-payments", {"reference": f"R{number}", "paid_on": "2020-03-01", "amount": MOST}
+        body = {"reference": f"{number}{NAME}"[:200], "paid_on": "2020-03-01", "amount": MOST}
+        return f"{case}/interim-payments", body
 
     scopes = [
         (stage["id"], kind, day)

@@ -18,7 +18,8 @@ class Client:
         self.headers = {"authorization": f"Bearer {token}", "content-type": "application/json"}
 
     def send(self, method, path, body=None):
-        data = None if body is None else json.dumps(body, ensure_ascii=False).encode()
+        # Escaped and indented, which is the longest that a usual JSON writer makes it.
+        data = None if body is None else json.dumps(body, indent=4).encode()
         self.connection.request(method, path, data, self.headers)
         reply = self.connection.getresponse()
         return reply.status, json.loads(reply.read() or "null", parse_float=decimal.Decimal)
