@@ -13,7 +13,11 @@ import ./rules/money { Amount, HourlyRate }
 import ./rules/pricing
 
 pub fn add_routes(edit router: access.Router) {
-  router.change("POST /schemes", add_scheme)
+  // Its 51 names can take 120 KB once they're escaped.
+  router.with(
+    http.Options { max_body: 256 << 10 },
+    large => large.change("POST /schemes", add_scheme),
+  )
   router.read("GET /schemes", list_schemes)
   router.query("GET /schemes/:id", show_scheme)
 }
