@@ -322,3 +322,25 @@ test "the database undoes a cut only by an assessor's decision on an open appeal
     expect decide_by_hand(3) == "it was saved"
   })
 }
+
+test "the database refuses to add to a claim or a scheme afterward, or to rename who made a cut" {
+  with_server(() => {
+    set_up_cut()
+    _ = new_case("bo")
+    changes: List<(Sql, Text)> = [
+      ("insert into claim_stage values (1, 1, 3, 5000, 100, 0, -100)", "stage_is_in_scheme"),
+      ("insert into stage values (9, 1, 'Appeal', 100, 60)", "stage_precedes_cases"),
+      ("delete from stage where id = 4", "stage_stays"),
+      ("update cut set appeal = 'open', cut_by = 1", "cut_keeps_its_facts"),
+      // No claim would allow the work that this covers.
+      (
+        "insert into approval values (9, 1, 3, 'time', '2027-02-01', '2027-02-28', 100)",
+        "stage_is_in_scheme",
+      ),
+      ("update line set stage_id = 3 where claim_number is null", "stage_is_in_scheme"),
+    ]
+
+    (change, rule) = changes[each(0..changes.size)]
+    expect refusal([change]) == "500 it broke the rule {rule}"
+  })
+}
