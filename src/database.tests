@@ -344,3 +344,82 @@ test "the database refuses to add to a claim or a scheme afterward, or to rename
     expect refusal([change]) == "500 it broke the rule {rule}"
   })
 }
+
+// ## What never changes
+
+const final_records: Sql = """
+  select t::text from scheme t where id <= 2 union select t::text from stage t where scheme_id <= 2
+  union select t::text from fee_claim t union select t::text from claim_stage t
+  union select (id, case_id, line_id, amount, reason, cut_by, cut_at)::text from cut order by 1
+  """
+
+// Returns the final records as the statement would leave them, or none if it's refused. It saves
+// nothing.
+fn final_records_after(statement: Str) -> List<Text>? {
+  steps: List<Sql> = [
+    "select set_config('test.statement', {statement}, true)",
+    "do $$ begin execute current_setting('test.statement'); end $$",
+    "set constraints all immediate",
+  ]
+
+  with db.Pool = db.new_pool(), db.Db = test_db.of_scene() {
+    db.read_committed(tx => {
+      for step in steps { _ = tx.execute_and_count(db.unchecked(step)) }
+      records = tx.all<Text>(db.unchecked(final_records))
+      tx.rollback()
+      some(records)
+    }) catch e {
+      // A rule or a constraint refused it, and not a mistake in its SQL.
+      expect e.status < 500 or "{e.detail()}".starts_with("it broke the rule")
+      none
+    }
+  }
+}
+
+// Ways to change each of a table's first two rows: to delete it, and for each column, to nudge that
+// in the row or in a copy.
+fn tamperings(table: Str) -> List<Text> {
+  columns = test_db.rows("""
+    select column_name::text, data_type::text from information_schema.columns
+    where table_schema = current_schema() and table_name = {table} order by ordinal_position
+    """)
+
+  var found = List<Text>()
+  for skipped in 0..2 {
+    is_row = "t::text = (select o::text from {table} o order by 1 offset {skipped} limit 1)"
+    found.push("delete from {table} t where {is_row}")
+    for column in columns {
+      [some(name), some(kind)] = column else panic("each has a name and a type")
+      nudges: List<Text> = match kind {
+        "text" => ["{name} || 'x'"]
+        "timestamp with time zone" => ["{name} + interval '1 day'"]
+        else => ["{name} + 1", "{name} - 1"]
+      }
+
+      // A cut can only be updated by moving its appeal on.
+      also = if table == "cut" and name != "appeal" { ", appeal = 'open'" } else { "" }
+      for nudged in nudges {
+        changed = "jsonb_populate_record(t, jsonb_build_object('id', 99, '{name}', {nudged}))"
+        found.push("update {table} t set {name} = {nudged}{also} where {is_row}")
+        found.push("insert into {table} select ({changed}).* from {table} t where {is_row}")
+      }
+    }
+  }
+
+  found
+}
+
+test "no change to one row alters a scheme that's in use, a claim or the facts of a cut" {
+  set_time_limit(2m)
+  table = each("scheme", "stage", "fee_claim", "claim_stage", "cut")
+  with_server(() => {
+    set_up_cut()
+    _ = new_case("bo")
+    before = final_records_after("select 1") else panic("that breaks no rule")
+    harmful = tamperings(table).filter(statement => {
+      final_records_after(statement) is some(after) and after != before
+    })
+
+    expect harmful == []
+  })
+}
