@@ -366,5 +366,60 @@ pub Migrations is db.Schema {
           check (id <> 1 or token_hash is null)
         """,
     ),
+    db.step(
+      "index_cases_by_scheme",
+      "create index concurrently if not exists cases_by_scheme on legal_case (scheme_id)",
+    ),
+    db_rules.on_insert(
+      "stage_precedes_cases",
+      "stage",
+      "not exists (select 1 from legal_case where scheme_id = new.scheme_id)",
+    ),
+    db_rules.on_delete("stage_stays", "stage", "false"),
+    // A claim already lists all of its scheme's stages, so this also keeps it from gaining one.
+    // Like claim_follows_its_scheme, it's a plain trigger that needs no lock.
+    db.step(
+      "stage_is_in_scheme",
+      """
+        create function stage_is_in_scheme() returns trigger language plpgsql as $$
+        begin
+          if (select scheme_id from stage where id = new.stage_id)
+            <> (select scheme_id from legal_case where id = new.case_id)
+          then
+            raise sqlstate '23R01' using constraint = 'stage_is_in_scheme';
+          end if;
+          return null;
+        end $$
+        """,
+    ),
+    db.step(
+      "approval_is_in_scheme",
+      """
+        create constraint trigger stage_is_in_scheme after insert or update of case_id, stage_id on approval
+          initially deferred for each row execute function stage_is_in_scheme()
+        """,
+    ),
+    db.step(
+      "line_is_in_scheme",
+      """
+        create constraint trigger stage_is_in_scheme after insert or update of case_id, stage_id on line
+          initially deferred for each row execute function stage_is_in_scheme()
+        """,
+    ),
+    db.step(
+      "claim_stage_is_in_scheme",
+      """
+        create constraint trigger stage_is_in_scheme after insert on claim_stage
+          initially deferred for each row execute function stage_is_in_scheme()
+        """,
+    ),
+    db_rules.on_update(
+      "cut_keeps_its_facts",
+      "cut",
+      """
+        (new.id, new.case_id, new.reason, new.cut_by, new.cut_at)
+          = (old.id, old.case_id, old.reason, old.cut_by, old.cut_at)
+        """,
+    ),
   ]
 }
