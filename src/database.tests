@@ -214,6 +214,20 @@ test "the database refuses to change what billed work earns without a new claim"
   })
 }
 
+test "a check that passed earlier in a statement doesn't let a later change through" {
+  with_server(() => {
+    set_up_claim()
+    twice: Sql = """
+      do $$ begin
+        set constraints all immediate;
+        update approval set amount = 1000;
+        update approval set amount = 1;
+      end $$
+      """
+    expect refusal([twice]) == out_of_date
+  })
+}
+
 test "the database refuses a cut or a new approval that isn't followed by a claim" {
   with_server(() => {
     (case, _) = (new_case("ann"), new_user("asa", "assessor"))
