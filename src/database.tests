@@ -23,6 +23,14 @@ fn refusal(statements: [Sql]) -> Text {
   "it was saved"
 }
 
+// Runs SQL that was put together as text, which may be several statements, as one.
+fn as_one_statement(script: Str) -> List<Sql> {
+  [
+    "select set_config('test.script', {script}, true)",
+    "do $$ begin execute current_setting('test.script'); end $$",
+  ]
+}
+
 // One claim of 200 that deducts a payment of 150, and a payment of 40 that's waiting.
 fn set_up_claim() {
   case = approved_case("ann")
@@ -190,7 +198,7 @@ test "the database refuses to change what billed work earns without a new claim"
     _ = (case.work(case.advice, 60), case.spend(case.advice, 130), case.submit())
     _ = case.work(case.advice, 5)
 
-    changes: List<Sql> = [
+    changes: List<Text> = [
       "update approval set amount = 59.99 where kind = 'time'",
       "update approval set amount = 100.01 where kind = 'expense'",
       "update approval set starts_on = '2027-02-16'",
@@ -205,7 +213,18 @@ test "the database refuses to change what billed work earns without a new claim"
         """,
     ]
 
-    for change in changes { expect refusal([change]) == out_of_date }
+    // It makes no difference when the checks run, or whether one has passed already.
+    (harmless, check_now) = ("update approval set amount = amount", "set constraints all immediate")
+    for change in changes {
+      scripts: List<Text> = [
+        change,
+        "{check_now}; {change}",
+        "{check_now}; {harmless}; {change}",
+        "{harmless}; {check_now}; set constraints all deferred; {change}; {check_now}",
+      ]
+
+      for script in scripts { expect refusal(as_one_statement(script)) == out_of_date }
+    }
 
     // These leave the price as it is.
     expect refusal(["update approval set amount = 60 where kind = 'time'"]) == "it was saved"
@@ -370,12 +389,7 @@ const final_records: Sql = """
 // Returns the final records as the statement would leave them, or none if it's refused. It saves
 // nothing.
 fn final_records_after(statement: Str) -> List<Text>? {
-  steps: List<Sql> = [
-    "select set_config('test.statement', {statement}, true)",
-    "do $$ begin execute current_setting('test.statement'); end $$",
-    "set constraints all immediate",
-  ]
-
+  steps = as_one_statement("{statement}; set constraints all immediate")
   with db.Pool = db.new_pool(), db.Db = test_db.of_scene() {
     db.read_committed(tx => {
       for step in steps { _ = tx.execute_and_count(db.unchecked(step)) }
