@@ -421,5 +421,38 @@ pub Migrations is db.Schema {
           = (old.id, old.case_id, old.reason, old.cut_by, old.cut_at)
         """,
     ),
+    // latest_claim_is_current skips a case that it has just checked, which is only safe until the
+    // next write.
+    db.step(
+      "forget_last_check",
+      """
+        create function forget_last_check() returns trigger language plpgsql as $$
+        begin
+          perform set_config('app.last_check', '', true);
+          return null;
+        end $$
+        """,
+    ),
+    db.step(
+      "approval_forgets_last_check",
+      """
+        create trigger forget_last_check before insert or update or delete on approval
+          execute function forget_last_check()
+        """,
+    ),
+    db.step(
+      "line_forgets_last_check",
+      """
+        create trigger forget_last_check before insert or update or delete on line
+          execute function forget_last_check()
+        """,
+    ),
+    db.step(
+      "fee_claim_forgets_last_check",
+      """
+        create trigger forget_last_check before insert or update or delete on fee_claim
+          execute function forget_last_check()
+        """,
+    ),
   ]
 }
