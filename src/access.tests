@@ -73,6 +73,24 @@ test "each role stays within its own job" {
   access_test.run(with_server, set_up_office, [:shared("/*")], read_rows: test_db.rows)
 }
 
+// The test above can't compare rows around this route, since each approval can only be added once.
+test "adding an approval changes no cut, and only a manager may do it" {
+  with_server(() => {
+    [manager, worker, assessor] = set_up_office("ann").people else panic("there are three")
+    body = `{"stage_id":2,"kind":"time","starts_on":"1999-01-01","ends_on":"1999-12-31","amount":9}`
+    (cuts, approvals) =
+      (test_db.rows("table cut order by id"), test_db.rows("table approval order by id"))
+    for client in [worker, assessor] {
+      reply = client.post("/cases/1/approvals", body)
+      expect reply.status() == 403 and not reply.contains("unbilled")
+    }
+
+    expect test_db.rows("table approval order by id") == approvals
+    expect manager.post("/cases/1/approvals", body).json_at("used") == "5.00"
+    expect test_db.rows("table cut order by id") == cuts
+  })
+}
+
 // Each seed takes about 40 s, so trying all 128 would take over an hour of CPU time.
 type FewSeeds = request_search.Seed where it < 12
 
