@@ -12,7 +12,17 @@
   threshold could pay the office less, and a cut could then pay it more.
 - **May an assessor count the gaps in ids?** Lines and cases are numbered in order across the office.
   So an assessor can tell how many earlier ones are hidden or deleted, though not what they hold or
-  which case a line is on. Hiding that would take random ids, which would change the API.
+  which case a line is on. Hiding that would take random ids, which would change the API. Thousands
+  of unbilled lines also make that case's list of lines measurably slower for an assessor.
+- **Should the office's managers issue assessors' tokens?** They do, so a manager can act as an
+  assessor and decide the office's own appeal. The alternative is a role that the funder holds.
+- **How is a wrong interim payment put right once it's deducted?** It can't be, even if it's a
+  duplicate, and any cut may deduct one at once. The alternative is a reversal that the next claim
+  pays back. Nothing looks for duplicates among the payments that are already stored.
+- **Are `H/1` and `h/1` the same case?** Here a case's reference is compared exactly, so one matter
+  can be opened twice and earn its fixed fees twice. It could be compared as a payment's is.
+- **Should a report show billed work that earns nothing?** If its approval is withdrawn, or has ended
+  with too small an amount, only the case's own lists show that by default.
 - **What are the funder's figures?** SPEC.md gives none, so a manager enters them as a fee scheme.
 
 ## Rules that must always hold
@@ -46,8 +56,7 @@
   `R1`, `R 1` and `R-1` are different, and so are lookalike letters from different alphabets.
 - A line can be cut several times. Each cut can be appealed once, with no deadline, and stands until
   the decision. Any assessor may decide, including the one who made the cut.
-- Managers hand out every token, including assessors', so they're trusted not to use those.
-- The admin's token is only changed by its setting, and can't be revoked through the API.
+- The admin's token is only changed by its setting, and can't be replaced or revoked through the API.
 - A scheme has at most 50 stages, and a case 200 approvals, 10,000 lines and 1,000 interim payments.
   An amount is at most 100,000,000, an hourly rate 1,000,000, and a line of time 1,440 minutes. A
   name has at most 200 characters, and a description, a reason or an appeal's grounds 4,000.

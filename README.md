@@ -55,8 +55,8 @@ cases that have a claim, and their billed lines.
 | `DELETE /cases/:id` | office | |
 | `GET /reports/unbilled-work` | office | Each case's unbilled lines, and payments to deduct |
 | `GET /reports/open-appeals` | all | Oldest first |
-| `GET /reports/approvals-nearly-used` | office | At least `?percent=` used (80), and ending on or after `?ends_from=` (today) |
-| `GET /healthz` | anyone | |
+| `GET /reports/approvals-nearly-used` | office | At least `?percent=` used (80), and ending on or after `?ends_from=` (today in UTC) |
+| `GET /healthz` | anyone | Doesn't ask the database |
 
 These are under `/cases/:id`:
 
@@ -94,12 +94,13 @@ to make a write safe to retry.
 - A claim deducts each waiting interim payment, and none that was deducted before. If the books
   balanced before it, what's been due and paid comes to exactly its total afterward.
 
-**Proved,** of the routes. These are about which functions are called, and not what their SQL does:
-- A handler that changes an approval, cuts a line or decides an appeal then recalculates that case,
-  and submitting makes a claim before it marks lines as billed. The compiler lets no other handler
-  ask src/access.stet to write approvals or billed lines.
-- Recalculating a claimed case prices the billed lines that it loads, and makes a claim at that price
-  unless the latest one has it already.
+**Proved,** of the routes. These are only about which functions are called. That the calculations get
+the right rows, and that their answers are saved, is left to the database's checks and the tests:
+- A handler that asks src/access.stet to write a case's approvals, or to cut or restore its lines,
+  later recalculates that case. It isn't proved that the write comes first. Submitting makes a claim
+  before it marks lines as billed, and the compiler lets no other handler ask for those rows.
+- Recalculating a claimed case asks for the price of the billed lines that it loads, and issues a
+  claim at that price unless the latest one has it already.
 - On any route, a cut or a decision is only worked out for a caller who has the assessor's role.
 
 **Checked by the database at every commit,** whichever route or program wrote the rows:
@@ -107,18 +108,22 @@ to make a write safe to retry.
   their amounts. The database works that out again by itself.
 - A new claim is hourly exactly when it's over the threshold. It lists its scheme's stages, each with
   just the fee that this gives it.
+- A case's approvals, lines and claims only name stages of its own scheme.
 - Each claim adds up, follows on from the last and leaves no payment waiting. Claims, decisions and a
-  scheme's figures never change.
+  scheme's figures never change, and a scheme that has a case gains no stage.
 - Approvals don't overlap, and a threshold covers its fixed fees.
-- A line is only cut once it's billed, and agrees with its cuts. A cut and a decision name an assessor.
-  Only a decision on its open appeal undoes a cut, and restores no more than it took.
+- A line is only cut once it's billed, and agrees with its cuts. A cut and a decision name someone who
+  was then an assessor. Only a decision on its open appeal undoes a cut, and restores no more than it
+  took.
 
-The first two of those are triggers, which didn't check the rows that were saved before they were added.
+The first three of those are triggers, which didn't check the rows that were saved before they were
+added. `update approval set amount = amount` runs the first on every case that has an approval.
 
 **Only tested:**
 - That valid requests are accepted and saved as they were sent, which lines a claim bills, and the
   reports. Random histories of three cases are compared with a plain model, claim by claim.
 - That an assessor sees no unbilled work. Scenes run with and without it, and each reply to the
   assessor has to be the same. That leaves out timing, and the gaps in later ids (see NOTES.md).
-- Signing in, the rest of who may do what, and that a payment's reference is only accepted once.
+- Signing in, the rest of who may do what, and that a token saves nothing once it's been revoked.
+- That a payment's reference is only accepted once, however it's written.
 - Retries, crashes and races, including two copies of the built program racing.
