@@ -1,6 +1,13 @@
+import json { Json }
 import keys
-import server/scenarios
-import ./scenes { admin, case_json, new_user, scheme_json, with_server }
+import server/db { Schema }
+import server/scenarios { Reply, TestClient }
+import server/test_db
+import ./database
+import ./main
+import ./scenes {
+  TestCase, add_advice_scheme, admin, case_json, new_user, scheme_json, with_server,
+}
 
 with scenarios
 with Keys, keys.KeyChecks = scenes.test_keys()
@@ -30,5 +37,64 @@ test "a case needs a scheme and a reference of its own, which deleting it frees"
     expect admin().post("/cases", case_json("H/1", scheme_id)).text_at("code") == "reference_taken"
     expect admin().delete("/cases/{id}").status() == 204
     expect admin().post("/cases", case_json("H/1", scheme_id)).status() == 201
+  })
+}
+
+// ## References that read the same
+
+fn open_case(reference: Str) -> Reply { admin().post("/cases", case_json(reference, 1)) }
+
+data Found is Json { reference: Text }
+
+// The references of the cases that the client finds.
+fn look_up(client: TestClient, reference: Str) -> List<Text> {
+  reply = client.get("/cases?reference={reference.percent_encode()}")
+  json.decode<List<Found>>(reply.json_at("items")).map(case => case.reference)
+}
+
+// Starts the server on a database from when references were compared exactly, which has these
+// cases under scheme 1.
+fn with_stored_cases(references: [Text], scene: fn()) {
+  inserts: List<Sql> = [
+    "insert into scheme (name, threshold) values ('Housing', 600)",
+    "insert into stage (scheme_id, name, fixed_fee, hourly_rate) values (1, 'Advice', 200, 60)",
+    """
+      insert into legal_case (reference, client, scheme_id)
+      select unnest({references}::text[]), 'Jo', 1
+      """,
+  ]
+
+  test_db.run(main.main, database.Migrations.steps[..53], inserts: inserts, scene)
+}
+
+test "a matter isn't opened again under a reference that reads the same" {
+  with_server(() => {
+    _ = add_advice_scheme()
+    id = open_case("H/1").int_at("id")
+    for again in ["h/1", "H/1 ", "H/\u{200b}1"] {
+      reply = open_case(again)
+      expect reply.status() == 409 and reply.text_at("code") == "reference_taken"
+    }
+
+    for other in ["H 1", "H-1"] { expect open_case(other).status() == 201 }
+    expect look_up(new_user("ann", "caseworker"), "h/1") == ["H/1"]
+    expect look_up(new_user("asa", "assessor"), "h/1") == []
+    expect admin().delete("/cases/{id}").status() == 204
+    expect open_case("h/1").status() == 201
+  })
+}
+
+test "stored cases that read the same go on working, and no more can join them" {
+  with_stored_cases(["H/1", "h/1"], () => {
+    worker = new_user("ann", "caseworker")
+    for id in [1, 2] {
+      case = TestCase { id, path: "/cases/{id}", worker, advice: 1, court: 1 }
+      _ = case.approve(case.advice, "time", 800, "2026-01-01", "2026-12-31")
+      expect case.work(case.advice, 60, "2026-05-04").status() == 201
+      expect case.submit().json_at("total") == "200.00"
+    }
+
+    expect look_up(worker, "H/1") == ["H/1", "h/1"]
+    expect open_case("H/1 ").status() == 409
   })
 }

@@ -59,6 +59,12 @@ pub fn new_case(name: Str) -> TestCase {
   TestCase { id, path: "/cases/{id}", worker, advice, court }
 }
 
+// Scheme 1, if it's the first. It has one stage, and a threshold of 600.
+pub fn add_advice_scheme() -> Reply {
+  stage = `{"name":"Advice","fixed_fee":200,"hourly_rate":60}`
+  admin().post("/schemes", "\{\"name\":\"Housing\",\"threshold\":600,\"stages\":[{stage}]}")
+}
+
 pub fn TestCase.approve(
   self,
   stage_id: Int,
