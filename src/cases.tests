@@ -1,5 +1,7 @@
 import json { Json }
 import keys
+import random
+import tasks
 import server/db { Schema }
 import server/scenarios { Reply, TestClient }
 import server/test_db
@@ -8,6 +10,7 @@ import ./main
 import ./scenes {
   TestCase, add_advice_scheme, admin, case_json, new_user, scheme_json, with_server,
 }
+import ./spellings { letters, written }
 
 with scenarios
 with Keys, keys.KeyChecks = scenes.test_keys()
@@ -96,5 +99,47 @@ test "stored cases that read the same go on working, and no more can join them" 
 
     expect look_up(worker, "H/1") == ["H/1", "h/1"]
     expect open_case("H/1 ").status() == 409
+  })
+}
+
+// Matter `number` has a reference that no other matter has, though its neighbors' come close.
+fn spell(edit rng: random.Rng, number: Int) -> Text {
+  written(edit rng, number / 2, number / 2 % letters.size, number % letters.size)
+}
+
+test "a matter has no second case however it's written, and no other is mistaken for it" {
+  set_time_limit(2m)
+  var rng = random.new(1)
+
+  // An earlier release stored none, one or two cases for each matter.
+  stored = List.filled_by(90, number => {
+    Set.of(List.filled_by(number % 3, _ => spell(edit rng, number))).keys()
+  })
+
+  tries = List.filled_by(stored.size, number => List.filled_by(5, _ => spell(edit rng, number)))
+
+  with_stored_cases(stored.flat_map(each => each), () => {
+    for number, typed in tries {
+      var expected = copy stored[number]
+      for i, reply in tasks.map_index(3, i => open_case(typed[i])) {
+        if reply.status() == 201 {
+          expect expected == []
+          expected.push(typed[i])
+        } else {
+          expect reply.text_at("code") == "reference_taken"
+        }
+      }
+
+      expect expected != [] and look_up(admin(), typed[3]) == expected
+
+      // The reference is only free once the last of its cases has gone.
+      for _ in expected {
+        expect open_case(typed[4]).status() == 409
+        id = admin().get("/cases?reference={typed[4].percent_encode()}").int_at("items.0.id")
+        expect admin().delete("/cases/{id}").status() == 204
+      }
+
+      expect open_case(typed[4]).text_at("reference") == typed[4]
+    }
   })
 }
