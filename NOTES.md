@@ -19,8 +19,6 @@
 - **How is a wrong interim payment put right once it's deducted?** It can't be, even if it's a
   duplicate, and any cut may deduct one at once. The alternative is a reversal that the next claim
   pays back. Nothing looks for duplicates among the payments that are already stored.
-- **Are `H/1` and `h/1` the same case?** Here a case's reference is compared exactly, so one matter
-  can be opened twice and earn its fixed fees twice. It could be compared as a payment's is.
 - **Should a report show billed work that earns nothing?** If its approval is withdrawn, or has ended
   with too small an amount, only the case's own lists show that by default.
 - **What are the funder's figures?** SPEC.md gives none, so a manager enters them as a fee scheme.
@@ -36,6 +34,7 @@
 8. A case's latest claim is the price of its billed work, under its approvals and cuts as they are now.
 9. An account has one token at most. Once its revocation or replacement has been answered, it saves
    nothing more, so that answer waits for the token's writes that are under way.
+10. A new case's reference never reads the same as another's, even when both are opened at once.
 
 ## Other rules
 - A line's value is its minutes at its stage's rate, rounded to the nearest penny, with halves up.
@@ -51,9 +50,12 @@
 - The service only makes a claim by itself when billed work's figures change, and that claim bills
   no new lines. Like any other, it deducts the interim payments that are waiting.
 - A claim can be submitted just to deduct an interim payment.
+- Two references read the same whatever their capitals, invisible characters and kinds of space or
+  dash. `R1`, `R 1` and `R-1` are different, and so are lookalike letters from different alphabets.
+- A case's reference is kept as it was typed. Stored cases that already read the same all go on
+  working, and their reference is taken until the last of them is deleted.
 - An interim payment's reference is trimmed and put in capitals. It's refused if it reads the same
-  as another in its case, whatever its capitals, invisible characters and kinds of space or dash.
-  `R1`, `R 1` and `R-1` are different, and so are lookalike letters from different alphabets.
+  as another in its case.
 - A line can be cut several times. Each cut can be appealed once, with no deadline, and stands until
   the decision. Any assessor may decide, including the one who made the cut.
 - The admin's token is only changed by its setting, and can't be replaced or revoked through the API.

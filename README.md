@@ -17,6 +17,9 @@ names one. `HOST`, `PORT` and `HOSTS` say where it listens and which names it an
     export ADMIN_TOKEN=$(openssl rand -hex 16)
     kit/bin/with-database tmp/main &
 
+Stop any older build before you upgrade. The first start works out how each stored case's reference
+reads, which takes a few seconds for 50,000.
+
 Once it's listening, this takes a case over the threshold, has it cut back under, and appeals:
 
     post() { curl -s "127.0.0.1:8080$2" -H "Authorization: Bearer $1" --json "${3:-}"; echo; }
@@ -51,7 +54,7 @@ cases that have a claim, and their billed lines.
 | `POST /schemes` | manager | `name`, `threshold`, `stages` (each `name`, `fixed_fee`, `hourly_rate`) |
 | `GET /schemes`, `/schemes/:id` | all | |
 | `POST /cases` | office | `reference`, `client`, `scheme_id` |
-| `GET /cases?reference=`, `/cases/:id` | all | |
+| `GET /cases?reference=`, `/cases/:id` | all | Finds every case whose reference reads the same |
 | `DELETE /cases/:id` | office | |
 | `GET /reports/unbilled-work` | office | Each case's unbilled lines, and payments to deduct |
 | `GET /reports/open-appeals` | all | Oldest first |
@@ -111,6 +114,8 @@ the right rows, and that their answers are saved, is left to the database's chec
 - A case's approvals, lines and claims only name stages of its own scheme.
 - Each claim adds up, follows on from the last and leaves no payment waiting. Claims, decisions and a
   scheme's figures never change, and a scheme that has a case gains no stage.
+- A new case has a hash of how its reference reads, and no other case has that hash. The server works
+  the hash out, so after changing a reference by hand, set its `reading_hash` to null and restart.
 - Approvals don't overlap, and a threshold covers its fixed fees.
 - A line is only cut once it's billed, and agrees with its cuts. A cut and a decision name someone who
   was then an assessor. Only a decision on its open appeal undoes a cut, and restores no more than it
@@ -125,5 +130,6 @@ added. `update approval set amount = amount` runs the first on every case that h
 - That an assessor sees no unbilled work. Scenes run with and without it, and each reply to the
   assessor has to be the same. That leaves out timing, and the gaps in later ids (see NOTES.md).
 - Signing in, the rest of who may do what, and that a token saves nothing once it's been revoked.
-- That a payment's reference is only accepted once, however it's written.
+- That a case's or a payment's reference is only accepted once, however it's written, and that
+  opening and finding a case stay quick among 50,000.
 - Retries, crashes and races, including two copies of the built program racing.

@@ -195,6 +195,11 @@ pub Cases is row_ids.Table {
 
 pub fn office_cases(_: Office) -> sql.Writable<Cases, sql.Everyone> { Cases.rows() }
 
+// For the server's start, when there's no caller.
+pub fn unhashed_cases() -> sql.Writable<Cases, sql.Everyone> {
+  Cases.rows().where("reading_hash is null")
+}
+
 // The office shares all of its cases. An assessor sees those that have a claim.
 pub fn visible_cases(user: User) -> sql.Writable<Cases, sql.Everyone> {
   if user.is_in_office { return Cases.rows() }

@@ -102,6 +102,15 @@ test "stored cases that read the same go on working, and no more can join them" 
   })
 }
 
+test "a reference whose reading is far longer than it is can be opened and found" {
+  with_server(() => {
+    _ = add_advice_scheme()
+    long = "\u{fdfa}".repeat(200)
+    expect open_case(long).status() == 201 and open_case(long).status() == 409
+    expect look_up(admin(), long) == [long]
+  })
+}
+
 // Matter `number` has a reference that no other matter has, though its neighbors' come close.
 fn spell(edit rng: random.Rng, number: Int) -> Text {
   written(edit rng, number / 2, number / 2 % letters.size, number % letters.size)

@@ -454,5 +454,16 @@ pub Migrations is db.Schema {
           execute function forget_last_check()
         """,
     ),
+    // The server fills this in as it starts. An older build would open cases without it.
+    db.step("add_reading_hash", "alter table legal_case add reading_hash bytea").block_rollback(),
+    db.step(
+      "index_cases_by_reading",
+      "create index concurrently if not exists cases_by_reading on legal_case (reading_hash, id)",
+    ),
+    db_rules.on_insert(
+      "new_case_reads_like_no_other",
+      "legal_case",
+      "(select count(*) from legal_case alike where alike.reading_hash = new.reading_hash) = 1",
+    ),
   ]
 }

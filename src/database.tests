@@ -188,6 +188,17 @@ test "the database keeps a case on the terms that it was opened under" {
   })
 }
 
+test "the database refuses a new case that has another's reading, or none" {
+  with_server(() => {
+    _ = new_case("ann")
+    copied: Sql = "insert into legal_case select 9, 'Ann', client, 1, reading_hash from legal_case"
+    unhashed: Sql = "insert into legal_case (reference, client, scheme_id) values ('bo', 'Jo', 1)"
+    for statement in [copied, unhashed] {
+      expect refusal([statement]) == "500 it broke the rule new_case_reads_like_no_other"
+    }
+  })
+}
+
 const out_of_date: Str = "500 it broke the rule latest_claim_is_current"
 
 test "the database refuses to change what billed work earns without a new claim" {

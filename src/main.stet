@@ -65,6 +65,7 @@ pub fn main() {
 
   var opened = db.open_from_settings(db.all_read_committed())
   opened.migrate<database.Migrations>()
+  with Db = opened { cases.hash_stored_references() }
 
   cores.each(config.core_count(port), _ => {
     with Db = opened {

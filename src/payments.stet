@@ -12,6 +12,7 @@ import server/row_ids { Id }
 import server/verbs { Verbs }
 import ./access { Manager, Payments, User }
 import ./fields { Day, Name }
+import ./references { reading_of }
 import ./rules/money { Payable }
 
 const max_payments = 1000  // for each case
@@ -33,20 +34,6 @@ data View is Row {
 }
 
 View is Json { writes_null = true }
-
-// References are typed, or pasted from a remittance, so they're compared by how they read. This is
-// never stored, so it also applies to those that were recorded before it last changed.
-fn reading_of(reference: Str) -> Text {
-  visible = unicode.split_where(reference, c => is_invisible(c)).join("")
-  letters = unicode.name_key(unicode.upper(unicode.nfkc(visible)))
-  unicode.words(unicode.split_where(letters, c => is_dash(c)).join("-")).join(" ")
-}
-
-fn is_invisible(c: Char) -> Bool {
-  unicode.is_default_ignorable(c) or (unicode.category(c) == :control and not c.is_space())
-}
-
-fn is_dash(c: Char) -> Bool { unicode.category(c) == :dash_punctuation or c == '\u{2212}' }
 
 // The funder's reference keeps one payment from being entered, and so deducted, twice.
 fn record_payment(manager: Manager, edit tx: Tx, case_id: Int, new: NewPayment) -> Created<View> {
