@@ -65,6 +65,14 @@ pub fn add_advice_scheme() -> Reply {
   admin().post("/schemes", "\{\"name\":\"Housing\",\"threshold\":600,\"stages\":[{stage}]}")
 }
 
+// An empty case under that scheme, whose one stage stands for both.
+pub fn advice_case() -> TestCase {
+  stage_id = add_advice_scheme().int_at("stages.0.id")
+  worker = new_user("ann", "caseworker")
+  id = worker.post("/cases", case_json("H/1", 1)).int_at("id")
+  TestCase { id, path: "/cases/{id}", worker, advice: stage_id, court: stage_id }
+}
+
 pub fn TestCase.approve(
   self,
   stage_id: Int,
@@ -93,6 +101,11 @@ pub fn TestCase.spend(self, stage_id: Int, amount: Money, day: Str = "2027-02-15
 pub fn TestCase.pay(self, reference: Str, amount: Money) -> Reply {
   body = json.object().text("reference", reference).text("paid_on", "2027-02-20")
   admin().post("{@path}/interim-payments", body.put("amount", amount).finish())
+}
+
+pub fn TestCase.reverse(self, client: TestClient, payment_id: Int, reason: Str = "Typo") -> Reply {
+  body = json.object().text("reason", reason).finish()
+  client.post("{@path}/interim-payments/{payment_id}/reversal", body)
 }
 
 // A case with 2,000 approved for each stage's time in February, and the same for its expenses.

@@ -1,0 +1,79 @@
+// A manager reverses a payment that was deducted by mistake, and a new claim gives it back.
+import keys
+import server/scenarios { Reply }
+import ./scenes { TestCase, admin, advice_case, new_user, with_server }
+
+with scenarios
+with Keys, keys.KeyChecks = scenes.test_keys()
+
+// It earns the fixed fee of 200.
+fn case_with_an_hour() -> TestCase {
+  case = advice_case()
+  _ = case.approve(case.advice, "time", 800, "2026-01-01", "2026-12-31")
+  _ = case.work(case.advice, 60, "2026-05-04")
+  case
+}
+
+fn figures(made: Reply) -> List<Text> {
+  names = ["number", "total", "previous_total", "interim_deducted", "interim_reversed", "due"]
+  names.map(name => made.json_at(name))
+}
+
+test "a payment that was entered wrongly is reversed, and entered again" {
+  with_server(() => {
+    case = case_with_an_hour()
+    payments = "{case.path}/interim-payments"
+    id = case.pay("R1", 1000).int_at("id")
+    first = case.submit()
+    expect first.json_at("total") == "200.00" and first.json_at("due") == "-800.00"
+
+    second = case.reverse(admin(), id, "It was 100")
+    expect second.status() == 201 and second.text_at("reason") == "payment_reversed"
+    expect figures(second) == ["2", "200.00", "200.00", "0.00", "1000.00", "1000.00"]
+    listed = case.worker.get(payments)
+    expect listed.int_at("items.0.deducted_in") == 1 and listed.int_at("items.0.reversed_in") == 2
+    expect listed.text_at("items.0.reversal_reason") == "It was 100"
+
+    again = case.reverse(admin(), id)
+    expect again.status() == 409 and again.text_at("code") == "already_reversed"
+    expect admin().delete("{payments}/{id}").status() == 409
+
+    entered = case.pay("R1", 100)
+    expect entered.status() == 201 and case.pay("r1", 100).status() == 409
+    expect entered.json_at("reversed_in") == "null" and entered.json_at("reversal_reason") == "null"
+    third = case.submit()
+    expect figures(third) == ["3", "200.00", "200.00", "100.00", "0.00", "-100.00"]
+    expect case.worker.get("{case.path}/claims").json_at("items")
+      == "[{third.body},{second.body},{first.body}]"
+  })
+}
+
+test "a manager's reversal deducts the waiting payments, and bills no new lines" {
+  with_server(() => {
+    case = case_with_an_hour()
+    deducted = case.pay("R1", 150).int_at("id")
+    expect case.submit().json_at("due") == "50.00"
+    waiting = case.pay("R2", 30).int_at("id")
+    _ = case.work(case.advice, 600, "2026-05-04")
+
+    early = case.reverse(admin(), waiting)
+    expect early.status() == 409 and early.text_at("code") == "not_deducted"
+    for client in [case.worker, new_user("asa", "assessor")] {
+      expect case.reverse(client, deducted).status() == 403
+    }
+
+    manager = new_user("max", "manager")
+    for reason in ["", " ", "x".repeat(4001)] {
+      expect case.reverse(manager, deducted, reason).status() == 400
+    }
+
+    second = case.reverse(manager, deducted)
+    expect second.text_at("basis") == "fixed_fee"
+    expect figures(second) == ["2", "200.00", "200.00", "30.00", "150.00", "120.00"]
+    expect case.worker.get("/reports/unbilled-work").json_at("items.0.time") == "600.00"
+
+    third = case.submit()
+    expect third.text_at("basis") == "hourly"
+    expect figures(third) == ["3", "660.00", "200.00", "0.00", "0.00", "460.00"]
+  })
+}
