@@ -151,10 +151,31 @@ fn Run.delete_line(edit self) {
   _ = @model.entries.remove(at)
 }
 
+// Some are entered under an earlier payment's reference, which is free if that was reversed.
 fn Run.pay(edit self) {
-  amount = @amount(5)
-  reply = @case.pay("R{@model.payments.size}", amount)
-  @model.payments.push(Payment { id: reply.int_at("id"), amount })
+  (amount, count) = (@amount(5), @model.payments.size)
+  reference = "R{if @rng.below(3) == 0 { @rng.below(count + 1) } else { count }}"
+  reply = @case.pay(reference, amount)
+  if @model.unreversed().any(payment => payment.reference == reference) {
+    return expect_status(reply, 409)
+  }
+
+  @model.payments.push(Payment { id: reply.int_at("id"), reference, amount })
+}
+
+fn Run.reverse_payment(edit self) {
+  if @model.payments.is_empty() { return }
+  at = @rng.below(@model.payments.size)
+  (payment, reason) = (@model.payments[at], "Mistake {@rng.below(100)}")
+  reply = @case.reverse(admin(), payment.id, reason)
+  if payment.deducted_in is none {
+    expect reply.text_at("code") == "not_deducted"
+  } else if payment.reversed_in is not none {
+    expect reply.text_at("code") == "already_reversed"
+  } else {
+    @model.reverse(at, reason)
+    expect @model.claims.last() == json.decode<Claim>(reply.body)
+  }
 }
 
 // The last payment is the likeliest to be still waiting. Deleting it frees its reference.
@@ -205,15 +226,16 @@ fn Run.appeal_or_decide(edit self) {
 }
 
 fn Run.step(edit self) {
-  match @rng.below(27) {
+  match @rng.below(30) {
     0 => @approve()
     1..=2 => @amend()
-    3..=4 => @pay()
-    5 => @delete_payment()
-    6..=11 => @record()
-    12 => @delete_line()
-    13..=15 => @submit()
-    16..=19 => @cut()
+    3..=5 => @pay()
+    6 => @delete_payment()
+    7..=8 => @reverse_payment()
+    9..=14 => @record()
+    15 => @delete_line()
+    16..=18 => @submit()
+    19..=22 => @cut()
     else => @appeal_or_decide()
   }
 }
@@ -233,6 +255,7 @@ fn Run.reach_for(self, other: Model) {
 
   for payment in other.payments {
     expect_status(admin().delete("{path}/interim-payments/{payment.id}"), 404)
+    expect_status(@case.reverse(admin(), payment.id), 404)
   }
 
   for cut in other.reductions {
@@ -258,12 +281,17 @@ fn usages(model: Model) -> List<Usage> {
 
 fn Run.compare(self) {
   (model, path) = (@model, @case.path)
-  expect list<Claim>("{path}/claims") == model.claims.reversed()
+  (claims, payments) = (list<Claim>("{path}/claims"), list<Payment>("{path}/interim-payments"))
+  expect claims == model.claims.reversed() and payments == model.payments
   expect json.decode<Claim>(admin().get("{path}/estimate").body) == model.estimate(model.entries)
   expect list<Entry>("{path}/lines") == model.entries
-  expect list<Payment>("{path}/interim-payments") == model.payments
   expect list<Reduction>("{path}/cuts") == model.reductions
   expect list<Usage>("{path}/approvals") == usages(model)
+
+  // Whatever the model says, the office has been paid or is due just what the case has earned.
+  kept = payments.filter(each => each.deducted_in is not none and each.reversed_in is none)
+  expect claims.sum(each => each.due) + kept.sum(each => each.amount)
+    == (claims.first()?.total else 0)
 }
 
 data Unbilled is Json {
@@ -329,7 +357,7 @@ test "the server agrees with a plain model" {
     schemes = [housing, family, housing]
     var runs = List.filled_by(3, i => Run(schemes[i], worker, assessor, 3 * seed + i))
 
-    for turn in 0..110 {
+    for turn in 0..122 {
       for i in 0..runs.size {
         if turn < 6 { runs[i].approve() } else { runs[i].step() }
         runs[i].compare()
@@ -344,6 +372,6 @@ test "the server agrees with a plain model" {
     // The history went far enough to be worth comparing.
     made = runs.flat_map(run => run.model.claims)
     expect Set.of(made.map(each => each.basis)).size == 2
-    expect Set.of(made.map(each => each.reason)).size == 4
+    expect Set.of(made.map(each => each.reason)).size == 5
   })
 }

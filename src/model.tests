@@ -26,7 +26,14 @@ pub data Reduction is Json {
   restored: Money = 0,
 }
 
-pub data Payment is Json { id: Int, amount: Money, deducted_in: Int? = none }
+pub data Payment is Json {
+  id: Int,
+  reference: Text,
+  amount: Money,
+  deducted_in: Int? = none,
+  reversed_in: Int? = none,
+  reversal_reason: Text? = none,
+}
 
 pub data StageFees is Json {
   stage_id: Int,
@@ -46,6 +53,7 @@ pub data Claim is Json {
   total: Money,
   previous_total: Money,
   interim_deducted: Money,
+  interim_reversed: Money,
   due: Money,
 }
 
@@ -82,6 +90,10 @@ pub fn Model.billed(self) -> List<Entry> {
 }
 
 pub fn Model.unbilled(self) -> List<Entry> { @entries.filter(entry => entry.claim_number is none) }
+
+pub fn Model.unreversed(self) -> List<Payment> {
+  @payments.filter(payment => payment.reversed_in is none)
+}
 
 pub fn Model.waiting(self) -> Money {
   @payments.filter(payment => payment.deducted_in is none).sum(payment => payment.amount)
@@ -125,14 +137,15 @@ pub fn Model.estimate(self, entries: [Entry]) -> Claim {
     total,
     previous_total: @claims.last()?.total else 0,
     interim_deducted: @waiting(),
+    interim_reversed: 0,
     // However the case got here, the office ends up with just what its work earns.
-    due: total - @claims.sum(made => made.due) - @payments.sum(payment => payment.amount),
+    due: total - @claims.sum(made => made.due) - @unreversed().sum(payment => payment.amount),
   }
 }
 
-fn Model.add_claim(edit self, reason: Str) {
+fn Model.add_claim(edit self, reason: Str, interim_reversed: Money = 0) {
   number = @claims.size + 1
-  @claims.push(Claim { ..@estimate(@billed()), number, reason })
+  @claims.push(Claim { ..@estimate(@billed()), number, reason, interim_reversed })
   for edit payment in @payments {
     if payment.deducted_in is none { payment.deducted_in = number }
   }
@@ -155,4 +168,10 @@ pub fn Model.recalculate(edit self, reason: Str) {
   if @claims.last() is some(last) and last.stages != @estimate(@billed()).stages {
     @add_claim(reason)
   }
+}
+
+pub fn Model.reverse(edit self, at: Int, reason: Str) {
+  @payments[at].reversed_in = @claims.size + 1
+  @payments[at].reversal_reason = reason
+  @add_claim("payment_reversed", @payments[at].amount)
 }

@@ -1,6 +1,8 @@
 // A manager reverses a payment that was deducted by mistake, and a new claim gives it back.
 import keys
-import server/scenarios { Reply }
+import tasks
+import server/scenarios { Reply, becomes_true }
+import server/test_db
 import ./scenes { TestCase, admin, advice_case, new_user, with_server }
 
 with scenarios
@@ -75,5 +77,35 @@ test "a manager's reversal deducts the waiting payments, and bills no new lines"
     third = case.submit()
     expect third.text_at("basis") == "hourly"
     expect figures(third) == ["3", "660.00", "200.00", "0.00", "0.00", "460.00"]
+  })
+}
+
+test "a payment is given back once, whatever else happens to its case at the same time" {
+  with_server(() => {
+    case = case_with_an_hour()
+    ids = [case.pay("R1", 1000).int_at("id"), case.pay("R2", 70).int_at("id")]
+    _ = (case.submit(), case.work(case.advice, 600, "2026-05-04"), case.pay("R3", 5))
+
+    statuses = tasks.map_index(5, i => {
+      if i < 4 { case.reverse(admin(), ids[i % 2]).status() } else { case.submit().status() }
+    })
+
+    expect statuses.sorted() == [201, 201, 201, 409, 409]
+    expect test_db.rows("select sum(interim_reversed), sum(due) from fee_claim")
+      == [[some("1070.00"), some("655.00")]]
+  })
+}
+
+test "a reversal and its claim are saved together and once, whatever fails" {
+  set_time_limit(5m)
+  with_server(() => {
+    case = case_with_an_hour()
+    manager = admin().with_header("idempotency-key", "k")
+    id = case.pay("R1", 1000).int_at("id")
+    _ = (case.submit(), case.pay("R2", 30))
+
+    _ = simulate(() => case.reverse(manager, id))
+    expect becomes_true(5m, () => case.reverse(manager, id).end is :status(201))
+    expect case.latest("number") == "2" and case.latest("due") == "970.00"
   })
 }
