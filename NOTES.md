@@ -16,9 +16,6 @@
   of unbilled lines also make that case's list of lines measurably slower for an assessor.
 - **Should the office's managers issue assessors' tokens?** They do, so a manager can act as an
   assessor and decide the office's own appeal. The alternative is a role that the funder holds.
-- **How is a wrong interim payment put right once it's deducted?** It can't be, even if it's a
-  duplicate, and any cut may deduct one at once. The alternative is a reversal that the next claim
-  pays back. Nothing looks for duplicates among the payments that are already stored.
 - **Should a report show billed work that earns nothing?** If its approval is withdrawn, or has ended
   with too small an amount, only the case's own lists show that by default.
 - **What are the funder's figures?** SPEC.md gives none, so a manager enters them as a fee scheme.
@@ -28,13 +25,16 @@
 2. A case is paid by the hour exactly when its allowed time is over the threshold.
 3. A stage is paid by fixed fee or by the hour, never both.
 4. A successful appeal restores no more than was cut.
-5. Every interim payment is deducted exactly once, and no work is paid for twice.
+5. Every interim payment is deducted exactly once and given back at most once, and no work is paid
+   for twice.
 6. A cut never raises what a case earns, and winning an appeal never lowers it.
 7. Only an assessor cuts a line or decides an appeal, and an assessor sees no unbilled work.
 8. A case's latest claim is the price of its billed work, under its approvals and cuts as they are now.
 9. An account has one token at most. Once its revocation or replacement has been answered, it saves
    nothing more, so that answer waits for the token's writes that are under way.
 10. A new case's reference never reads the same as another's, even when both are opened at once.
+11. A case's dues, plus its deducted payments that aren't reversed, come to its latest total. No
+    earlier claim changes.
 
 ## Other rules
 - A line's value is its minutes at its stage's rate, rounded to the nearest penny, with halves up.
@@ -46,16 +46,18 @@
 - Work can't be dated after today, in the time zone that's furthest ahead.
 - A stage earns its fixed fee once any of its time is allowed, and loses it if all of that is cut.
 - A scheme never changes. A case can be deleted while it's empty, a line until it's billed, and an
-  interim payment until it's deducted. Claims and decisions are final.
-- The service only makes a claim by itself when billed work's figures change, and that claim bills
-  no new lines. Like any other, it deducts the interim payments that are waiting.
+  interim payment until it's deducted. Claims, decisions and reversals are final.
+- The service only makes a claim by itself when billed work's figures change or a payment is
+  reversed. That claim bills no new lines. Like any other, it deducts the payments that are waiting.
+- A reversed payment stays listed with its `deducted_in`, and counts toward its case's limit. An
+  assessor who can see the case can read the reason.
 - A claim can be submitted just to deduct an interim payment.
 - Two references read the same whatever their capitals, invisible characters and kinds of space or
   dash. `R1`, `R 1` and `R-1` are different, and so are lookalike letters from different alphabets.
 - A case's reference is kept as it was typed. Stored cases that already read the same all go on
   working, and their reference is taken until the last of them is deleted.
 - An interim payment's reference is trimmed and put in capitals. It's refused if it reads the same
-  as another in its case.
+  as another in its case that hasn't been reversed.
 - A line can be cut several times. Each cut can be appealed once, with no deadline, and stands until
   the decision. Any assessor may decide, including the one who made the cut.
 - The admin's token is only changed by its setting, and can't be replaced or revoked through the API.

@@ -4,9 +4,9 @@ An HTTP service on Postgres that matches a legal aid office's recorded work to f
 and decides whether each case earns fixed fees or is paid by the hour.
 
 Each claim prices all of a case's billed work again. What's `due` is that `total`, less the previous
-claim's total and any new interim payments, so it's below zero when the office owes money back. A
-cut, an appeal's decision or a changed approval makes a new claim by itself. NOTES.md has the rules,
-and the questions that the spec left open.
+claim's total and any new interim payments, plus a payment that it reverses. So it's below zero when
+the office owes money back. A cut, an appeal's decision, a changed approval or a reversal makes a
+new claim by itself. NOTES.md has the rules.
 
 ## Running it
 
@@ -72,6 +72,7 @@ These are under `/cases/:id`:
 | `DELETE /lines/:id` | office | |
 | `POST /interim-payments` | manager | `reference`, `paid_on`, `amount` |
 | `DELETE /interim-payments/:id` | manager | |
+| `POST /interim-payments/:id/reversal` | manager | `reason`. Gives back all of a deducted payment, as the `interim_reversed` of the claim that it answers with |
 | `GET /estimate` | office | What a claim would say now |
 | `POST /claims` | office | Bills every line that an approval covers |
 | `POST /lines/:id/cuts` | assessor | `amount`, `reason` |
@@ -94,8 +95,11 @@ to make a write safe to retry.
 - If the threshold is at least the sum of the fixed fees, a cut never raises what a case earns, and
   restoring one never lowers it.
 - An appeal restores no more than its cut took, and a cut is appealed and decided only once.
-- A claim deducts each waiting interim payment, and none that was deducted before. If the books
-  balanced before it, what's been due and paid comes to exactly its total afterward.
+- A claim deducts each waiting interim payment, and none that was deducted before. It gives back
+  just the payments that are marked as reversed in it, and a payment can be marked exactly when it's
+  deducted and not yet reversed.
+- If the books balanced before a claim, the dues and the deducted payments that aren't reversed come
+  to exactly its total afterward.
 
 **Proved,** of the routes. These are only about which functions are called. That the calculations get
 the right rows, and that their answers are saved, is left to the database's checks and the tests:
@@ -114,6 +118,8 @@ the right rows, and that their answers are saved, is left to the database's chec
 - A case's approvals, lines and claims only name stages of its own scheme.
 - Each claim adds up, follows on from the last and leaves no payment waiting. Claims, decisions and a
   scheme's figures never change, and a scheme that has a case gains no stage.
+- A deducted payment only changes by being reversed, once, with a reason. A later claim gives back
+  the whole of it, and no claim gives back anything else.
 - A new case has a hash of how its reference reads, and no other case has that hash. The server works
   the hash out, so after changing a reference by hand, set its `reading_hash` to null and restart.
 - Approvals don't overlap, and a threshold covers its fixed fees.

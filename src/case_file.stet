@@ -46,7 +46,7 @@ pub fn billed_lines(edit tx: Tx, file: CaseFile) -> List<Line> {
 }
 
 pub fn payments(edit tx: Tx, file: CaseFile) -> List<Payment> {
-  tx.all<Payment>("select id, amount, deducted_in from {access.payments(file)}")
+  tx.all<Payment>("select id, amount, deducted_in, reversed_in from {access.payments(file)}")
 }
 
 // Prices some of the case's lines under its scheme and its approvals as they are now.

@@ -12,7 +12,7 @@ import ./case_file { StoredLine }
 import ./fields { Paging }
 import ./rules/money { Money }
 import ./rules/pricing { Basis, Price, StagePrice }
-import ./rules/settlement { Settlement }
+import ./rules/settlement { Payment, Refusal, Settlement }
 
 pub fn add_routes(edit router: access.Router) {
   router.change("POST /cases/:case_id/claims", submit)
@@ -21,7 +21,7 @@ pub fn add_routes(edit router: access.Router) {
 }
 
 // Why a claim was made. The office submits one, and the service makes the others by itself.
-pub type Reason = submitted | approval_changed | line_cut | appeal_decided
+pub type Reason = submitted | approval_changed | line_cut | appeal_decided | payment_reversed
 pub Reason is Json
 pub Reason is Row
 
@@ -41,7 +41,7 @@ data Stored is Row {
 
 data StoredStage is Row { case_id: Int, claim_number: Int, price: StagePrice }
 
-data Claim is Json {
+pub data Claim is Json {
   number: Int,
   reason: Reason,
   made_by: Int,
@@ -137,6 +137,28 @@ pub fn recalculate(edit tx: Tx, locked: LockedCase, reason: Reason) {
   lines = case_file.billed_lines(edit tx, locked.file)
   price = case_file.price(edit tx, locked.file, lines)
   if price != previous.price.value { _ = issue(edit tx, locked, reason, price, previous) }
+}
+
+// Marks a deducted payment as reversed, and makes the claim that gives it back. That bills no more
+// lines.
+pub fn give_back(edit tx: Tx, locked: LockedCase, payment: Payment, reason: Str) -> Claim {
+  previous = latest(edit tx, locked.file)
+  reversed = settlement.reverse_in(payment, next_number(previous)) catch e { fail refused(e) }
+  tx.must_change("""
+    update {access.locked_payments(locked)}
+    set reversed_in = {reversed.reversed_in}, reversal_reason = {reason} where id = {payment.id}
+    """)
+
+  lines = case_file.billed_lines(edit tx, locked.file)
+  price = case_file.price(edit tx, locked.file, lines)
+  issue(edit tx, locked, :payment_reversed, price, previous)
+}
+
+fn refused(refusal: Refusal) -> error.Error {
+  match refusal {
+    :not_deducted => error.conflict("no claim has deducted that payment", code: "not_deducted")
+    :already_reversed => error.conflict("that payment has been reversed", code: "already_reversed")
+  }
 }
 
 // Saves the case's next claim, and marks the interim payments that it deducts.

@@ -465,5 +465,70 @@ pub Migrations is db.Schema {
       "legal_case",
       "(select count(*) from legal_case alike where alike.reading_hash = new.reading_hash) = 1",
     ),
+    db.step(
+      "add_interim_reversed",
+      """
+        alter table fee_claim
+          add interim_reversed numeric(18, 2) not null default 0,
+          drop constraint fee_claim_check,
+          add constraint fee_claim_check
+            check (due = total - previous_total - interim_deducted + interim_reversed) not valid
+        """,
+    ),
+    db.step("validate_dues", "alter table fee_claim validate constraint fee_claim_check"),
+    // A payment is marked before its claim is saved, so that key is checked at the commit.
+    db.step(
+      "add_reversals",
+      """
+        alter table interim_payment
+          add reversed_in bigint,
+          add reversal_reason text,
+          add constraint reversed_in_a_claim foreign key (case_id, reversed_in) references fee_claim
+            initially deferred,
+          add constraint reversed_once_deducted
+            check (reversed_in is null or (reversed_in > deducted_in) is true),
+          add constraint reversal_has_a_reason
+            check ((reversed_in is null) = (reversal_reason is null))
+        """,
+    ).block_rollback(),
+    db.step(
+      "index_payments_by_reversal",
+      """
+        create unique index concurrently if not exists one_reversal_in_a_claim
+        on interim_payment (case_id, reversed_in)
+        """,
+    ),
+    db.step(
+      "index_unreversed_references",
+      """
+        create unique index concurrently if not exists unreversed_references
+        on interim_payment (case_id, reference) where reversed_in is null
+        """,
+    ),
+    db.step(
+      "free_reversed_references",
+      "alter table interim_payment drop constraint interim_payment_case_id_reference_key",
+    ),
+    db_rules.always(
+      "claim_gives_back_its_reversal",
+      "fee_claim",
+      """
+        (reason = 'payment_reversed') = (interim_reversed > 0) and interim_reversed = (
+          select coalesce(sum(p.amount), 0) from interim_payment p
+          where p.case_id = fee_claim.case_id and p.reversed_in = fee_claim.number)
+        """,
+    ),
+    // This takes the place of deducted_payment_is_final.
+    db_rules.on_update(
+      "payment_is_final_but_for_reversal",
+      "interim_payment",
+      """
+        old.deducted_in is null or (
+          old.reversed_in is null and new.reversed_in is not null
+          and (new.id, new.case_id, new.reference, new.paid_on, new.amount, new.deducted_in)
+            = (old.id, old.case_id, old.reference, old.paid_on, old.amount, old.deducted_in))
+        """,
+    ),
+    db_rules.drop("deducted_payment_is_final"),
   ]
 }

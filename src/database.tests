@@ -75,6 +75,58 @@ test "the database refuses a claim that pays or deducts twice, or skips a paymen
   })
 }
 
+// A second claim after `set_up_claim`, which deducts the waiting 40 and gives back this much.
+fn reversal_by_hand(amount: Int, marks: Sql, reason: Str = "payment_reversed") -> Text {
+  refusal([
+    """
+      insert into fee_claim
+      values (1, 2, 1, now(), 'fixed_fee', 60, 200, 200, 40, {amount - 40}, {reason}, {amount})
+      """,
+    "insert into claim_stage values (1, 2, 1, 60, 200, 0, 0), (1, 2, 2, 0, 0, 0, 0)",
+    "update interim_payment set deducted_in = 2 where deducted_in is null",
+    marks,
+  ])
+}
+
+test "the database gives back just the whole of a deducted payment, in a claim of its own" {
+  with_server(() => {
+    set_up_claim()
+    good: Sql = "update interim_payment set reversed_in = 2, reversal_reason = 'Typo' where id = 1"
+    early: Sql = "update interim_payment set reversed_in = 2, reversal_reason = 'Typo' where id = 2"
+    unexplained: Sql = "update interim_payment set reversed_in = 2 where id = 1"
+    redated: Sql = """
+      update interim_payment set reversed_in = 2, reversal_reason = 'Typo', paid_on = '2027-01-01'
+      where id = 1
+      """
+
+    unmatched = "claim_gives_back_its_reversal"
+    expect refusal([good]).contains("reversed_in_a_claim")
+    expect reversal_by_hand(150, "select 1").contains(unmatched)
+    for amount in [0, 149, 151] { expect reversal_by_hand(amount, good).contains(unmatched) }
+    expect reversal_by_hand(150, good, "submitted").contains(unmatched)
+    expect reversal_by_hand(40, early).contains("reversed_once_deducted")
+    expect reversal_by_hand(150, unexplained).contains("reversal_has_a_reason")
+    expect reversal_by_hand(150, redated).contains("payment_is_final")
+    expect reversal_by_hand(150, good) == "it was saved"
+  })
+}
+
+test "the database keeps a reversal as it is, and lets one payment take over its reference" {
+  with_server(() => {
+    set_up_claim()
+    _ = admin().post("/cases/1/interim-payments/1/reversal", `{"reason":"Typo"}`)
+    reworded: Sql = "update interim_payment set reversal_reason = 'Other' where id = 1"
+    expect refusal([reworded]).contains("payment_is_final")
+    expect refusal(["delete from interim_payment where id = 1"]).contains("deducted_payment_stays")
+
+    again: Sql = """
+      insert into interim_payment (case_id, reference, paid_on, amount) values (1, 'R1', now(), 15)
+      """
+    expect refusal([again]) == "it was saved"
+    expect refusal([again]).contains("unreversed_references")
+  })
+}
+
 test "the database refuses overlapping approvals, and a threshold below the fixed fees" {
   with_server(() => {
     set_up_claim()

@@ -1,5 +1,5 @@
 // A manager records the funder's interim payments. Each waits for the case's next claim to deduct
-// it.
+// it. A wrong one is deleted until then, and reversed afterward.
 import error
 import json { Json }
 import sql { Row }
@@ -11,9 +11,11 @@ import server/row
 import server/row_ids { Id }
 import server/verbs { Verbs }
 import ./access { Manager, Payments, User }
-import ./fields { Day, Name }
+import ./claims { Claim }
+import ./fields { Day, Name, Note }
 import ./references { reading_of }
 import ./rules/money { Payable }
+import ./rules/settlement { Payment }
 
 const max_payments = 1000  // for each case
 
@@ -21,6 +23,7 @@ pub fn add_routes(edit router: access.Router) {
   router.change("POST /cases/:case_id/interim-payments", record_payment)
   router.query("GET /cases/:case_id/interim-payments", list_payments)
   router.change("DELETE /cases/:case_id/interim-payments/:id", delete_payment)
+  router.change("POST /cases/:case_id/interim-payments/:id/reversal", reverse_payment)
 }
 
 data NewPayment is Json { reference: Name, paid_on: Day, amount: Payable }
@@ -31,21 +34,25 @@ data View is Row {
   paid_on: Date,
   amount: Payable,
   deducted_in: Int?,
+  reversed_in: Int?,
+  reversal_reason: Text?,
 }
 
 View is Json { writes_null = true }
 
+data Recorded is Row { reference: Text, reversed_in: Int? }
+
 // The funder's reference keeps one payment from being entered, and so deducted, twice.
 fn record_payment(manager: Manager, edit tx: Tx, case_id: Int, new: NewPayment) -> Created<View> {
   locked = access.lock_case(edit tx, manager.caller, case_id)
-  recorded = tx.all<Text>("select reference from {access.payments(locked.file)}")
+  recorded = tx.all<Recorded>("select reference, reversed_in from {access.payments(locked.file)}")
   if recorded.size >= max_payments {
     fail error.conflict("the case has too many interim payments", code: "over_quota")
   }
 
   reference = unicode.nfc(unicode.upper(unicode.trim(new.reference)))
   key = reading_of(reference)
-  if recorded.any(other => reading_of(other) == key) {
+  if recorded.any(other => other.reversed_in is none and reading_of(other.reference) == key) {
     fail error.conflict("that payment is recorded", code: "reference_taken")
   }
 
@@ -70,4 +77,18 @@ fn delete_payment(manager: Manager, edit tx: Tx, case_id: Int, id: Int) {
   }
 
   tx.must_change("delete from {access.locked_payments(locked)} where id = {id}")
+}
+
+data Reversal is Json { reason: Note }
+
+fn reverse_payment(
+  manager: Manager,
+  edit tx: Tx,
+  case_id: Int,
+  id: Int,
+  reversal: Reversal,
+) -> Created<Claim> {
+  locked = access.lock_case(edit tx, manager.caller, case_id)
+  payment = error.found(tx.find<Payment>(access.payments(locked.file), id))
+  Created(claims.give_back(edit tx, locked, payment, reversal.reason))
 }

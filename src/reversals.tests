@@ -1,8 +1,12 @@
 // A manager reverses a payment that was deducted by mistake, and a new claim gives it back.
 import keys
+import sql
 import tasks
+import server/db { Schema }
 import server/scenarios { Reply, becomes_true }
 import server/test_db
+import ./database
+import ./main
 import ./scenes { TestCase, admin, advice_case, new_user, with_server }
 
 with scenarios
@@ -77,6 +81,33 @@ test "a manager's reversal deducts the waiting payments, and bills no new lines"
     third = case.submit()
     expect third.text_at("basis") == "hourly"
     expect figures(third) == ["3", "660.00", "200.00", "0.00", "0.00", "460.00"]
+  })
+}
+
+test "a payment that an earlier release deducted can be reversed, and its claim stays as it was" {
+  inserts: List<Sql> = [
+    """
+      do $$ begin
+        insert into scheme (name, threshold) values ('Housing', 600);
+        insert into stage values (1, 1, 'Advice', 200, 60);
+      end $$
+      """,
+    """
+      do $$ begin
+        insert into legal_case values (1, 'H/1', 'Jo', 1);
+        insert into fee_claim values (1, 1, 1, now(), 'fixed_fee', 0, 0, 0, 1000, -1000);
+        insert into claim_stage values (1, 1, 1, 0, 0, 0, 0);
+        insert into interim_payment values (1, 1, 'R1', '2026-06-01', 1000, 1);
+      end $$
+      """,
+  ]
+
+  test_db.run(main.main, database.Migrations.steps[..53], inserts: inserts, () => {
+    first = admin().get("/cases/1/claims")
+    expect first.json_at("items.0.interim_reversed") == "0.00"
+    second = admin().post("/cases/1/interim-payments/1/reversal", `{"reason":"Typo"}`)
+    expect figures(second) == ["2", "0.00", "0.00", "0.00", "1000.00", "1000.00"]
+    expect admin().get("/cases/1/claims").json_at("items.1") == first.json_at("items.0")
   })
 }
 
