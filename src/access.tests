@@ -25,7 +25,8 @@ fn set_up_office(name: Str) -> Customer {
   line_id = case.work(case.advice, 1400).int_at("id")
   _ = case.spend(case.court, 1900)
   _ = case.pay("{name} 1", 150)
-  _ = case.submit()
+  mistake = case.pay("{name} mistake", 1500).int_at("id")
+  _ = (case.submit(), case.reverse(manager, mistake))
   cut_ids = List.filled_by(3, _ => case.cut(assessor, line_id, 10).int_at("id"))
   for cut_id in cut_ids[..2] { _ = case.appeal(cut_id) }
   _ = case.decide(assessor, cut_ids[0], 5)
@@ -53,12 +54,13 @@ fn set_up_office(name: Str) -> Customer {
     never_changes: [
       ([manager, case.worker], "select id, amount, restored from cut"),
       ([case.worker, assessor], "select * from approval"),
-      ([case.worker, assessor], "select id, amount from interim_payment"),
+      ([case.worker, assessor], "select id, amount, reversed_in from interim_payment"),
       ([case.worker, assessor], "select id, name, role, token_hash::text from account"),
       ([case.worker, assessor], "select * from scheme"),
     ],
     refused: [
       (case.worker, "POST PATCH DELETE /cases/:case_id/approvals/*"),
+      (case.worker, "POST DELETE /cases/:case_id/interim-payments/*"),
       (
         assessor,
         "POST PATCH DELETE /* except /cases/:case_id/lines/:line_id/cuts /cases/:case_id/cuts/:id/decision",

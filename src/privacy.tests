@@ -48,6 +48,7 @@ test "an assessor can't tell that a claimed case has unbilled work" {
     expect case.cut(assessor, 1, 1350).status() == 201
     expect case.decide(assessor, 1, 50).status() == 200
     expect admin().patch("{case.path}/approvals/2", `{"amount":50}`).status() == 200
+    expect case.reverse(admin(), 1).status() == 201
     worlds.also_get(last_pages(case))
   })
 }

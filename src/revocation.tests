@@ -13,7 +13,7 @@ with Keys, keys.KeyChecks = scenes.test_keys()
 // Adds accounts 2 and 3, and all that the writes below need to succeed.
 fn set_up() {
   (case, assessor) = (approved_case("ann"), new_user("asa", "assessor"))
-  _ = (case.work(case.advice, 100), case.submit(), case.work(case.advice, 5))
+  _ = (case.work(case.advice, 100), case.pay("R0", 10), case.submit(), case.work(case.advice, 5))
   _ = (case.cut(assessor, 1, 10), case.cut(assessor, 1, 10), case.appeal(1), case.pay("R1", 40))
   expect case.worker.post("/cases", case_json("Empty", 1)).status() == 201
 }
@@ -34,7 +34,8 @@ fn writes() -> List<(Text, Text, Text, Text)> {
     ("manager", "PATCH", "/cases/1/approvals/1", `{"amount":9}`),
     ("manager", "DELETE", "/cases/1/approvals/1", unread),
     ("manager", "POST", "/cases/1/interim-payments", payment),
-    ("manager", "DELETE", "/cases/1/interim-payments/1", unread),
+    ("manager", "DELETE", "/cases/1/interim-payments/2", unread),
+    ("manager", "POST", "/cases/1/interim-payments/1/reversal", `{"reason":"Typo"}`),
     ("caseworker", "POST", "/cases", case_json("New", 1)),
     ("caseworker", "DELETE", "/cases/2", unread),
     ("caseworker", "POST", "/cases/1/time", line + `"minutes":9}`),

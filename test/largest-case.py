@@ -85,5 +85,9 @@ with running(PORT):
     timed(admin, "DELETE", amended)
     assert timed(admin, "GET", f"{case}/claims")["items"][0]["total"] == (len(scopes) - 1) * MOST
     assert len(timed(admin, "GET", f"{case}/approvals")["items"]) == len(scopes) - 1
-    assert len(timed(admin, "GET", f"{case}/interim-payments")["items"]) == PAYMENTS
+    payments = timed(admin, "GET", f"{case}/interim-payments")["items"]
+    assert len(payments) == PAYMENTS
+    reversal = f"{case}/interim-payments/{payments[0]['id']}/reversal"
+    assert timed(admin, "POST", reversal, {"reason": NOTE})["due"] == MOST
+    assert is_over_quota(payment(0))
     assert len(timed(admin, "GET", "/reports/approvals-nearly-used?ends_from=2020-01-01")["items"]) == 100

@@ -30,6 +30,9 @@ def act(seed, case, stage_id, assessor_token):
         cut = rng.choice(office.every(f"{case}/cuts"))
         may_lose_race(office, f"{case}/cuts/{cut['id']}/appeal", {"grounds": "Needed"})
         may_lose_race(assessor, f"{case}/cuts/{cut['id']}/decision", {"restored": 4})
+        # Everyone goes for the same few, which have been deducted by now.
+        wrong = office.ok("GET", f"{case}/interim-payments")["items"][turn]
+        may_lose_race(office, f"{case}/interim-payments/{wrong['id']}/reversal", {"reason": "Typo"})
 
 
 with running(PORTS[0]), running(PORTS[1]):
@@ -53,4 +56,5 @@ with running(PORTS[0]), running(PORTS[1]):
     assert {claim["basis"] for claim in claims} == {"fixed_fee", "hourly"}
     assert claims[0]["total"] == earned
     assert sum(claim["interim_deducted"] for claim in claims) == 120 * 7
-    assert sum(claim["due"] for claim in claims) == earned - 120 * 7
+    assert sum(claim["interim_reversed"] for claim in claims) == 15 * 7
+    assert sum(claim["due"] for claim in claims) == earned - (120 - 15) * 7

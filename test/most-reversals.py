@@ -1,0 +1,29 @@
+#!/usr/bin/env python3
+"""Reverses all 1,000 of a case's payments with the longest reason, and lists them."""
+import os
+import sys
+
+sys.dont_write_bytecode = True
+from service import ADMIN, Client, running
+
+PORT = int(os.environ["PORT"])
+PAYMENTS, MOST = 1000, 100_000_000
+REASON = "\x01" * 4000  # In JSON, no character is longer than one of these.
+
+with running(PORT):
+    admin = Client(PORT, ADMIN)
+    stages = [{"name": "Advice", "fixed_fee": 200, "hourly_rate": 60}]
+    scheme = admin.ok("POST", "/schemes", {"name": "Housing", "threshold": 600, "stages": stages})
+    opened = admin.ok("POST", "/cases", {"reference": "H/1", "client": "Jo", "scheme_id": scheme["id"]})
+    case = f"/cases/{opened['id']}"
+    payments = f"{case}/interim-payments"
+
+    payment = {"paid_on": "2020-03-01", "amount": MOST}
+    ids = [admin.ok("POST", payments, {"reference": f"R{n}", **payment})["id"] for n in range(PAYMENTS)]
+    assert admin.ok("POST", f"{case}/claims")["due"] == -PAYMENTS * MOST
+    for each in ids:
+        assert admin.ok("POST", f"{payments}/{each}/reversal", {"reason": REASON})["due"] == MOST
+
+    assert [each["reversal_reason"] for each in admin.ok("GET", payments)["items"]] == [REASON] * PAYMENTS
+    status, reply = admin.send("POST", payments, {"reference": "R0", **payment})
+    assert (status, reply["code"]) == (409, "over_quota")
