@@ -1,6 +1,6 @@
 import keys
 import server/scenarios { wait }
-import ./scenes { approved_case, new_case, new_user, with_server }
+import ./scenes { TestCase, admin, advice_case, approved_case, new_case, new_user, with_server }
 
 with scenarios
 with Keys, keys.KeyChecks = scenes.test_keys()
@@ -65,5 +65,60 @@ test "an approval is nearly used at 80 percent, until it ends" {
     _ = case.spend(case.advice, 0.01)
     expect case.worker.get(path).json_at("items.0.remaining") == "20.00"
     expect case.worker.get("{path}?percent=101").status() == 400
+  })
+}
+
+// ## Billed work that no approval allows
+
+const unfunded_path: Str = "/reports/unfunded-work"
+
+// The case's `no_approval` and `over_amount`, or nothing if it isn't listed.
+fn unfunded(case: TestCase) -> List<Text> {
+  report = case.worker.get(unfunded_path)
+  if report.int_at("items.size") == 0 { return [] }
+  [report.json_at("items.0.no_approval"), report.json_at("items.0.over_amount")]
+}
+
+test "billed work over an ended approval's amount is listed until it's cut or approved" {
+  with_server(() => {
+    case = advice_case()
+    approval_id = case.approve(case.advice, "time", 300, "2026-01-01", "2026-12-31").int_at("id")
+    line_id = case.work(case.advice, 700, "2026-05-04").int_at("id")
+    expect unfunded(case) == []
+    _ = case.submit()
+    expect case.worker.get(unfunded_path).json_at("items")
+      == `[{"case_id":1,"reference":"H/1","no_approval":0.00,"over_amount":400.00}]`
+
+    _ = case.cut(new_user("asa", "assessor"), line_id, 150)
+    expect unfunded(case) == ["0.00", "250.00"]
+    _ = admin().patch("{case.path}/approvals/{approval_id}", `{"amount":550}`)
+    expect unfunded(case) == []
+  })
+}
+
+test "billed work whose approval is withdrawn is listed less its cuts, for the office alone" {
+  with_server(() => {
+    (case, assessor) = (advice_case(), new_user("asa", "assessor"))
+    approval_id = case.approve(case.advice, "time", 800, "2026-01-01", "2026-12-31").int_at("id")
+    _ = case.approve(case.advice, "expense", 100, "2026-01-01", "2026-12-31")
+    line_id = case.work(case.advice, 120, "2026-05-04").int_at("id")
+    _ = case.spend(case.advice, 130, "2026-05-04")
+    expect case.submit().json_at("total") == "300.00"
+
+    _ = case.cut(assessor, line_id, 20)
+    _ = admin().delete("{case.path}/approvals/{approval_id}")
+    expect unfunded(case) == ["100.00", "30.00"]
+    expect assessor.get(unfunded_path).status() == 403
+  })
+}
+
+test "room under one approval doesn't offset the work that's over another" {
+  with_server(() => {
+    case = advice_case()
+    _ = case.approve(case.advice, "time", 100, "2026-01-01", "2026-06-30")
+    _ = case.approve(case.advice, "time", 500, "2026-07-01", "2026-12-31")
+    _ = (case.work(case.advice, 160, "2026-05-04"), case.work(case.advice, 60, "2026-08-04"))
+    _ = case.submit()
+    expect unfunded(case) == ["0.00", "60.00"]
   })
 }
