@@ -339,7 +339,32 @@ fn Run.open_appeals(self) -> List<OpenAppeal> {
     .map(cut => OpenAppeal { cut_id: cut.id, case_id: @case.id, amount: cut.amount })
 }
 
+data Unfunded is Json { case_id: Int, no_approval: Money, over_amount: Money }
+
+fn Run.unfunded(self) -> Unfunded {
+  billed = @model.billed()
+  uncovered = billed.filter(entry => not @model.is_approved(entry))
+  Unfunded {
+    case_id: @case.id,
+    no_approval: uncovered.sum(entry => @model.worth(entry)),
+    over_amount: @model.grants.sum(grant => max(@model.used(grant, billed) - grant.amount, 0)),
+  }
+}
+
+// Each penny that's billed and left uncut is either allowed by the latest claim or in the report.
+fn Run.account_for_billed_work(self, report: [Unfunded]) {
+  latest = @model.claims.last() else return
+  allowed = latest.allowed_time + latest.stages.sum(stage => stage.expenses)
+  rows = report.filter(row => row.case_id == @case.id)
+  expect @model.billed().sum(entry => @model.worth(entry))
+    == allowed + rows.sum(row => row.no_approval + row.over_amount)
+}
+
 fn compare_reports(runs: [Run]) {
+  unfunded = list<Unfunded>("/reports/unfunded-work")
+  for run in runs { run.account_for_billed_work(unfunded) }
+  expect unfunded
+    == runs.map(run => run.unfunded()).filter(row => row.no_approval > 0 or row.over_amount > 0)
   expect list<Unbilled>("/reports/unbilled-work")
     == runs.map(run => run.unbilled()).filter(row => row.lines > 0 or row.interim_waiting > 0)
   expect list<NearlyUsed>("/reports/approvals-nearly-used?ends_from=2027-01-01")
