@@ -16,8 +16,6 @@
   of unbilled lines also make that case's list of lines measurably slower for an assessor.
 - **Should the office's managers issue assessors' tokens?** They do, so a manager can act as an
   assessor and decide the office's own appeal. The alternative is a role that the funder holds.
-- **Should a report show billed work that earns nothing?** If its approval is withdrawn, or has ended
-  with too small an amount, only the case's own lists show that by default.
 - **What are the funder's figures?** SPEC.md gives none, so a manager enters them as a fee scheme.
 
 ## Rules that must always hold
@@ -35,6 +33,8 @@
 10. A new case's reference never reads the same as another's, even when both are opened at once.
 11. A case's dues, plus its deducted payments that aren't reversed, come to its latest total. No
     earlier claim changes.
+12. A case's billed work, less its cuts, is exactly its latest claim's allowed time and expenses,
+    plus its `no_approval` and `over_amount` in the report of unfunded work.
 
 ## Other rules
 - A line's value is its minutes at its stage's rate, rounded to the nearest penny, with halves up.
@@ -43,6 +43,8 @@
   it for other work.
 - Work outside every approval can be recorded, and stays unbilled until an approval covers it. Work
   that's only over an approval's amount is billed, and is paid if the amount is raised later.
+- The report of unfunded work counts approvals that have ended, and lists a case while either figure
+  is above zero. Room under one approval doesn't offset another.
 - Work can't be dated after today, in the time zone that's furthest ahead.
 - A stage earns its fixed fee once any of its time is allowed, and loses it if all of that is cut.
 - A scheme never changes. A case can be deleted while it's empty, a line until it's billed, and an

@@ -57,6 +57,7 @@ cases that have a claim, and their billed lines.
 | `GET /cases?reference=`, `/cases/:id` | all | Finds every case whose reference reads the same |
 | `DELETE /cases/:id` | office | |
 | `GET /reports/unbilled-work` | office | Each case's unbilled lines, and payments to deduct |
+| `GET /reports/unfunded-work` | office | Each case's billed work, less cuts, that has `no_approval` or is `over_amount` |
 | `GET /reports/open-appeals` | all | Oldest first |
 | `GET /reports/approvals-nearly-used` | office | At least `?percent=` used (80), and ending on or after `?ends_from=` (today in UTC) |
 | `GET /healthz` | anyone | Doesn't ask the database |
@@ -133,6 +134,7 @@ added. `update approval set amount = amount` runs the first on every case that h
 **Only tested:**
 - That valid requests are accepted and saved as they were sent, which lines a claim bills, and the
   reports. Random histories of three cases are compared with a plain model, claim by claim.
+- That all billed work which isn't cut is either allowed or in the report of unfunded work.
 - That an assessor sees no unbilled work. Scenes run with and without it, and each reply to the
   assessor has to be the same. That leaves out timing, and the gaps in later ids (see NOTES.md).
 - Signing in, the rest of who may do what, and that a token saves nothing once it's been revoked.

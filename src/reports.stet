@@ -12,6 +12,7 @@ import ./rules/work { Kind }
 
 pub fn add_routes(edit router: access.Router) {
   router.read("GET /reports/unbilled-work", unbilled_work)
+  router.read("GET /reports/unfunded-work", unfunded_work)
   router.read("GET /reports/open-appeals", open_appeals)
   router.read("GET /reports/approvals-nearly-used", approvals_nearly_used)
 }
@@ -56,6 +57,27 @@ fn unbilled_work(office: Office, paging: Paging) -> Page<Unbilled> {
       union select payment.case_id from {payments} payment where payment.deducted_in is null)
     """
   db.page<Unbilled>(rows, "case_id", paging.page())
+}
+
+data Unfunded is Json, Row { case_id: Int, reference: Text, no_approval: Money, over_amount: Money }
+
+// The billed work that a case's latest claim doesn't allow. Its lines are added up for each
+// approval, and those that have none make one more group.
+fn unfunded_work(office: Office, paging: Paging) -> Page<Unfunded> {
+  rows: sql.Rows<Unfunded> = """
+    select legal_case.id as case_id, legal_case.reference, unfunded.*
+    from {access.office_cases(office)},
+      lateral (
+        select coalesce(sum(used) filter (where amount is null), 0) as no_approval,
+          coalesce(sum(used - amount) filter (where used > amount), 0) as over_amount
+        from (
+          select approval.amount, sum(line.value - line.cut) as used
+          from {access.office_lines(office)} left join {access.office_approvals(office)} on {covers}
+          where line.case_id = legal_case.id and line.claim_number is not null
+          group by approval.id, approval.amount) billed) unfunded
+    where unfunded.no_approval > 0 or unfunded.over_amount > 0
+    """
+  db.page<Unfunded>(rows, "case_id", paging.page())
 }
 
 data OpenAppeal is Json, Row {

@@ -122,3 +122,18 @@ test "room under one approval doesn't offset the work that's over another" {
     expect unfunded(case) == ["0.00", "60.00"]
   })
 }
+
+test "unfunded work is paged in order of case, and leaves out work that's been cut to nothing" {
+  with_server(() => {
+    assessor = new_user("asa", "assessor")
+    cases = ["ann", "bo", "cy"].map(name => approved_case(name))
+    for case in cases.reversed() { _ = (case.spend(case.advice, 2001), case.submit()) }
+    _ = cases[1].cut(assessor, 2, 2001)
+    expect admin().delete("{cases[1].path}/approvals/6").status() == 204
+
+    first = admin().get("{unfunded_path}?limit=1")
+    expect first.text_at("items.0.reference") == "ann"
+    rest = admin().get("{unfunded_path}?after={first.text_at("next")}")
+    expect rest.int_at("items.size") == 1 and rest.text_at("items.0.reference") == "cy"
+  })
+}

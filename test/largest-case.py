@@ -84,6 +84,10 @@ with running(PORT):
     timed(admin, "PATCH", amended, {"amount": 1})
     timed(admin, "DELETE", amended)
     assert timed(admin, "GET", f"{case}/claims")["items"][0]["total"] == (len(scopes) - 1) * MOST
+    [unfunded] = timed(admin, "GET", "/reports/unfunded-work")["items"]
+    billed = LINES // 2 * (MOST + 24 * 1_000_000)
+    assert unfunded["no_approval"] == LINES // len(scopes) * first["value"]
+    assert unfunded["no_approval"] + unfunded["over_amount"] == billed - (len(scopes) - 1) * MOST
     assert len(timed(admin, "GET", f"{case}/approvals")["items"]) == len(scopes) - 1
     payments = timed(admin, "GET", f"{case}/interim-payments")["items"]
     assert len(payments) == PAYMENTS
