@@ -1,22 +1,7 @@
 # Notes
 
 ## Open questions about the spec
-- **Is the threshold the case's or each stage's?** SPEC.md says that the *case* passes it. So time
-  is added up over all of a case's stages, and they all go by the hour together, or none does.
-- **Do expenses count toward the threshold?** Here only time does. Expenses are repaid on top of
-  either kind of fee, up to their approval's amount.
-- **Can one approval's amount cover both time and expenses?** Here it can't, so a funder's single
-  figure is entered as two approvals. If the two shared an amount, restoring a cut expense could
-  squeeze time out and drop the case below the threshold, so that winning an appeal lost money.
-- **May a threshold be lower than the fixed fees?** Such a scheme is refused, since passing its
-  threshold could pay the office less, and a cut could then pay it more.
-- **May an assessor count the gaps in ids?** Lines and cases are numbered in order across the office.
-  So an assessor can tell how many earlier ones are hidden or deleted, though not what they hold or
-  which case a line is on. Hiding that would take random ids, which would change the API. Thousands
-  of unbilled lines also make that case's list of lines measurably slower for an assessor.
-- **Should the office's managers issue assessors' tokens?** They do, so a manager can act as an
-  assessor and decide the office's own appeal. The alternative is a role that the funder holds.
-- **What are the funder's figures?** SPEC.md gives none, so a manager enters them as a fee scheme.
+None.
 
 ## Rules that must always hold
 1. Only work within an approval's scope and dates counts, once, and up to the approval's amount.
@@ -37,6 +22,14 @@
     plus its `no_approval` and `over_amount` in the report of unfunded work.
 
 ## Other rules
+- A manager enters the funder's figures as a fee scheme. One whose threshold is below the sum of its
+  fixed fees is refused, since a cut could then raise what a case earns.
+- The threshold is the case's. Time is added up over all of its stages, and they all go by the hour
+  together, or none does.
+- Only time counts toward the threshold. Expenses are repaid on top of either kind of fee, up to
+  their approval's amount.
+- An approval is for time or for expenses, so a funder's single figure is entered as two. If they
+  shared an amount, restoring a cut expense could squeeze time out, and winning an appeal lose money.
 - A line's value is its minutes at its stage's rate, rounded to the nearest penny, with halves up.
 - An approval includes its first and last days. Two for one stage and kind of work can't share a day.
 - An approval's amount limits the work that's allowed, and not the fixed fee. A cut makes room under
@@ -62,6 +55,8 @@
   as another in its case that hasn't been reversed.
 - A line can be cut several times. Each cut can be appealed once, with no deadline, and stands until
   the decision. Any assessor may decide, including the one who made the cut.
+- Lines and cases are numbered in order across the office, and an assessor may count the gaps.
+- Managers issue assessors' tokens, and are trusted not to use them.
 - The admin's token is only changed by its setting, and can't be replaced or revoked through the API.
 - A scheme has at most 50 stages, and a case 200 approvals, 10,000 lines and 1,000 interim payments.
   An amount is at most 100,000,000, an hourly rate 1,000,000, and a line of time 1,440 minutes. A

@@ -44,7 +44,12 @@ Once it's listening, this takes a case over the threshold, has it cut back under
 ## Routes
 
 The office is its caseworkers and managers, and `ADMIN_TOKEN` is a manager's. An assessor only sees
-cases that have a claim, and their billed lines.
+cases that have a claim, and their billed lines. There are two limits to that separation:
+- An assessor can count the gaps in ids, and so tell how many earlier lines and cases are hidden or
+  deleted, though not what they hold or which case a line is on. Thousands of unbilled lines also
+  make that case's list of lines measurably slower for an assessor.
+- Managers issue assessors' tokens, and so are trusted not to use them. With one, a manager could
+  decide the office's own appeal.
 
 | Route | Who | Body, or what it does |
 |-|-|-|
@@ -136,7 +141,7 @@ added. `update approval set amount = amount` runs the first on every case that h
   reports. Random histories of three cases are compared with a plain model, claim by claim.
 - That all billed work which isn't cut is either allowed or in the report of unfunded work.
 - That an assessor sees no unbilled work. Scenes run with and without it, and each reply to the
-  assessor has to be the same. That leaves out timing, and the gaps in later ids (see NOTES.md).
+  assessor has to be the same. That leaves out timing, and the gaps in later ids.
 - Signing in, the rest of who may do what, and that a token saves nothing once it's been revoked.
 - That a case's or a payment's reference is only accepted once, however it's written, and that
   opening and finding a case stay quick among 50,000.
