@@ -1,6 +1,7 @@
 #!/usr/bin/env python3
 """Fills one case to every quota with the largest amounts, and takes it through each route."""
 import os
+import subprocess
 import sys
 import time
 from concurrent.futures import ThreadPoolExecutor
@@ -63,7 +64,15 @@ with running(PORT):
         for kind in ("time", "expense")
         for day in ("2020-01-01", "2020-01-02")
     ]
-    send_all([line(*scopes[n % len(scopes)], NOTE if n < 200 else "Work") for n in range(LINES)])
+    # Each scope's first and last lines are sent. Sending the rest too would take over a minute.
+    send_all([line(*scope, NOTE) for scope in scopes])
+    copies = f"""
+        insert into line (case_id, stage_id, kind, worked_on, minutes, description, value, recorded_by)
+        select case_id, stage_id, kind, worked_on, minutes, 'Work', value, recorded_by
+        from line, generate_series(1, {LINES // len(scopes) - 2})
+        """
+    subprocess.run(["psql", os.environ["DATABASE_URL"], "-qc", copies], check=True)
+    send_all([line(*scope, "Work") for scope in scopes])
     send_all([approval(*scope) for scope in scopes])
     send_all([payment(n) for n in range(PAYMENTS)])
     assert is_over_quota(approval(scopes[0][0], "time", "2020-01-03"))
