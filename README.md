@@ -17,8 +17,9 @@ names one. `HOST`, `PORT` and `HOSTS` say where it listens and which names it an
     export ADMIN_TOKEN=$(openssl rand -hex 16)
     kit/bin/with-database tmp/main &
 
-Stop any older build before you upgrade. The first start works out how each stored case's reference
-reads, which takes a few seconds for 50,000.
+Stop any older build before you upgrade. One from before reversals can't open a case or start on the
+migrated database. The first start works out how each stored case's reference reads, which takes a
+few seconds for 50,000.
 
 Once it's listening, this takes a case over the threshold, has it cut back under, and appeals:
 
