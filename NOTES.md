@@ -20,6 +20,12 @@ None.
     earlier claim changes.
 12. A case's billed work, less its cuts, is exactly its latest claim's allowed time and expenses,
     plus its `no_approval` and `over_amount` in the report of unfunded work.
+13. Each penny counts once, on the case that it was paid for. `owed_to_office` less `owed_to_funder`
+    is all that's earned, less the unreversed remittances' amounts, less the unreversed payments
+    entered by hand.
+14. A remittance is recorded or reversed whole or not at all. Requests sent at once get the answers
+    that they'd get in some order.
+15. No remittance changes what a case earns or any earlier claim.
 
 ## Other rules
 - A manager enters the funder's figures as a fee scheme. One whose threshold is below the sum of its
@@ -40,8 +46,9 @@ None.
   is above zero. Room under one approval doesn't offset another.
 - Work can't be dated after today, in the time zone that's furthest ahead.
 - A stage earns its fixed fee once any of its time is allowed, and loses it if all of that is cut.
-- A scheme never changes. A case can be deleted while it's empty, a line until it's billed, and an
-  interim payment until it's deducted. Claims, decisions and reversals are final.
+- A scheme never changes. A case can be deleted while it's empty and no remittance names it, even a
+  reversed one. A line can be deleted until it's billed, and an interim payment that was entered by
+  hand until it's deducted. Claims, decisions and reversals are final.
 - The service only makes a claim by itself when billed work's figures change or a payment is
   reversed. That claim bills no new lines. Like any other, it deducts the payments that are waiting.
 - A reversed payment stays listed with its `deducted_in`, and counts toward its case's limit. An
@@ -53,6 +60,18 @@ None.
   working, and their reference is taken until the last of them is deleted.
 - An interim payment's reference is trimmed and put in capitals. It's refused if it reads the same
   as another in its case that hasn't been reversed.
+- A remittance's reference is tidied in the same way. It's refused if it reads the same as that of
+  any other remittance that hasn't been reversed.
+- A remittance's items add up to its amount. None is zero, an `interim` item is above zero, and a
+  case has at most one of each kind. A `claim` item needs its case to have a claim, and may overpay.
+- A remittance with several faults is refused for one: first for its items and their sum, then for
+  an unknown case, then for its own reference, and then for the first item that its case refuses.
+- A payment that came in a remittance is only deleted or reversed with all of that remittance. By
+  itself it gets `in_remittance`, whether it's waiting, deducted or reversed. An assessor who can see
+  the case sees its `remittance_id`, and the remittance's reason once it's reversed.
+- A case's balance counts an interim payment from when it's recorded, so deducting it changes nothing.
+- `unpaid_since` goes by all that the case holds now, whenever that was paid. So money that's taken
+  back, or a reversal, can move it to an earlier claim.
 - A line can be cut several times. Each cut can be appealed once, with no deadline, and stands until
   the decision. Any assessor may decide, including the one who made the cut.
 - Lines and cases are numbered in order across the office, and an assessor may count the gaps.
@@ -61,3 +80,4 @@ None.
 - A scheme has at most 50 stages, and a case 200 approvals, 10,000 lines and 1,000 interim payments.
   An amount is at most 100,000,000, an hourly rate 1,000,000, and a line of time 1,440 minutes. A
   name has at most 200 characters, and a description, a reason or an appeal's grounds 4,000.
+- A remittance has 1 to 500 items. Its amount and each item's is within 100,000,000 of zero.
