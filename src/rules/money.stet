@@ -9,6 +9,9 @@ pub type Amount = Money where 0 <= it <= 100_000_000
 // An amount that it makes no sense to enter as nothing, such as a payment.
 pub type Payable = Amount where it > 0
 
+// A figure that's below zero when the funder takes money back.
+pub type SignedAmount = Money where -100_000_000 <= it <= 100_000_000
+
 pub type HourlyRate = Money where 0 < it <= 1_000_000
 
 // One line of time is work on one day.
