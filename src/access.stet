@@ -222,9 +222,21 @@ pub fn read_case(edit tx: Tx, user: User, id: Int) -> CaseFile {
 }
 
 pub fn lock_case(edit tx: Tx, user: User, id: Int) -> LockedCase {
-  found = error.found(tx.find_for_update<CaseRow>(visible_cases(user), id))
+  as_locked(user, error.found(tx.find_for_update<CaseRow>(visible_cases(user), id)))
+}
+
+// Locks those of the cases that exist, in order of id so that two callers can't deadlock.
+pub fn lock_cases(edit tx: Tx, user: User, ids: [Int]) -> Map<Int, LockedCase> {
+  rows = tx.all<CaseRow>("""
+    select id, scheme_id from {visible_cases(user)} where id = any({ids})
+    order by id for no key update
+    """)
+  Map.of(rows, found => (found.id, as_locked(user, found)))
+}
+
+fn as_locked(user: User, found: CaseRow) -> LockedCase {
   LockedCase {
-    file: CaseFile { id, scheme_id: found.scheme_id, sees_unbilled: user.is_in_office },
+    file: CaseFile { id: found.id, scheme_id: found.scheme_id, sees_unbilled: user.is_in_office },
     by: user.account_id,
   }
 }
@@ -281,7 +293,7 @@ pub type Payments {}
 
 Payments is tables.Shared {
   name = "interim_payment"
-  fixed = ["case_id", "amount"]
+  fixed = ["case_id", "amount", "remittance_id"]
 }
 
 pub Payments is row_ids.Table {
@@ -341,6 +353,38 @@ pub fn cuts(file: CaseFile) -> sql.Rows<Cuts> {
 
 pub fn locked_cuts(locked: LockedCase) -> sql.Writable<Cuts, sql.Everyone> {
   Cuts.rows().restrict_to("case_id = {locked.file.id}")
+}
+
+// ## Remittances
+// One of these spans many cases. Lock them all before writing it.
+
+pub type Remittances {}
+
+Remittances is tables.Shared {
+  name = "remittance"
+  fixed = ["reference", "paid_on", "amount"]
+}
+
+pub Remittances is row_ids.Table {
+  Key = Int
+  fn column() -> row_ids.Column { Remittances.whole().ids_in("id") }
+}
+
+pub type RemittanceItems {}
+RemittanceItems is tables.Shared { name = "remittance_item" }
+
+pub fn remittances(_: Office) -> sql.Rows<Remittances> { Remittances.rows().read_only() }
+
+pub fn remittance_items(_: Office) -> sql.Rows<RemittanceItems> {
+  RemittanceItems.rows().read_only()
+}
+
+pub fn managed_remittances(_: Manager) -> sql.Writable<Remittances, sql.Everyone> {
+  Remittances.rows()
+}
+
+pub fn managed_items(_: Manager) -> sql.Writable<RemittanceItems, sql.Everyone> {
+  RemittanceItems.rows()
 }
 
 // ## Reports

@@ -4,7 +4,7 @@ import server/access_test { Customer }
 import server/request_search
 import server/scenarios
 import server/test_db
-import ./scenes { admin, approved_case, new_user, with_server }
+import ./scenes { admin, approved_case, new_user, remit, with_server }
 
 with scenarios
 with Keys, keys.KeyChecks = scenes.test_keys()
@@ -31,6 +31,7 @@ fn set_up_office(name: Str) -> Customer {
   for cut_id in cut_ids[..2] { _ = case.appeal(cut_id) }
   _ = case.decide(assessor, cut_ids[0], 5)
   _ = case.pay("{name} 2", 40)
+  _ = remit("{name} 3", [case.paid(20), case.advanced(10)], manager)
   _ = case.work(case.court, 5)
 
   // No approval covers this line, so it stays unbilled when the test submits a claim.
@@ -57,10 +58,12 @@ fn set_up_office(name: Str) -> Customer {
       ([case.worker, assessor], "select id, amount, reversed_in from interim_payment"),
       ([case.worker, assessor], "select id, name, role, token_hash::text from account"),
       ([case.worker, assessor], "select * from scheme"),
+      ([case.worker, assessor], "select id, amount, reversal_reason from remittance"),
     ],
     refused: [
       (case.worker, "POST PATCH DELETE /cases/:case_id/approvals/*"),
       (case.worker, "POST DELETE /cases/:case_id/interim-payments/*"),
+      (case.worker, "POST /remittances/*"),
       (
         assessor,
         "POST PATCH DELETE /* except /cases/:case_id/lines/:line_id/cuts /cases/:case_id/cuts/:id/decision",

@@ -1,7 +1,6 @@
 // The office opens each case under a fee scheme.
 import error
 import json { Json }
-import sha256
 import sql { Row }
 import server/db { Page, Tx }
 import server/http { Created }
@@ -10,7 +9,7 @@ import server/row_ids { Id }
 import server/verbs { Verbs }
 import ./access { Cases, Office, User }
 import ./fields { Name, Paging }
-import ./references
+import ./references { reading_hash }
 
 pub fn add_routes(edit router: access.Router) {
   router.change("POST /cases", add_case)
@@ -21,9 +20,6 @@ pub fn add_routes(edit router: access.Router) {
 
 data NewCase is Json { reference: Name, client: Name, scheme_id: Int }
 data Case is Json, Row { id: Id<Cases>, reference: Text, client: Text, scheme_id: Int }
-
-// The reading itself can be too long for an index, since one character may read as 18.
-fn reading_hash(reference: Str) -> [u8; 32] { sha256.sha256(references.reading_of(reference)) }
 
 data Unhashed is Row { id: Int, reference: Text }
 

@@ -530,5 +530,33 @@ pub Migrations is db.Schema {
         """,
     ),
     db_rules.drop("deducted_payment_is_final"),
+    db.step(
+      "create_remittance",
+      """
+        create table remittance (
+          id bigserial primary key,
+          reference text not null,
+          reading_hash bytea not null,
+          paid_on date not null,
+          amount numeric(18, 2) not null,
+          reversal_reason text);
+        create unique index unreversed_remittances on remittance (reading_hash)
+          where reversal_reason is null;
+        create table remittance_item (
+          remittance_id bigint not null references remittance,
+          position bigint not null,
+          case_id bigint not null references legal_case,
+          kind text not null,
+          amount numeric(18, 2) not null,
+          constraint item_is_sound
+            check (kind = 'claim' and amount <> 0 or kind = 'interim' and amount > 0),
+          constraint one_item_of_a_kind unique (case_id, kind, remittance_id),
+          primary key (remittance_id, position))
+        """,
+    ),
+    db.step(
+      "add_remittance_id",
+      "alter table interim_payment add remittance_id bigint references remittance",
+    ),
   ]
 }

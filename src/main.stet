@@ -17,6 +17,7 @@ import ./cuts
 import ./database
 import ./lines
 import ./payments
+import ./remittances
 import ./reports
 import ./rules/assessment
 import ./schemes
@@ -44,6 +45,7 @@ fn add_routes(edit router: access.Router) {
   payments.add_routes(edit router)
   claims.add_routes(edit router)
   cuts.add_routes(edit router)
+  remittances.add_routes(edit router)
   reports.add_routes(edit router)
   router.health("/healthz", () => true)
 }

@@ -1,16 +1,16 @@
 // A manager records the funder's interim payments. Each waits for the case's next claim to deduct
-// it. A wrong one is deleted until then, and reversed afterward.
+// it. A wrong one is deleted until then, and reversed afterward. One that came in a remittance is
+// only undone with the rest of that.
 import error
 import json { Json }
 import sql { Row }
 import time { Date }
-import unicode
 import server/db { Tx }
 import server/http { Created }
 import server/row
 import server/row_ids { Id }
 import server/verbs { Verbs }
-import ./access { Manager, Payments, User }
+import ./access { LockedCase, Manager, Payments, User }
 import ./claims { Claim }
 import ./fields { Day, Name, Note }
 import ./references { reading_of }
@@ -26,9 +26,9 @@ pub fn add_routes(edit router: access.Router) {
   router.change("POST /cases/:case_id/interim-payments/:id/reversal", reverse_payment)
 }
 
-data NewPayment is Json { reference: Name, paid_on: Day, amount: Payable }
+pub data NewPayment is Json { reference: Name, paid_on: Day, amount: Payable }
 
-data View is Row {
+pub data View is Row {
   id: Id<Payments>,
   reference: Text,
   paid_on: Date,
@@ -36,30 +36,42 @@ data View is Row {
   deducted_in: Int?,
   reversed_in: Int?,
   reversal_reason: Text?,
+  remittance_id: Int?,
 }
 
-View is Json { writes_null = true }
+pub View is Json { writes_null = true }
 
 data Recorded is Row { reference: Text, reversed_in: Int? }
 
-// The funder's reference keeps one payment from being entered, and so deducted, twice.
-fn record_payment(manager: Manager, edit tx: Tx, case_id: Int, new: NewPayment) -> Created<View> {
-  locked = access.lock_case(edit tx, manager.caller, case_id)
-  recorded = tx.all<Recorded>("select reference, reversed_in from {access.payments(locked.file)}")
-  if recorded.size >= max_payments {
-    fail error.conflict("the case has too many interim payments", code: "over_quota")
-  }
+pub type Refusal = over_quota | reference_taken
 
-  reference = unicode.nfc(unicode.upper(unicode.trim(new.reference)))
+// The funder's reference keeps one payment from being entered, and so deducted, twice.
+pub fn add(edit tx: Tx, locked: LockedCase, new: NewPayment, remittance_id: Int?) -> View {
+  recorded = tx.all<Recorded>("select reference, reversed_in from {access.payments(locked.file)}")
+  if recorded.size >= max_payments { fail Refusal.over_quota }
+
+  reference = references.tidied(new.reference)
   key = reading_of(reference)
   if recorded.any(other => other.reversed_in is none and reading_of(other.reference) == key) {
-    fail error.conflict("that payment is recorded", code: "reference_taken")
+    fail Refusal.reference_taken
   }
 
-  Created(row.required(tx.execute_one<View>("""
-    insert into {access.locked_payments(locked)} (case_id, reference, paid_on, amount)
-    values ({case_id}, {reference}, {new.paid_on}, {new.amount}) returning *
-    """)))
+  row.required(tx.execute_one<View>("""
+    insert into {access.locked_payments(locked)} (case_id, reference, paid_on, amount, remittance_id)
+    values ({locked.file.id}, {reference}, {new.paid_on}, {new.amount}, {remittance_id}) returning *
+    """))
+}
+
+fn record_payment(manager: Manager, edit tx: Tx, case_id: Int, new: NewPayment) -> Created<View> {
+  locked = access.lock_case(edit tx, manager.caller, case_id)
+  added = add(edit tx, locked, new, remittance_id: none) catch Refusal(refusal) {
+    fail match refusal {
+      :over_quota => error.conflict("the case has too many interim payments", code: "over_quota")
+      :reference_taken => error.conflict("that payment is recorded", code: "reference_taken")
+    }
+  }
+
+  Created(added)
 }
 
 data Listed is Json { items: List<View> }
@@ -69,9 +81,20 @@ fn list_payments(user: User, edit tx: Tx, case_id: Int) -> Listed {
   Listed { items: tx.all<View>("select * from {access.payments(file)} order by id") }
 }
 
+data Stored is Row { payment: Payment, remittance_id: Int? }
+
+fn entered_by_hand(edit tx: Tx, locked: LockedCase, id: Int) -> Payment {
+  stored = error.found(tx.find<Stored>(access.payments(locked.file), id))
+  if stored.remittance_id is not none {
+    fail error.conflict("that payment is part of a remittance", code: "in_remittance")
+  }
+
+  stored.payment
+}
+
 fn delete_payment(manager: Manager, edit tx: Tx, case_id: Int, id: Int) {
   locked = access.lock_case(edit tx, manager.caller, case_id)
-  payment = error.found(tx.find<View>(access.payments(locked.file), id))
+  payment = entered_by_hand(edit tx, locked, id)
   if payment.deducted_in is not none {
     fail error.conflict("a claim has deducted that payment", code: "already_deducted")
   }
@@ -89,6 +112,6 @@ fn reverse_payment(
   reversal: Reversal,
 ) -> Created<Claim> {
   locked = access.lock_case(edit tx, manager.caller, case_id)
-  payment = error.found(tx.find<Payment>(access.payments(locked.file), id))
+  payment = entered_by_hand(edit tx, locked, id)
   Created(claims.give_back(edit tx, locked, payment, reversal.reason))
 }

@@ -25,6 +25,8 @@ fn writes() -> List<(Text, Text, Text, Text)> {
   approval =
     `{"stage_id":1,"kind":"time","starts_on":"2026-01-01","ends_on":"2026-01-31","amount":9}`
   payment = `{"reference":"R2","paid_on":"2027-02-20","amount":9}`
+  remittance = `{"reference":"RA2","paid_on":"2027-02-20","amount":9,`
+    + `"items":[{"case_id":1,"kind":"claim","amount":9}]}`
   [
     ("manager", "POST", "/accounts", `{"name":"bo","role":"manager"}`),
     ("manager", "POST", "/accounts/2/token", unread),
@@ -36,6 +38,7 @@ fn writes() -> List<(Text, Text, Text, Text)> {
     ("manager", "POST", "/cases/1/interim-payments", payment),
     ("manager", "DELETE", "/cases/1/interim-payments/2", unread),
     ("manager", "POST", "/cases/1/interim-payments/1/reversal", `{"reason":"Typo"}`),
+    ("manager", "POST", "/remittances", remittance),
     ("caseworker", "POST", "/cases", case_json("New", 1)),
     ("caseworker", "DELETE", "/cases/2", unread),
     ("caseworker", "POST", "/cases/1/time", line + `"minutes":9}`),
@@ -53,7 +56,8 @@ fn saved_rows() -> List<List<Text?>> {
     select t::text from account t union select t::text from scheme t
     union select t::text from legal_case t union select t::text from approval t
     union select t::text from line t union select t::text from interim_payment t
-    union select t::text from fee_claim t union select t::text from cut t order by 1
+    union select t::text from fee_claim t union select t::text from cut t
+    union select t::text from remittance t order by 1
     """)
 }
 

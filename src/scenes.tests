@@ -1,6 +1,6 @@
 // What the scenes share. Each runs the real server beside an empty database, on a simulated network
 // and a clock that starts on 2027-03-01.
-import json
+import json { Json }
 import keys { FakeKeys }
 import server/db { Schema }
 import server/scenarios { Reply, TestClient, as_user }
@@ -136,4 +136,51 @@ pub fn TestCase.appeal(self, cut_id: Int) -> Reply {
 
 pub fn TestCase.decide(self, client: TestClient, cut_id: Int, restored: Money) -> Reply {
   client.post("{@path}/cuts/{cut_id}/decision", json.object().put("restored", restored).finish())
+}
+
+// ## Remittances
+
+// Cases under the advice scheme, each with 800 approved for its time in 2026.
+pub fn open_cases(count: Int) -> List<TestCase> {
+  stage_id = add_advice_scheme().int_at("stages.0.id")
+  worker = new_user("ann", "caseworker")
+  List.filled_by(count, i => {
+    id = worker.post("/cases", case_json("H/{i + 1}", 1)).int_at("id")
+    case = TestCase { id, path: "/cases/{id}", worker, advice: stage_id, court: stage_id }
+    expect case.approve(stage_id, "time", 800, "2026-01-01", "2026-12-31").status() == 201
+    case
+  })
+}
+
+pub fn three_cases() -> (TestCase, TestCase, TestCase) {
+  cases = open_cases(3)
+  (cases[0], cases[1], cases[2])
+}
+
+// Records that much time on one of those cases, and submits a claim.
+pub fn TestCase.bill(self, minutes: Int) -> Reply {
+  expect @work(@advice, minutes, "2026-05-04").status() == 201
+  @submit()
+}
+
+pub data TestItem is Json { case_id: Int, kind: Text, amount: Money }
+
+pub fn TestCase.paid(self, amount: Money) -> TestItem {
+  TestItem { case_id: @id, kind: "claim", amount }
+}
+
+pub fn TestCase.advanced(self, amount: Money) -> TestItem {
+  TestItem { case_id: @id, kind: "interim", amount }
+}
+
+// The amount is the items' sum, unless it's given.
+pub fn remit(
+  reference: Str,
+  items: [TestItem],
+  client: TestClient = admin(),
+  amount: Money? = none,
+) -> Reply {
+  body = json.object().text("reference", reference).text("paid_on", "2026-06-01")
+  total = amount else items.sum(item => item.amount)
+  client.post("/remittances", body.put("amount", total).put("items", copy items).finish())
 }
