@@ -4,7 +4,7 @@ import server/access_test { Customer }
 import server/request_search
 import server/scenarios
 import server/test_db
-import ./scenes { admin, approved_case, new_user, remit, with_server }
+import ./scenes { admin, approved_case, new_user, remit, undo_remittance, with_server }
 
 with scenarios
 with Keys, keys.KeyChecks = scenes.test_keys()
@@ -26,7 +26,8 @@ fn set_up_office(name: Str) -> Customer {
   _ = case.spend(case.court, 1900)
   _ = case.pay("{name} 1", 150)
   mistake = case.pay("{name} mistake", 1500).int_at("id")
-  _ = (case.submit(), case.reverse(manager, mistake))
+  misread = remit("{name} misread", [case.advanced(70)], manager).int_at("id")
+  _ = (case.submit(), case.reverse(manager, mistake), undo_remittance(misread, client: manager))
   cut_ids = List.filled_by(3, _ => case.cut(assessor, line_id, 10).int_at("id"))
   for cut_id in cut_ids[..2] { _ = case.appeal(cut_id) }
   _ = case.decide(assessor, cut_ids[0], 5)

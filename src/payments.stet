@@ -102,7 +102,7 @@ fn delete_payment(manager: Manager, edit tx: Tx, case_id: Int, id: Int) {
   tx.must_change("delete from {access.locked_payments(locked)} where id = {id}")
 }
 
-data Reversal is Json { reason: Note }
+pub data Reversal is Json { reason: Note }
 
 fn reverse_payment(
   manager: Manager,
@@ -114,4 +114,17 @@ fn reverse_payment(
   locked = access.lock_case(edit tx, manager.caller, case_id)
   payment = entered_by_hand(edit tx, locked, id)
   Created(claims.give_back(edit tx, locked, payment, reversal.reason))
+}
+
+// Deletes the payment that a remittance made on this case, or reverses it if it's been deducted.
+pub fn undo_remitted(edit tx: Tx, locked: LockedCase, remittance_id: Int, reason: Str) {
+  payment = row.required(tx.one<Payment>("""
+    select * from {access.payments(locked.file)} where remittance_id = {remittance_id}
+    """))
+
+  if payment.deducted_in is none {
+    tx.must_change("delete from {access.locked_payments(locked)} where id = {payment.id}")
+  } else {
+    _ = claims.give_back(edit tx, locked, payment, reason)
+  }
 }

@@ -11,7 +11,7 @@ import server/row_ids { Id }
 import server/verbs { Verbs }
 import ./access { LockedCase, Manager, Office, Remittances }
 import ./fields { Day, Name, Paging }
-import ./payments { NewPayment }
+import ./payments { NewPayment, Reversal }
 import ./references
 import ./rules/money { Payable, SignedAmount }
 import ./rules/remittance { Fault, Item }
@@ -22,6 +22,7 @@ pub fn add_routes(edit router: access.Router) {
     http.Options { max_body: 256 << 10 },
     large => large.change("POST /remittances", record_remittance),
   )
+  router.change("POST /remittances/:id/reversal", reverse_remittance)
   router.read("GET /remittances", list_remittances)
   router.query("GET /remittances/:id", show_remittance)
 }
@@ -135,4 +136,28 @@ fn add_payment(edit tx: Tx, locked: LockedCase, new: NewPayment, remittance_id: 
         error.conflict("case {id} has a payment with that reference", code: "reference_taken")
     }
   }
+}
+
+// ## Reversing
+
+// Its `claim` items need no write, since a balance only counts those of unreversed remittances.
+fn reverse_remittance(manager: Manager, edit tx: Tx, id: Int, reversal: Reversal) -> View {
+  // Items never change, so they can be read before the locks. Every remittance has some.
+  items = items_of(edit tx, access.managed_items(manager).read_only(), id)
+  if items.is_empty() { fail error.not_found() }
+  cases = access.lock_cases(edit tx, manager.caller, items.map(item => item.case_id))
+
+  summary = tx.execute_one<Summary>("""
+    update {access.managed_remittances(manager)} set reversal_reason = {reversal.reason}
+    where id = {id} and reversal_reason is null returning *
+    """)
+    else fail error.conflict("that remittance has been reversed", code: "already_reversed")
+
+  for item in items {
+    if item.kind == :interim {
+      payments.undo_remitted(edit tx, cases[item.case_id], id, reversal.reason)
+    }
+  }
+
+  View { summary: Flat(summary), items }
 }

@@ -1,10 +1,10 @@
 import json
 import keys
 import tasks
-import server/scenarios { Reply }
+import server/scenarios { Reply, TestClient, becomes_true }
 import server/test_db
 import ./rules/money { Money }
-import ./scenes { TestItem, admin, remit, three_cases, with_server }
+import ./scenes { TestItem, admin, remit, undo_remittance, three_cases, with_server }
 
 with scenarios
 with Keys, keys.KeyChecks = scenes.test_keys()
@@ -139,4 +139,101 @@ test "one reference is recorded once, when it's sent at once for different cases
     (remitted, entered) = tasks.all(() => remit("RA2", items), () => c.pay("RA2", 5))
     expect [remitted.status(), entered.status()].sorted() == [201, 409]
   })
+}
+
+// ## Reversing
+
+test "a reversal deletes the waiting payments, gives back the deducted ones and frees the reference" {
+  with_server(() => {
+    (a, b, c) = three_cases()
+    _ = a.bill(60)
+    items = [a.paid(200), b.advanced(150), c.advanced(50)]
+    recorded = remit("RA1", items)
+    expect b.bill(60).json_at("due") == "50.00"
+    _ = (b.pay("R2", 30), b.work(b.advice, 600, "2026-05-04"))
+
+    for reason in ["", " ", "x".repeat(4001)] { expect undo_remittance(1, reason).status() == 400 }
+    expect undo_remittance(2).status() == 404
+    reversed = undo_remittance(1, "Not ours")
+    expect reversed.status() == 200 and reversed.body == recorded.body.replace("null", `"Not ours"`)
+    expect a.worker.get("/remittances/1").body == reversed.body
+
+    expect a.latest("number") == "1"
+    fields = ["number", "reason", "total", "interim_deducted", "interim_reversed", "due"]
+    expect fields.map(field => b.latest(field))
+      == ["2", `"payment_reversed"`, "200.00", "30.00", "150.00", "120.00"]
+    expect b.worker.get("{b.path}/interim-payments").text_at("items.0.reversal_reason")
+      == "Not ours"
+    expect refusal(b.reverse(admin(), 1)) == "409 in_remittance"
+    expect b.worker.get("/reports/unbilled-work").json_at("items.0.time") == "600.00"
+    for part in ["interim-payments", "claims"] {
+      expect c.worker.get("{c.path}/{part}").int_at("items.size") == 0
+    }
+
+    expect admin().delete("{c.path}/approvals/3").status() == 204
+    expect admin().delete(c.path).status() == 409
+
+    expect remit("RA1", items).status() == 201
+    before = saved_rows()
+    expect refusal(undo_remittance(1)) == "409 already_reversed" and saved_rows() == before
+    expect listed("?case_id={c.id}") == [2, 1]
+  })
+}
+
+test "a remittance's payments are undone once, whatever else happens to its cases at the same time" {
+  with_server(() => {
+    (a, b, c) = three_cases()
+    _ = (remit("RA1", [a.advanced(10), b.advanced(20), c.advanced(40)]), a.bill(60))
+    _ = (b.work(b.advice, 60, "2026-05-04"), c.work(c.advice, 60, "2026-05-04"))
+
+    statuses = tasks.map_index(5, i => {
+      reply = match i {
+        0 => b.submit()
+        1..=2 => undo_remittance(1)
+        3 => remit("RA2", [c.advanced(1), b.advanced(1), a.paid(1)])
+        else => c.submit()
+      }
+
+      reply.status()
+    })
+
+    expect statuses.sorted() == [200, 201, 201, 201, 409]
+    _ = (b.submit(), c.submit())
+    expect test_db.rows("select sum(due) from fee_claim group by case_id order by case_id")
+      == [[some("200.00")], [some("199.00")], [some("199.00")]]
+  })
+}
+
+test "a remittance is recorded and reversed whole and once, whatever fails" {
+  set_time_limit(5m)
+  with_server(() => {
+    (a, b, c) = three_cases()
+    _ = a.bill(60)
+    items = [a.paid(200), b.advanced(150), c.advanced(50)]
+
+    // Its unreversed rows, its items, its unreversed payments and all claims.
+    counts: Sql = """
+      select (select count(*) from remittance where reversal_reason is null)
+        || ' ' || (select count(*) from remittance_item)
+        || ' ' || (select count(*) from interim_payment where reversed_in is null)
+        || ' ' || (select count(*) from fee_claim)
+      """
+
+    is_reversing = each(false, true)
+    if is_reversing { _ = (remit("RA1", items), b.bill(60)) }
+    (before, after) = if is_reversing { ("1 3 2 2", "0 3 0 3") } else { ("0 0 0 1", "1 3 2 1") }
+    manager = admin().with_header("idempotency-key", "k")
+    _ = simulate(() => record_or_reverse(manager, items, is_reversing))
+    expect [some(before), some(after)].has(test_db.rows(counts)[0][0])
+    expect becomes_true(5m, () => record_or_reverse(manager, items, is_reversing))
+    expect test_db.rows(counts) == [[some(after)]]
+  })
+}
+
+fn record_or_reverse(manager: TestClient, items: [TestItem], is_reversing: Bool) -> Bool {
+  if is_reversing {
+    return undo_remittance(1, client: manager).end is :status(200)
+  }
+
+  remit("RA1", items, manager).end is :status(201)
 }

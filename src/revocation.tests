@@ -5,7 +5,9 @@ import keys
 import tasks
 import server/scenarios { wait }
 import server/test_db
-import ./scenes { admin, approved_case, case_json, new_user, scheme_json, with_server, with_token }
+import ./scenes {
+  admin, approved_case, case_json, new_user, remit, scheme_json, with_server, with_token,
+}
 
 with scenarios
 with Keys, keys.KeyChecks = scenes.test_keys()
@@ -15,6 +17,7 @@ fn set_up() {
   (case, assessor) = (approved_case("ann"), new_user("asa", "assessor"))
   _ = (case.work(case.advice, 100), case.pay("R0", 10), case.submit(), case.work(case.advice, 5))
   _ = (case.cut(assessor, 1, 10), case.cut(assessor, 1, 10), case.appeal(1), case.pay("R1", 40))
+  _ = remit("RA1", [case.paid(5)])
   expect case.worker.post("/cases", case_json("Empty", 1)).status() == 201
 }
 
@@ -39,6 +42,7 @@ fn writes() -> List<(Text, Text, Text, Text)> {
     ("manager", "DELETE", "/cases/1/interim-payments/2", unread),
     ("manager", "POST", "/cases/1/interim-payments/1/reversal", `{"reason":"Typo"}`),
     ("manager", "POST", "/remittances", remittance),
+    ("manager", "POST", "/remittances/1/reversal", `{"reason":"Typo"}`),
     ("caseworker", "POST", "/cases", case_json("New", 1)),
     ("caseworker", "DELETE", "/cases/2", unread),
     ("caseworker", "POST", "/cases/1/time", line + `"minutes":9}`),

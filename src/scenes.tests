@@ -184,3 +184,7 @@ pub fn remit(
   total = amount else items.sum(item => item.amount)
   client.post("/remittances", body.put("amount", total).put("items", copy items).finish())
 }
+
+pub fn undo_remittance(id: Int, reason: Str = "Typo", client: TestClient = admin()) -> Reply {
+  client.post("/remittances/{id}/reversal", json.object().text("reason", reason).finish())
+}
