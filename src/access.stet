@@ -391,6 +391,7 @@ pub fn managed_items(_: Manager) -> sql.Writable<RemittanceItems, sql.Everyone> 
 // These span all cases.
 
 pub fn office_approvals(_: Office) -> sql.Rows<Approvals> { Approvals.rows().read_only() }
+pub fn office_claims(_: Office) -> sql.Rows<Claims> { Claims.rows().read_only() }
 pub fn office_lines(_: Office) -> sql.Rows<Lines> { Lines.rows().read_only() }
 pub fn office_payments(_: Office) -> sql.Rows<Payments> { Payments.rows().read_only() }
 

@@ -558,5 +558,12 @@ pub Migrations is db.Schema {
       "add_remittance_id",
       "alter table interim_payment add remittance_id bigint references remittance",
     ),
+    db.step(
+      "index_reversed_remittances",
+      """
+        create index concurrently if not exists reversed_remittances
+        on remittance (id) where reversal_reason is not null
+        """,
+    ),
   ]
 }

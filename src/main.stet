@@ -11,6 +11,7 @@ import server/http
 import ./access { Role }
 import ./accounts
 import ./approvals
+import ./balances
 import ./cases
 import ./claims
 import ./cuts
@@ -46,6 +47,7 @@ fn add_routes(edit router: access.Router) {
   claims.add_routes(edit router)
   cuts.add_routes(edit router)
   remittances.add_routes(edit router)
+  balances.add_routes(edit router)
   reports.add_routes(edit router)
   router.health("/healthz", () => true)
 }

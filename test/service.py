@@ -65,3 +65,11 @@ def running(port):
     finally:
         server.kill()
         server.wait()
+
+
+def load(*statements):
+    """Writes rows directly, without the database's rules, which would take minutes to check them."""
+    tables = "legal_case approval line interim_payment fee_claim claim_stage remittance remittance_item".split()
+    off, on = ([f"alter table {table} {how} trigger user" for table in tables] for how in ("disable", "enable"))
+    script = ";".join([*off, *statements, "set constraints all immediate", *on])
+    subprocess.run(["psql", os.environ["DATABASE_URL"], "-qc", script], check=True)
