@@ -565,5 +565,45 @@ pub Migrations is db.Schema {
         on remittance (id) where reversal_reason is not null
         """,
     ),
+    db_rules.always(
+      "remittance_adds_up",
+      "remittance",
+      "amount = (select sum(i.amount) from remittance_item i where i.remittance_id = remittance.id)",
+    ),
+    db_rules.on_update(
+      "remittance_is_final_but_for_reversal",
+      "remittance",
+      """
+        old.reversal_reason is null
+        and (new.id, new.reference, new.paid_on, new.amount)
+          = (old.id, old.reference, old.paid_on, old.amount)
+        """,
+    ),
+    db_rules.on_update("item_is_final", "remittance_item", "false"),
+    db_rules.on_delete("item_stays", "remittance_item", "false"),
+    // A balance counts an interim item through its payment, so the two have to agree.
+    db_rules.always(
+      "interim_item_is_paid_until_reversed",
+      "remittance_item",
+      """
+        kind <> 'interim' or (
+          select coalesce(sum(p.amount), 0) from interim_payment p
+          where p.case_id = remittance_item.case_id
+            and p.remittance_id = remittance_item.remittance_id and p.reversed_in is null
+        ) = (
+          select case when r.reversal_reason is null then remittance_item.amount else 0 end
+          from remittance r where r.id = remittance_item.remittance_id)
+        """,
+    ),
+    db_rules.always(
+      "remitted_payment_has_its_item",
+      "interim_payment",
+      """
+        remittance_id is null or exists (
+          select 1 from remittance_item i
+          where i.case_id = interim_payment.case_id
+            and i.remittance_id = interim_payment.remittance_id and i.kind = 'interim')
+        """,
+    ),
   ]
 }

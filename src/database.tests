@@ -4,7 +4,7 @@ import sql
 import tasks
 import server/scenarios
 import server/test_db
-import ./scenes { admin, approved_case, new_case, new_user, with_server }
+import ./scenes { admin, approved_case, new_case, new_user, remit, three_cases, with_server }
 
 with scenarios
 with Keys, keys.KeyChecks = scenes.test_keys()
@@ -438,6 +438,73 @@ test "the database refuses to add to a claim or a scheme afterward, or to rename
 
     (change, rule) = changes[each(0..changes.size)]
     expect refusal([change]) == "500 it broke the rule {rule}"
+  })
+}
+
+// ## Remittances
+
+// Remittance 1 pays 200 toward case 1's claim. Its payment 1 of 150 on case 2 has been deducted,
+// and its payment 2 of 50 on case 3 is waiting. Payment 3, on case 1, was entered by hand.
+fn set_up_remittance() {
+  (a, b, c) = three_cases()
+  _ = (a.bill(60), remit("RA1", [a.paid(200), b.advanced(150), c.advanced(50)]), b.bill(60))
+  expect a.pay("R1", 10).status() == 201
+}
+
+test "the database counts each penny of a remittance once, on the case that it was paid for" {
+  with_server(() => {
+    set_up_remittance()
+    unpaid = "interim_item_is_paid_until_reversed"
+    changes: List<(Text, Text)> = [
+      ("insert into remittance values (2, 'RA2', '2', now(), 0)", "remittance_adds_up"),
+      ("insert into remittance_item values (1, 3, 2, 'claim', 5)", "remittance_adds_up"),
+      ("insert into remittance_item values (1, 3, 1, 'claim', 5)", "one_item_of_a_kind"),
+      ("insert into remittance_item values (1, 3, 2, 'claim', 0)", "item_is_sound"),
+      ("insert into remittance_item values (1, 3, 1, 'interim', -5)", "item_is_sound"),
+      ("update remittance_item set case_id = 2 where kind = 'claim'", "item_is_final"),
+      (
+        """
+          delete from remittance_item where kind = 'claim';
+          insert into remittance_item values (1, 0, 2, 'claim', 200)
+          """,
+        "item_stays",
+      ),
+      ("update remittance set paid_on = '2026-06-02'", "remittance_is_final"),
+      ("delete from interim_payment where id = 2", unpaid),
+      ("update interim_payment set amount = 50.01 where id = 2", unpaid),
+      ("update interim_payment set remittance_id = null where id = 2", unpaid),
+      (
+        "update interim_payment set remittance_id = 1 where id = 3",
+        "remitted_payment_has_its_item",
+      ),
+    ]
+
+    for (change, rule) in changes { expect refusal(as_one_statement(change)).contains(rule) }
+  })
+}
+
+test "the database reverses all of a remittance or none of it, and only once" {
+  with_server(() => {
+    set_up_remittance()
+    steps: List<Text> = [
+      "update remittance set reversal_reason = 'Typo'",
+      "delete from interim_payment where id = 2",
+      """
+        update interim_payment set reversed_in = 2, reversal_reason = 'Typo' where id = 1;
+        insert into fee_claim
+        values (2, 2, 1, now(), 'fixed_fee', 60, 200, 200, 0, 150, 'payment_reversed', 150);
+        insert into claim_stage values (2, 2, 1, 60, 200, 0, 0)
+        """,
+    ]
+
+    for left_out in steps {
+      expect refusal(as_one_statement(steps.filter(step => step != left_out).join(";")))
+        == "500 it broke the rule interim_item_is_paid_until_reversed"
+    }
+
+    expect refusal(as_one_statement(steps.join(";"))) == "it was saved"
+    expect refusal(["update remittance set reversal_reason = 'Other'"])
+      .contains("remittance_is_final")
   })
 }
 
