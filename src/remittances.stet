@@ -17,12 +17,12 @@ import ./rules/money { Payable, SignedAmount }
 import ./rules/remittance { Fault, Item }
 
 pub fn add_routes(edit router: access.Router) {
-  // Its 500 items can take 75 KB once they're indented.
-  router.with(
-    http.Options { max_body: 256 << 10 },
-    large => large.change("POST /remittances", record_remittance),
-  )
-  router.change("POST /remittances/:id/reversal", reverse_remittance)
+  // 500 items can take 75 KB once they're indented, and about a minute if their cases are all full.
+  router.with(http.Options { max_body: 256 << 10, time_limit: 5m }, large => {
+    large.change("POST /remittances", record_remittance)
+    large.change("POST /remittances/:id/reversal", reverse_remittance)
+  })
+
   router.read("GET /remittances", list_remittances)
   router.query("GET /remittances/:id", show_remittance)
 }

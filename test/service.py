@@ -13,8 +13,8 @@ ADMIN = "a token for the test scripts"
 class Client:
     """One connection, so each thread needs its own."""
 
-    def __init__(self, port, token):
-        self.connection = http.client.HTTPConnection("127.0.0.1", port, timeout=60)
+    def __init__(self, port, token, timeout=60):
+        self.connection = http.client.HTTPConnection("127.0.0.1", port, timeout=timeout)
         self.headers = {"authorization": f"Bearer {token}", "content-type": "application/json"}
 
     def send(self, method, path, body=None):
