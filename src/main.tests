@@ -3,10 +3,12 @@
 import json { Json }
 import keys
 import random
-import server/scenarios { Reply, TestClient }
-import ./model { Claim, Entry, Grant, Model, Payment, Reduction, Scheme, Stage }
+import server/scenarios { Reply, TestClient, wait }
+import ./model { Balance, Claim, Entry, Grant, Model, Payment, Receipt, Reduction, Scheme, Stage }
 import ./rules/money { Money }
-import ./scenes { TestCase, admin, case_json, new_user, with_server }
+import ./scenes {
+  TestCase, TestItem, admin, case_json, new_user, remit, undo_remittance, with_server,
+}
 
 with scenarios
 with Keys, keys.KeyChecks = scenes.test_keys()
@@ -168,7 +170,9 @@ fn Run.reverse_payment(edit self) {
   at = @rng.below(@model.payments.size)
   (payment, reason) = (@model.payments[at], "Mistake {@rng.below(100)}")
   reply = @case.reverse(admin(), payment.id, reason)
-  if payment.deducted_in is none {
+  if payment.remittance_id is not none {
+    expect reply.text_at("code") == "in_remittance"
+  } else if payment.deducted_in is none {
     expect reply.text_at("code") == "not_deducted"
   } else if payment.reversed_in is not none {
     expect reply.text_at("code") == "already_reversed"
@@ -182,7 +186,8 @@ fn Run.reverse_payment(edit self) {
 fn Run.delete_payment(edit self) {
   payment = @model.payments.last() else return
   reply = admin().delete("{@case.path}/interim-payments/{payment.id}")
-  if payment.deducted_in is not none { return expect_status(reply, 409) }
+  is_kept = payment.deducted_in is not none or payment.remittance_id is not none
+  if is_kept { return expect_status(reply, 409) }
   expect_status(reply, 204)
   _ = @model.payments.pop()
 }
@@ -262,6 +267,87 @@ fn Run.reach_for(self, other: Model) {
     expect_status(@case.appeal(cut.id), 404)
     expect_status(@case.decide(@assessor, cut.id, 0), 404)
   }
+}
+
+// ## Remittances
+
+data Remittance is Json { id: Int, reference: Text, amount: Money, reversal_reason: Text? = none }
+
+// The funder's history, which spans all of the cases.
+type Funder { rng: random.Rng, sent: List<Remittance> = [] }
+
+// A `claim` item often brings what the case holds to one of its claims' totals, or a penny off.
+fn Run.new_items(edit self) -> List<TestItem> {
+  var items = List<TestItem>()
+  if @rng.below(4) == 0 { items.push(@case.advanced(@amount(3))) }
+  if @rng.below(2) == 0 {
+    held = @model.unreversed().sum(each => each.amount) + @model.receipts.sum(each => each.amount)
+    target = @rng.choice(@model.claims)?.total else 0
+    gap = target - held - items.sum(item => item.amount) + Money.units(@rng.below(3) - 1)
+    items.push(@case.paid(if gap == 0 { @amount(3) } else { gap }))
+  }
+
+  items
+}
+
+fn Run.refuses(self, reference: Str, item: TestItem) -> Bool {
+  if item.case_id != @case.id { return false }
+  if item.kind == "claim" { return @model.claims.is_empty() }
+  @model.unreversed().any(payment => payment.reference == reference)
+}
+
+// Its reference may be another remittance's, or that of a payment that was entered by hand.
+fn Funder.record(edit self, edit runs: List<Run>) {
+  var items = List<TestItem>()
+  for edit run in runs { items.append(run.new_items()) }
+  @rng.shuffle(edit items)
+  reference = "R{@rng.below(40)}"
+  reply = remit(reference, items)
+  if items.is_empty() { return expect_status(reply, 400) }
+  is_taken = @sent.any(other => other.reference == reference and other.reversal_reason is none)
+  if is_taken or runs.any(run => items.any(item => run.refuses(reference, item))) {
+    return expect_status(reply, 409)
+  }
+
+  id = reply.int_at("id")
+  @sent.push(Remittance { id, reference, amount: items.sum(item => item.amount) })
+  for edit run in runs {
+    for item in items {
+      if item.case_id == run.case.id { run.receive(id, reference, item) }
+    }
+  }
+}
+
+fn Run.receive(edit self, remittance_id: Int, reference: Str, item: TestItem) {
+  amount = item.amount
+  if item.kind == "claim" {
+    return @model.receipts.push(Receipt { remittance_id, amount })
+  }
+
+  id = admin().get("{@case.path}/interim-payments").int_at("items.{@model.payments.size}.id")
+  @model.payments.push(Payment { id, reference, amount, remittance_id })
+}
+
+// The last one is the likeliest to have payments that are still waiting.
+fn Funder.reverse(edit self, edit runs: List<Run>) {
+  if @sent.is_empty() { return }
+  at = if @rng.below(2) == 0 { @sent.size - 1 } else { @rng.below(@sent.size) }
+  (id, reason) = (@sent[at].id, "Mistake {@rng.below(100)}")
+  reply = undo_remittance(id, reason)
+  if @sent[at].reversal_reason is not none { return expect_status(reply, 409) }
+  expect_status(reply, 200)
+  @sent[at].reversal_reason = reason
+  for edit run in runs { run.model.undo_remittance(id, reason) }
+}
+
+fn Funder.step(edit self, edit runs: List<Run>) {
+  match @rng.below(8) {
+    0..=1 => @record(edit runs)
+    2 => @reverse(edit runs)
+    else => return
+  }
+
+  for run in runs { run.compare() }
 }
 
 // ## Comparing
@@ -373,6 +459,29 @@ fn compare_reports(runs: [Run]) {
     == runs.flat_map(run => run.open_appeals()).sorted_by(row => row.cut_id)
 }
 
+data Made is Json { made_at: Text }
+data Totals is Json { owed_to_office: Money, owed_to_funder: Money }
+
+fn compare_balances(runs: [Run], remittances: [Remittance]) {
+  balances = runs.map(run => {
+    times = list<Made>("{run.case.path}/claims").reversed().map(made => made.made_at)
+    balance = run.model.balance(times)
+    expect json.decode<Balance>(admin().get("{run.case.path}/balance").body) == balance
+    balance
+  })
+
+  expect list<Balance>("/reports/outstanding") == balances.filter(each => each.outstanding != 0)
+  expect list<Remittance>("/remittances") == remittances.reversed()
+  totals = json.decode<Totals>(admin().get("/reports/outstanding-totals").body)
+  expect totals.owed_to_office == balances.sum(each => max(each.outstanding, 0))
+
+  // Each penny counts once.
+  remitted = remittances.filter(each => each.reversal_reason is none).sum(each => each.amount)
+  by_hand = runs.flat_map(run => run.model.unreversed()).filter(each => each.remittance_id is none)
+  expect totals.owed_to_office - totals.owed_to_funder
+    == balances.sum(each => each.earned) - remitted - by_hand.sum(each => each.amount)
+}
+
 test "the server agrees with a plain model" {
   set_time_limit(10m)
   seed = each(0..8)
@@ -381,6 +490,7 @@ test "the server agrees with a plain model" {
     (worker, assessor) = (new_user("ann", "caseworker"), new_user("asa", "assessor"))
     schemes = [housing, family, housing]
     var runs = List.filled_by(3, i => Run(schemes[i], worker, assessor, 3 * seed + i))
+    var funder = Funder { rng: random.new(u64(100 + seed)) }
 
     for turn in 0..122 {
       for i in 0..runs.size {
@@ -388,7 +498,12 @@ test "the server agrees with a plain model" {
         runs[i].compare()
       }
 
+      // The waits give each of a case's claims a time of its own.
+      wait(1s)
+      funder.step(edit runs)
+      wait(1s)
       compare_reports(runs)
+      compare_balances(runs, funder.sent)
     }
 
     for i, run in runs { run.reach_for(runs[(i + 1) % runs.size].model) }
@@ -398,5 +513,7 @@ test "the server agrees with a plain model" {
     made = runs.flat_map(run => run.model.claims)
     expect Set.of(made.map(each => each.basis)).size == 2
     expect Set.of(made.map(each => each.reason)).size == 5
+    payments = runs.flat_map(run => run.model.payments)
+    expect payments.any(each => each.remittance_id is not none and each.reversed_in is not none)
   })
 }

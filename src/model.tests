@@ -33,7 +33,11 @@ pub data Payment is Json {
   deducted_in: Int? = none,
   reversed_in: Int? = none,
   reversal_reason: Text? = none,
+  remittance_id: Int? = none,
 }
+
+// A `claim` item of a remittance that hasn't been reversed.
+pub data Receipt { remittance_id: Int, amount: Money }
 
 pub data StageFees is Json {
   stage_id: Int,
@@ -64,6 +68,7 @@ pub data Model {
   reductions: List<Reduction> = [],
   payments: List<Payment> = [],
   claims: List<Claim> = [],
+  receipts: List<Receipt> = [],
 }
 
 pub fn Stage.value_of(self, minutes: Int) -> Money {
@@ -174,4 +179,33 @@ pub fn Model.reverse(edit self, at: Int, reason: Str) {
   @payments[at].reversed_in = @claims.size + 1
   @payments[at].reversal_reason = reason
   @add_claim("payment_reversed", @payments[at].amount)
+}
+
+pub fn Model.undo_remittance(edit self, id: Int, reason: Str) {
+  @receipts.retain(receipt => receipt.remittance_id != id)
+  @payments.retain(payment => payment.remittance_id != id or payment.deducted_in is not none)
+  if @payments.find_where(payment => payment.remittance_id == id) is some(at) {
+    @reverse(at, reason)
+  }
+}
+
+pub data Balance is Json {
+  earned: Money,
+  interim: Money,
+  received: Money,
+  outstanding: Money,
+  unpaid_since: Text?,
+}
+
+// `times` has each claim's `made_at`, oldest first.
+pub fn Model.balance(self, times: [Text]) -> Balance {
+  earned = @claims.last()?.total else 0
+  interim = @unreversed().sum(payment => payment.amount)
+  received = @receipts.sum(receipt => receipt.amount)
+  var unpaid_since: Text? = none
+  for i in reverse 0..@claims.size {
+    if @claims[i..].all(made => made.total > interim + received) { unpaid_since = times[i] }
+  }
+
+  Balance { earned, interim, received, outstanding: earned - interim - received, unpaid_since }
 }

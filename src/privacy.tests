@@ -4,7 +4,7 @@ import keys
 import server/scenarios { Reply, TestClient }
 import server/two_worlds
 import ./rules/money { Money }
-import ./scenes { TestCase, admin, approved_case, new_user, with_server }
+import ./scenes { TestCase, admin, approved_case, new_user, remit, undo_remittance, with_server }
 
 with scenarios
 with Keys, keys.KeyChecks = scenes.test_keys()
@@ -44,11 +44,14 @@ test "an assessor can't tell that a claimed case has unbilled work" {
     // A refusal doesn't depend on whether the amount would fit the line.
     for amount in [1, 2000] { _ = case.cut(assessor, hidden.int_at("id"), Money(amount)) }
 
+    expect remit("RA1", [case.paid(20), case.advanced(10)]).status() == 201
+
     // Each of these makes a claim, which the assessor can read.
     expect case.cut(assessor, 1, 1350).status() == 201
     expect case.decide(assessor, 1, 50).status() == 200
     expect admin().patch("{case.path}/approvals/2", `{"amount":50}`).status() == 200
     expect case.reverse(admin(), 1).status() == 201
+    expect undo_remittance(1).status() == 200
     worlds.also_get(last_pages(case))
   })
 }
