@@ -6,7 +6,11 @@ and decides whether each case earns fixed fees or is paid by the hour.
 Each claim prices all of a case's billed work again. What's `due` is that `total`, less the previous
 claim's total and any new interim payments, plus a payment that it reverses. So it's below zero when
 the office owes money back. A cut, an appeal's decision, a changed approval or a reversal makes a
-new claim by itself. NOTES.md has the rules.
+new claim by itself.
+
+The funder's remittances say what it has paid, and a case's balance what's still owed. Enter the
+payment of a claim as a remittance's `claim` item, and not as an interim payment, which the next
+claim would deduct. NOTES.md has the rules.
 
 ## Running it
 
@@ -42,13 +46,20 @@ Once it's listening, this takes a case over the threshold, has it cut back under
     post $ASSESSOR /cases/1/cuts/1/decision '{"restored": 60}'                    # hourly, 430 due
     curl -s 127.0.0.1:8080/cases/1/claims -H "Authorization: Bearer $ADMIN_TOKEN"
 
+The case has earned 630 and had 100 of it, so a remittance of 500 leaves 30 outstanding:
+
+    post $ADMIN_TOKEN /remittances '{"reference": "RA1", "paid_on": "2026-07-01", "amount": 500,
+      "items": [{"case_id": 1, "kind": "claim", "amount": 500}]}'
+    curl -s 127.0.0.1:8080/cases/1/balance -H "Authorization: Bearer $ADMIN_TOKEN"
+
 ## Routes
 
 The office is its caseworkers and managers, and `ADMIN_TOKEN` is a manager's. An assessor only sees
 cases that have a claim, and their billed lines. There are two limits to that separation:
 - An assessor can count the gaps in ids, and so tell how many earlier lines and cases are hidden or
   deleted, though not what they hold or which case a line is on. Thousands of unbilled lines also
-  make that case's list of lines measurably slower for an assessor.
+  make that case's list of lines measurably slower for an assessor. A payment's `remittance_id` is
+  such an id too.
 - Managers issue assessors' tokens, and so are trusted not to use them. With one, a manager could
   decide the office's own appeal.
 
@@ -62,6 +73,11 @@ cases that have a claim, and their billed lines. There are two limits to that se
 | `POST /cases` | office | `reference`, `client`, `scheme_id` |
 | `GET /cases?reference=`, `/cases/:id` | all | Finds every case whose reference reads the same |
 | `DELETE /cases/:id` | office | |
+| `POST /remittances` | manager | `reference`, `paid_on`, `amount`, and 1 to 500 `items` that add up to it (each `case_id`, `kind`, `amount`). A `claim` item pays toward its case's claims, or takes money back if it's below zero. An `interim` item records an interim payment |
+| `POST /remittances/:id/reversal` | manager | `reason`. Its `claim` items stop counting, and its interim payments are deleted, or reversed if they've been deducted |
+| `GET /remittances?case_id=`, `/remittances/:id` | office | The list has the last entered first, and no items |
+| `GET /reports/outstanding` | office | Each balance whose `outstanding` isn't zero. `?unpaid_before=` keeps those unpaid since before that day in UTC |
+| `GET /reports/outstanding-totals` | office | `owed_to_office` and `owed_to_funder` |
 | `GET /reports/unbilled-work` | office | Each case's unbilled lines, and payments to deduct |
 | `GET /reports/unfunded-work` | office | Each case's billed work, less cuts, that has `no_approval` or is `over_amount` |
 | `GET /reports/open-appeals` | all | Oldest first |
@@ -78,8 +94,9 @@ These are under `/cases/:id`:
 | `POST /expenses` | office | `stage_id`, `worked_on`, `amount`, `description` |
 | `DELETE /lines/:id` | office | |
 | `POST /interim-payments` | manager | `reference`, `paid_on`, `amount` |
-| `DELETE /interim-payments/:id` | manager | |
+| `DELETE /interim-payments/:id` | manager | This and the next refuse a payment that has a `remittance_id` |
 | `POST /interim-payments/:id/reversal` | manager | `reason`. Gives back all of a deducted payment, as the `interim_reversed` of the claim that it answers with |
+| `GET /balance` | office | `earned`, less `interim` and `received`, is `outstanding`. `unpaid_since` is when the earliest claim was made whose total, and every later one's, is above those two |
 | `GET /estimate` | office | What a claim would say now |
 | `POST /claims` | office | Bills every line that an approval covers |
 | `POST /lines/:id/cuts` | assessor | `amount`, `reason` |
@@ -107,6 +124,8 @@ to make a write safe to retry.
   deducted and not yet reversed.
 - If the books balanced before a claim, the dues and the deducted payments that aren't reversed come
   to exactly its total afterward.
+- A remittance's items pass their check exactly when they add up to its amount, none is zero, each
+  `interim` item is above zero, and no case has two of one kind.
 
 **Proved,** of the routes. These are only about which functions are called. That the calculations get
 the right rows, and that their answers are saved, is left to the database's checks and the tests:
@@ -116,6 +135,8 @@ the right rows, and that their answers are saved, is left to the database's chec
 - Recalculating a claimed case asks for the price of the billed lines that it loads, and issues a
   claim at that price unless the latest one has it already.
 - On any route, a cut or a decision is only worked out for a caller who has the assessor's role.
+- Recording a remittance never asks to write a claim. Neither that nor reversing one asks to write
+  an approval or a billed line, which are what a case's earnings come from.
 
 **Checked by the database at every commit,** whichever route or program wrote the rows:
 - A case's latest claim allows just the billed work that its approvals cover, less cuts and up to
@@ -129,6 +150,10 @@ the right rows, and that their answers are saved, is left to the database's chec
   the whole of it, and no claim gives back anything else.
 - A new case has a hash of how its reference reads, and no other case has that hash. The server works
   the hash out, so after changing a reference by hand, set its `reading_hash` to null and restart.
+- A remittance's items add up to its amount, and none is changed or deleted. Its figures never change,
+  it's reversed once at most, and no two that are unreversed have the same hash of their reference.
+- An `interim` item's whole amount is in unreversed payments on its case until its remittance is
+  reversed, and none of it is afterward. A payment only names a remittance that has such an item.
 - Approvals don't overlap, and a threshold covers its fixed fees.
 - A line is only cut once it's billed, and agrees with its cuts. A cut and a decision name someone who
   was then an assessor. Only a decision on its open appeal undoes a cut, and restores no more than it
@@ -140,10 +165,14 @@ added. `update approval set amount = amount` runs the first on every case that h
 **Only tested:**
 - That valid requests are accepted and saved as they were sent, which lines a claim bills, and the
   reports. Random histories of three cases are compared with a plain model, claim by claim.
+- Balances, `unpaid_since` and the reports of what's outstanding, and that their totals count each
+  penny once. The same histories check those, and a script times the reports among 50,000 cases.
 - That all billed work which isn't cut is either allowed or in the report of unfunded work.
 - That an assessor sees no unbilled work. Scenes run with and without it, and each reply to the
   assessor has to be the same. That leaves out timing, and the gaps in later ids.
 - Signing in, the rest of who may do what, and that a token saves nothing once it's been revoked.
-- That a case's or a payment's reference is only accepted once, however it's written, and that
-  opening and finding a case stay quick among 50,000.
+- That a case's, a payment's or a remittance's reference is only accepted once, however it's written,
+  and that opening and finding a case stay quick among 50,000.
+- A remittance's other refusals. slow/fullest-remittance.sh, which the gate doesn't run, records and
+  reverses one for 500 cases that are full of lines and payments. Each took under a minute.
 - Retries, crashes and races, including two copies of the built program racing.
