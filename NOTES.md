@@ -1,7 +1,12 @@
 # Notes
 
 ## Open questions about the spec
-None.
+- **May a line be corrected to less than an assessor has cut from it?** The ticket doesn't mention
+  cuts. Here 700 minutes with 100 cut can go down to a value of 100, and anything lower gets 409
+  `below_cut`. Otherwise the line would be worth less than nothing, which no claim or report could
+  account for (rule 12), or a manager would be shrinking an assessor's cut (rule 7). The line earns
+  nothing at that value, but still shows too high a figure. If an appeal then restores some of the
+  cut, that's paid until the line is corrected again.
 
 ## Rules that must always hold
 1. Only work within an approval's scope and dates counts, once, and up to the approval's amount.
@@ -26,6 +31,8 @@ None.
 14. A remittance is recorded or reversed whole or not at all. Requests sent at once get the answers
     that they'd get in some order.
 15. No remittance changes what a case earns or any earlier claim.
+16. A correction never raises what a case earns, and changes no earlier claim. One that's refused
+    changes nothing.
 
 ## Other rules
 - A manager enters the funder's figures as a fee scheme. One whose threshold is below the sum of its
@@ -74,6 +81,14 @@ None.
   back, or a reversal, can move it to an earlier claim.
 - A line can be cut several times. Each cut can be appealed once, with no deadline, and stands until
   the decision. Any assessor may decide, including the one who made the cut.
+- A manager can correct a billed line to a lower figure, even 0, any number of times. For time it's
+  the minutes that have to be lower, even if they round to the same value. The new value counts
+  wherever the old one did, and the line still can't be deleted.
+- A correction leaves the line's cuts and appeals as they are, so a cut comes off the new value in full.
+- A correction with several faults is refused for one: any 400 first, then `not_billed`, `not_lower`
+  and `below_cut`. A figure that's null counts as left out.
+- A line's `corrected_from` is the value that it was first billed at, before any cuts, and only its
+  latest `correction_reason` is kept. An assessor who can see the line sees both.
 - Lines and cases are numbered in order across the office, and an assessor may count the gaps.
 - Managers issue assessors' tokens, and are trusted not to use them.
 - The admin's token is only changed by its setting, and can't be replaced or revoked through the API.
