@@ -1,4 +1,6 @@
 // What must never happen to the office or the funder, however a case is priced.
+import ./correction { Figure, Recorded }
+import ./money { HourlyRate }
 import ./pricing { Stage, Terms, price }
 import ./promises { allowed_pence, case_pence, fixed_pence, is_within, pence_under }
 import ./work { Approval, Kind, Line }
@@ -78,6 +80,29 @@ proof fn less_work_earns_less(stages: [Stage], approvals: [Approval], less: [Lin
     allowed_pence(stage.id, :time, approvals, less)
       <= allowed_pence(stage.id, :time, approvals, more)
   }
+}
+
+// ## Corrections
+
+// Owning up to a slip never pays, even if it drops the case to fixed fees.
+pub proof fn corrections_never_pay(
+  terms: Terms,
+  approvals: [Approval],
+  lines: [Line],
+  at: Int,
+  recorded: Recorded,
+  figure: Figure,
+  rate: HourlyRate,
+) {
+  require terms.threshold.units >= terms.stages.sum(stage => stage.fixed_fee.units)
+  require 0 <= at < lines.size, lines[at] == recorded.line, correction.is_valued_at(recorded, rate)
+
+  spec line = correction.correct(recorded, figure, rate).line catch _ { lines[at] }
+  spec corrected = lines[..at] + [line] + lines[at + 1..]
+  claim price(terms, approvals, corrected).total <= price(terms, approvals, lines).total
+
+  less_work_earns_less(terms.stages, approvals, corrected, lines)
+  prove fixed_pence(terms.stages, approvals, corrected) <= terms.threshold.units
 }
 
 // ## Work that's counted twice
