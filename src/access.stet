@@ -264,7 +264,7 @@ pub type Lines {}
 
 Lines is tables.Shared {
   name = "line"
-  fixed = ["case_id", "stage_id", "kind", "worked_on", "value"]
+  fixed = ["case_id", "stage_id", "kind", "worked_on"]
 }
 
 pub Lines is row_ids.Table {

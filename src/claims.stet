@@ -21,7 +21,14 @@ pub fn add_routes(edit router: access.Router) {
 }
 
 // Why a claim was made. The office submits one, and the service makes the others by itself.
-pub type Reason = submitted | approval_changed | line_cut | appeal_decided | payment_reversed
+pub type Reason =
+  | submitted
+  | approval_changed
+  | line_cut
+  | appeal_decided
+  | payment_reversed
+  | line_corrected
+
 pub Reason is Json
 pub Reason is Row
 

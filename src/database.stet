@@ -605,5 +605,10 @@ pub Migrations is db.Schema {
             and i.remittance_id = interim_payment.remittance_id and i.kind = 'interim')
         """,
     ),
+    // An older build can't read a claim whose reason is line_corrected.
+    db.step(
+      "add_corrections",
+      "alter table line add corrected_from numeric(18, 2), add correction_reason text",
+    ).block_rollback(),
   ]
 }

@@ -1,5 +1,6 @@
 // The office records time and expenses as lines. A line doesn't name its approval. It's matched to
-// one by its stage, kind and date, so an approval that's granted later can still cover it.
+// one by its stage, kind and date, so an approval that's granted later can still cover it. A
+// wrong line is deleted until it's billed, and a manager corrects it afterward.
 import error
 import json { Json }
 import sql { Row }
@@ -9,10 +10,12 @@ import server/http { Created }
 import server/row
 import server/row_ids { Id }
 import server/verbs { Verbs }
-import ./access { Lines, LockedCase, Office, User }
+import ./access { Lines, LockedCase, Manager, Office, User }
 import ./case_file { StoredApproval }
+import ./claims
 import ./fields { Day, Note, Paging }
-import ./rules/money { Amount, Minutes, Payable }
+import ./rules/correction { Figure, Recorded, Refusal }
+import ./rules/money { Amount, Minutes, MinutesOrZero, Payable }
 import ./rules/work { Kind, Line }
 
 const max_lines = 10_000  // for each case
@@ -25,15 +28,15 @@ pub fn add_routes(edit router: access.Router) {
   router.change("POST /cases/:case_id/expenses", record_expense)
   router.query("GET /cases/:case_id/lines", list_lines)
   router.change("DELETE /cases/:case_id/lines/:id", delete_line)
+  router.change("POST /cases/:case_id/lines/:id/correction", correct_line)
 }
 
 data Stored is Row {
   id: Id<Lines>,
-  line: Line,
-  minutes: Int?,
+  recorded: Recorded,
   description: Text,
   recorded_by: Int,
-  claim_number: Int?,
+  correction_reason: Text?,
 }
 
 data View {
@@ -48,24 +51,29 @@ data View {
   recorded_by: Int,
   approval_id: Int?,
   claim_number: Int?,
+  corrected_from: Amount?,
+  correction_reason: Text?,
 }
 
 View is Json { writes_null = true }
 
 fn Stored.view(self, approvals: [StoredApproval]) -> View {
-  Line { stage_id, kind, worked_on, value, cut } = @line
+  Recorded { line, minutes, claim_number, corrected_from } = @recorded
+  Line { stage_id, kind, worked_on, value, cut } = line
   View {
     id: @id,
     stage_id,
     kind,
     worked_on,
-    minutes: @minutes,
+    minutes,
     description: @description,
     value,
     cut,
     recorded_by: @recorded_by,
-    approval_id: approvals.first_where(each => each.approval.covers(@line))?.id,
-    claim_number: @claim_number,
+    approval_id: approvals.first_where(each => each.approval.covers(line))?.id,
+    claim_number,
+    corrected_from,
+    correction_reason: @correction_reason,
   }
 }
 
@@ -131,9 +139,52 @@ fn list_lines(user: User, edit tx: Tx, case_id: Int, paging: Paging) -> Page<Vie
 fn delete_line(office: Office, edit tx: Tx, case_id: Int, id: Int) {
   locked = access.lock_case(edit tx, office.caller, case_id)
   stored = error.found(tx.find<Stored>(access.lines(locked.file), id))
-  if stored.claim_number is not none {
+  if stored.recorded.claim_number is not none {
     fail error.conflict("a claim has billed that line", code: "already_billed")
   }
 
   tx.must_change("delete from {access.unbilled_lines(office, locked)} where id = {id}")
+}
+
+data Correction is Json { reason: Note, minutes: MinutesOrZero? = none, amount: Amount? = none }
+
+fn Correction.figure(self) -> Figure {
+  match (@minutes, @amount) {
+    (some(minutes), none) => :minutes(minutes)
+    (none, some(amount)) => :amount(amount)
+    else => fail refused(:wrong_figure)
+  }
+}
+
+fn refused(refusal: Refusal) -> error.Error {
+  match refusal {
+    :wrong_figure => error.bad_request(
+      "give just minutes for time, or amount for an expense",
+      code: "wrong_figure",
+    )
+    :not_billed => error.conflict("no claim has billed that line", code: "not_billed")
+    :not_lower => error.conflict("that isn't below the line's present figure", code: "not_lower")
+    :below_cut => error.conflict("that's less than has been cut from the line", code: "below_cut")
+  }
+}
+
+fn correct_line(manager: Manager, edit tx: Tx, case_id: Int, id: Int, given: Correction) -> View {
+  claim if succeeds {
+    after access.locked_lines(case) returned _ { claims.recalculate(locked: case) returned _ }
+  }
+
+  figure = given.figure()
+  locked = access.lock_case(edit tx, manager.caller, case_id)
+  before = error.found(tx.find<Stored>(access.lines(locked.file), id)).recorded
+  rate = case_file.stage_rate(edit tx, locked.file, before.line.stage_id)
+  right = correction.correct(before, figure, rate) catch e { fail refused(e) }
+
+  saved = row.required(tx.execute_one<Stored>("""
+    update {access.locked_lines(locked)}
+    set minutes = {right.minutes}, value = {right.line.value},
+      corrected_from = {right.corrected_from}, correction_reason = {given.reason}
+    where id = {id} returning *
+    """))
+  claims.recalculate(edit tx, locked, :line_corrected)
+  saved.view(case_file.approvals(edit tx, locked.file))
 }

@@ -31,7 +31,12 @@ claim never uses access.locked_approvals except [
   approvals.withdraw_approval,
 ]
 
-claim never uses access.locked_lines except [claims.submit, cuts.cut_line, cuts.decide]
+claim never uses access.locked_lines except [
+  claims.submit,
+  cuts.cut_line,
+  cuts.decide,
+  lines.correct_line,
+]
 
 // Whichever route cuts a line or decides an appeal, that request's caller is an assessor.
 claim before assessment.reduce inside http.run_route { access.Assessor.admit returned _ }

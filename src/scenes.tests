@@ -60,14 +60,14 @@ pub fn new_case(name: Str) -> TestCase {
 }
 
 // Scheme 1, if it's the first. It has one stage, and a threshold of 600.
-pub fn add_advice_scheme() -> Reply {
-  stage = `{"name":"Advice","fixed_fee":200,"hourly_rate":60}`
+pub fn add_advice_scheme(hourly_rate: Int = 60) -> Reply {
+  stage = "\{\"name\":\"Advice\",\"fixed_fee\":200,\"hourly_rate\":{hourly_rate}}"
   admin().post("/schemes", "\{\"name\":\"Housing\",\"threshold\":600,\"stages\":[{stage}]}")
 }
 
 // An empty case under that scheme, whose one stage stands for both.
-pub fn advice_case() -> TestCase {
-  stage_id = add_advice_scheme().int_at("stages.0.id")
+pub fn advice_case(hourly_rate: Int = 60) -> TestCase {
+  stage_id = add_advice_scheme(hourly_rate).int_at("stages.0.id")
   worker = new_user("ann", "caseworker")
   id = worker.post("/cases", case_json("H/1", 1)).int_at("id")
   TestCase { id, path: "/cases/{id}", worker, advice: stage_id, court: stage_id }
@@ -123,6 +123,18 @@ pub fn TestCase.submit(self) -> Reply { @worker.post("{@path}/claims", "") }
 // A field of the newest claim, as JSON.
 pub fn TestCase.latest(self, field: Str) -> Text {
   @worker.get("{@path}/claims?limit=1").json_at("items.0.{field}")
+}
+
+pub fn TestCase.correct(self, client: TestClient, line_id: Int, body: Str) -> Reply {
+  client.post("{@path}/lines/{line_id}/correction", body)
+}
+
+pub fn TestCase.correct_time(self, line_id: Int, minutes: Int, reason: Str = "Typo") -> Reply {
+  @correct(admin(), line_id, json.object().int("minutes", minutes).text("reason", reason).finish())
+}
+
+pub fn TestCase.correct_expense(self, line_id: Int, amount: Money, reason: Str = "Typo") -> Reply {
+  @correct(admin(), line_id, json.object().put("amount", amount).text("reason", reason).finish())
 }
 
 pub fn TestCase.cut(self, client: TestClient, line_id: Int, amount: Money) -> Reply {

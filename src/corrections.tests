@@ -1,0 +1,190 @@
+// A manager lowers a billed line that was entered too high, and the case is priced again.
+import keys
+import server/scenarios { Reply }
+import ./scenes { TestCase, admin, advice_case, new_user, remit, with_server }
+
+with scenarios
+with Keys, keys.KeyChecks = scenes.test_keys()
+
+const day: Str = "2026-05-04"
+
+// It has 800 approved for time in 2026, and 100 for expenses.
+fn funded_case(hourly_rate: Int = 60) -> TestCase {
+  case = advice_case(hourly_rate)
+  _ = case.approve(case.advice, "time", 800, "2026-01-01", "2026-12-31")
+  _ = case.approve(case.advice, "expense", 100, "2026-01-01", "2026-12-31")
+  case
+}
+
+fn TestCase.get(self, part: Str) -> Reply { @worker.get("{@path}/{part}") }
+
+// The latest claim's number, basis, total and due.
+fn TestCase.standing(self) -> Text {
+  ["number", "basis", "total", "due"]
+    .map(field => @get("claims").text_at("items.0.{field}"))
+    .join(" ")
+}
+
+fn refusal(reply: Reply) -> Text { "{reply.status()} {reply.text_at("code")}" }
+
+test "a correction takes a case back to its fixed fee, and the line can be corrected again" {
+  with_server(() => {
+    case = funded_case()
+    first = case.bill(700)
+
+    line = case.correct_time(1, 70, "It was 70")
+    expect line.status() == 200 and line.int_at("id") == 1 and line.int_at("claim_number") == 1
+    expect line.int_at("minutes") == 70 and line.json_at("value") == "70.00"
+    expect line.json_at("corrected_from") == "700.00"
+    expect line.text_at("correction_reason") == "It was 70"
+    expect line.text_at("worked_on") == day and line.text_at("description") == "Letters"
+    expect line.int_at("stage_id") == case.advice and line.int_at("recorded_by") == 2
+    expect case.get("lines").json_at("items.0") == line.body
+    expect case.standing() == "2 fixed_fee 200.00 -500.00"
+    expect case.latest("reason") == `"line_corrected"`
+    expect case.get("claims").json_at("items.1") == first.body
+
+    again = case.correct_time(1, 60, "No, 60")
+    expect again.text_at("correction_reason") == "No, 60"
+    expect again.json_at("corrected_from") == "700.00"
+    expect case.standing() == "3 fixed_fee 200.00 0.00" and case.latest("allowed_time") == "60.00"
+  })
+}
+
+test "a correction only makes a claim if it changes what's allowed" {
+  with_server(() => {
+    case = funded_case()
+    expect case.bill(1000).json_at("total") == "800.00"
+
+    expect case.correct_time(1, 900).status() == 200 and case.latest("number") == "1"
+    expect case.get("approvals").json_at("items.0.used") == "900.00"
+    expect admin().get("/reports/unfunded-work").json_at("items.0.over_amount") == "100.00"
+
+    _ = case.correct_time(1, 601)
+    expect case.standing() == "2 hourly 601.00 -199.00"
+    expect admin().get("/reports/unfunded-work").int_at("items.size") == 0
+    _ = case.correct_time(1, 600)
+    expect case.standing() == "3 fixed_fee 200.00 -401.00"
+  })
+}
+
+test "a line that's corrected to nothing earns nothing, and stays on the case" {
+  with_server(() => {
+    case = funded_case()
+    _ = (case.spend(case.advice, 40, day), case.spend(case.advice, 40, day), case.bill(60))
+    expect remit("RA1", [case.paid(280)]).status() == 201
+
+    expect case.correct_expense(2, 0).json_at("minutes") == "null"
+    expect case.standing() == "2 fixed_fee 240.00 -40.00"
+    expect case.get("balance").json_at("outstanding") == "-40.00"
+    expect case.get("lines").json_at("items.1.value") == "0.00"
+    expect refusal(admin().delete("{case.path}/lines/2")) == "409 already_billed"
+
+    expect case.correct_time(3, 0).int_at("minutes") == 0
+    expect case.standing() == "3 fixed_fee 40.00 -200.00"
+    expect case.latest("stages.0.fixed_fee") == "0.00"
+  })
+}
+
+test "a correction's claim deducts the waiting payments, and bills no new lines" {
+  with_server(() => {
+    case = funded_case()
+    _ = (case.bill(660), case.work(case.advice, 30, day))
+    payment = `{"reference":"R1","paid_on":"2026-06-01","amount":100}`
+    _ = admin().post("{case.path}/interim-payments", payment)
+
+    _ = case.correct_time(1, 630)
+    expect case.standing() == "2 hourly 630.00 -130.00"
+    expect case.latest("interim_deducted") == "100.00"
+    expect case.get("lines").json_at("items.1.claim_number") == "null"
+    expect refusal(case.correct_time(2, each(20, 30))) == "409 not_billed"
+    expect case.correct_expense(2, 20).status() == 400
+    estimate = case.get("estimate")
+    expect estimate.json_at("total") == "660.00" and estimate.json_at("due") == "30.00"
+  })
+}
+
+test "corrected time is valued at its stage's rate" {
+  with_server(() => {
+    case = funded_case(hourly_rate: 50)
+    _ = case.bill(70)
+    line = case.correct_time(1, 7)
+    expect line.json_at("value") == "5.83" and line.json_at("corrected_from") == "58.33"
+  })
+}
+
+test "only a manager corrects a line, to a lower figure of its own kind, and an assessor sees it" {
+  with_server(() => {
+    (case, other) = (funded_case(), scenes.new_case("bo"))
+    assessor = new_user("asa", "assessor")
+    _ = case.bill(60)
+    before = case.get("lines")
+
+    for minutes in [60, 61] {
+      expect refusal(case.correct_time(1, minutes)) == "409 not_lower"
+    }
+
+    for minutes in [-1, 1441] { expect case.correct_time(1, minutes).status() == 400 }
+    for reason in ["", " ", "x".repeat(4001)] {
+      for minutes in [45, 60] { expect case.correct_time(1, minutes, reason).status() == 400 }
+    }
+
+    for figures in [`"amount":45,`, `"amount":45,"minutes":45,`, `"minutes":null,`, ""] {
+      body = "\{{figures}\"reason\":\"Typo\"}"
+      expect refusal(case.correct(admin(), 1, body)) == "400 wrong_figure"
+    }
+
+    good = `{"minutes":45,"reason":"Typo"}`
+    for client in [case.worker, assessor] { expect case.correct(client, 1, good).status() == 403 }
+    expect other.correct(admin(), 1, good).status() == 404
+    expect case.get("lines").body == before.body and case.latest("number") == "1"
+    for field in ["corrected_from", "correction_reason"] {
+      expect before.json_at("items.0.{field}") == "null"
+    }
+
+    expect case.correct(new_user("max", "manager"), 1, good).status() == 200
+    seen = assessor.get("{case.path}/lines")
+    expect seen.json_at("items.0.value") == "45.00"
+    expect seen.json_at("items.0.corrected_from") == "60.00"
+    expect seen.text_at("items.0.correction_reason") == "Typo"
+  })
+}
+
+test "an expense is only corrected to a lower amount in whole pence" {
+  with_server(() => {
+    case = funded_case()
+    _ = (case.spend(case.advice, 40, day), case.submit())
+    expect refusal(case.correct_time(1, 0)) == "400 wrong_figure"
+    expect refusal(case.correct_expense(1, 40)) == "409 not_lower"
+    for amount in ["-0.01", "39.999", "100000000.01"] {
+      expect case.correct(admin(), 1, "\{\"amount\":{amount},\"reason\":\"Typo\"}").status() == 400
+    }
+
+    expect case.correct_expense(1, 39.99).json_at("corrected_from") == "40.00"
+    expect case.standing() == "2 fixed_fee 39.99 -0.01"
+  })
+}
+
+test "a line's cut stands when it's corrected, so the line can't go below that" {
+  with_server(() => {
+    (case, assessor) = (funded_case(), new_user("asa", "assessor"))
+    _ = (
+      case.work(case.advice, 50, day),
+      case.bill(700),
+      case.cut(assessor, 2, 100),
+      case.appeal(1),
+    )
+    cuts = case.get("cuts").body
+
+    expect refusal(case.correct_time(2, each(99, 70, 0))) == "409 below_cut"
+    expect case.standing() == "2 hourly 650.00 -100.00"
+    line = case.correct_time(2, 100)
+    expect line.json_at("cut") == "100.00" and line.json_at("corrected_from") == "700.00"
+    expect case.latest("allowed_time") == "50.00" and case.get("cuts").body == cuts
+    expect refusal(case.cut(assessor, 2, 0.01)) == "409 cut_too_large"
+
+    // What an appeal restores makes room for another correction.
+    expect case.decide(assessor, 1, 100).status() == 200 and case.latest("allowed_time") == "150.00"
+    expect case.correct_time(2, 70).status() == 200 and case.latest("allowed_time") == "120.00"
+  })
+}
