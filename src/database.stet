@@ -610,5 +610,29 @@ pub Migrations is db.Schema {
       "add_corrections",
       "alter table line add corrected_from numeric(18, 2), add correction_reason text",
     ).block_rollback(),
+    // A db_rules rule would also run for each line that a claim bills. Fewer minutes may round to
+    // the same value.
+    db.step(
+      "figure_only_falls_by_correction",
+      """
+        create function figure_only_falls_by_correction() returns trigger language plpgsql as $$
+        begin
+          if (
+            old.claim_number is not null and new.value <= old.value
+            and coalesce(new.minutes < old.minutes, new.value < old.value)
+            and new.corrected_from = coalesce(old.corrected_from, old.value)
+            and new.correction_reason is not null
+          ) is not true then
+            raise sqlstate '23R01' using constraint = 'figure_only_falls_by_correction';
+          end if;
+          return null;
+        end $$;
+        create constraint trigger figure_only_falls_by_correction after update on line
+          initially deferred for each row
+          when ((new.minutes, new.value, new.corrected_from, new.correction_reason)
+            is distinct from (old.minutes, old.value, old.corrected_from, old.correction_reason))
+          execute function figure_only_falls_by_correction()
+        """,
+    ),
   ]
 }

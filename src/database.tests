@@ -441,6 +441,50 @@ test "the database refuses to add to a claim or a scheme afterward, or to rename
   })
 }
 
+// ## Corrections
+
+fn correct_by_hand(line_id: Int, minutes: Int?, value: Int, from: Int?, reason: Str?) -> Text {
+  refusal([
+    """
+      update line
+      set minutes = {minutes}, value = {value}, corrected_from = {from}, correction_reason = {reason}
+      where id = {line_id}
+      """,
+  ])
+}
+
+const not_a_correction: Str = "500 it broke the rule figure_only_falls_by_correction"
+
+test "the database only lets a billed line's figure fall, with a reason and its first value" {
+  with_server(() => {
+    set_up_cut()
+    expect correct_by_hand(1, 59, 61, from: 60, reason: "Typo") == not_a_correction
+    expect correct_by_hand(1, 60, 50, from: 60, reason: "Typo") == not_a_correction
+    expect correct_by_hand(1, 50, 50, from: none, reason: "Typo") == not_a_correction
+    expect correct_by_hand(1, 50, 50, from: 59, reason: "Typo") == not_a_correction
+    expect correct_by_hand(1, 50, 50, from: 60, reason: none) == not_a_correction
+    expect correct_by_hand(2, 50, 50, from: 60, reason: "Unbilled") == not_a_correction
+    expect correct_by_hand(1, 19, 19, from: 60, reason: "Below its cut").contains("line_check")
+    expect correct_by_hand(1, 29, 29, from: 60, reason: "With no new claim") == out_of_date
+    expect correct_by_hand(1, 50, 50, from: 60, reason: "Typo") == "it was saved"
+
+    expect correct_by_hand(1, 60, 60, from: none, reason: none) == not_a_correction
+    expect correct_by_hand(1, 50, 50, from: 60, reason: "Reworded") == not_a_correction
+    expect correct_by_hand(1, 40, 40, from: 50, reason: "Again") == not_a_correction
+    expect correct_by_hand(1, 40, 40, from: 60, reason: "Again") == "it was saved"
+  })
+}
+
+test "the database only lets a billed expense fall" {
+  with_server(() => {
+    case = new_case("ann")
+    _ = case.approve(case.advice, "expense", 10)  // So no change here alters the price.
+    _ = (case.spend(case.advice, 60), case.submit())
+    expect correct_by_hand(1, none, each(60, 61), from: 60, reason: "Typo") == not_a_correction
+    expect correct_by_hand(1, none, 59, from: 60, reason: "Typo") == "it was saved"
+  })
+}
+
 // ## Remittances
 
 // Remittance 1 pays 200 toward case 1's claim. Its payment 1 of 150 on case 2 has been deducted,
