@@ -23,7 +23,7 @@ fn set_up_office(name: Str) -> Customer {
   _ = manager.delete("{case.path}/approvals/{spare.int_at("id")}")
   _ = case.worker.delete("{case.path}/lines/{case.work(case.advice, 1).int_at("id")}")
   line_id = case.work(case.advice, 1400).int_at("id")
-  _ = case.spend(case.court, 1900)
+  expense_id = case.spend(case.court, 1900).int_at("id")
   _ = case.pay("{name} 1", 150)
   mistake = case.pay("{name} mistake", 1500).int_at("id")
   misread = remit("{name} misread", [case.advanced(70)], manager).int_at("id")
@@ -31,6 +31,8 @@ fn set_up_office(name: Str) -> Customer {
   cut_ids = List.filled_by(3, _ => case.cut(assessor, line_id, 10).int_at("id"))
   for cut_id in cut_ids[..2] { _ = case.appeal(cut_id) }
   _ = case.decide(assessor, cut_ids[0], 5)
+  _ = case.correct(manager, line_id, `{"minutes":1390,"reason":"Typo"}`)
+  _ = case.correct(manager, expense_id, `{"amount":1890,"reason":"Typo"}`)
   _ = case.pay("{name} 2", 40)
   _ = remit("{name} 3", [case.paid(20), case.advanced(10)], manager)
   _ = case.work(case.court, 5)
@@ -56,6 +58,7 @@ fn set_up_office(name: Str) -> Customer {
     never_changes: [
       ([manager, case.worker], "select id, amount, restored from cut"),
       ([case.worker, assessor], "select * from approval"),
+      ([case.worker, assessor], "select id, value from line where corrected_from is not null"),
       ([case.worker, assessor], "select id, amount, reversed_in from interim_payment"),
       ([case.worker, assessor], "select id, name, role, token_hash::text from account"),
       ([case.worker, assessor], "select * from scheme"),
@@ -64,6 +67,7 @@ fn set_up_office(name: Str) -> Customer {
     refused: [
       (case.worker, "POST PATCH DELETE /cases/:case_id/approvals/*"),
       (case.worker, "POST DELETE /cases/:case_id/interim-payments/*"),
+      (case.worker, "POST /cases/:case_id/lines/:id/correction"),
       (case.worker, "POST /remittances/*"),
       (
         assessor,

@@ -1,6 +1,12 @@
 // A manager lowers a billed line that was entered too high, and the case is priced again.
 import keys
-import server/scenarios { Reply }
+import sql
+import tasks
+import server/db { Schema }
+import server/scenarios { Reply, becomes_true }
+import server/test_db
+import ./database
+import ./main
 import ./scenes { TestCase, admin, advice_case, new_user, remit, with_server }
 
 with scenarios
@@ -186,5 +192,83 @@ test "a line's cut stands when it's corrected, so the line can't go below that" 
     // What an appeal restores makes room for another correction.
     expect case.decide(assessor, 1, 100).status() == 200 and case.latest("allowed_time") == "150.00"
     expect case.correct_time(2, 70).status() == 200 and case.latest("allowed_time") == "120.00"
+  })
+}
+
+test "a line that an earlier release billed can be corrected, and its claim stays as it was" {
+  inserts: List<Sql> = [
+    """
+      do $$ begin
+        insert into scheme (name, threshold) values ('Housing', 600);
+        insert into stage values (1, 1, 'Advice', 200, 60);
+      end $$
+      """,
+    """
+      do $$ begin
+        insert into legal_case values (1, 'H/1', 'Jo', 1);
+        insert into approval values (1, 1, 1, 'time', '2026-01-01', '2026-12-31', 800);
+        insert into fee_claim values (1, 1, 1, now(), 'hourly', 700, 700, 0, 0, 700);
+        insert into claim_stage values (1, 1, 1, 700, 0, 700, 0);
+        insert into line values (1, 1, 1, 'time', '2026-05-04', 700, 'Call', 700, 0, 1, 1);
+      end $$
+      """,
+  ]
+
+  test_db.run(main.main, database.Migrations.steps[..53], inserts: inserts, () => {
+    (stored, first) = (admin().get("/cases/1/lines"), admin().get("/cases/1/claims"))
+    for field in ["corrected_from", "correction_reason"] {
+      expect stored.json_at("items.0.{field}") == "null"
+    }
+
+    line = admin().post("/cases/1/lines/1/correction", `{"minutes":70,"reason":"Typo"}`)
+    expect line.json_at("corrected_from") == "700.00"
+    claims = admin().get("/cases/1/claims")
+    expect claims.json_at("items.0.due") == "-500.00"
+    expect claims.json_at("items.1") == first.json_at("items.0")
+  })
+}
+
+test "corrections that are sent at once leave the lowest figure, and make its claim once" {
+  with_server(() => {
+    case = funded_case()
+    _ = case.bill(700)
+    figures = [650, 70, 70, 300]
+    statuses = tasks.map_index(4, i => case.correct_time(1, figures[i]).status())
+    expect statuses[1..3].sorted() == [200, 409] and statuses.all(status => status is 200 | 409)
+
+    expect case.get("lines").int_at("items.0.minutes") == 70
+    expect case.get("lines").json_at("items.0.corrected_from") == "700.00"
+    expect case.get("claims").int_at("items.size") == 1 + statuses.count(status => status == 200)
+    expect test_db.rows("select sum(due) from fee_claim") == [[some("200.00")]]
+  })
+}
+
+test "a cut and a correction that are sent at once can't take more than the line together" {
+  with_server(() => {
+    (case, assessor) = (funded_case(), new_user("asa", "assessor"))
+    _ = case.bill(700)
+    corrects = each(0, 1)
+    replies = tasks.map_index(2, i => {
+      if i == corrects { case.correct_time(1, 70) } else { case.cut(assessor, 1, 630) }
+    })
+
+    expect replies.count(reply => reply.status() == 409) == 1
+    expect case.standing() == "2 fixed_fee 200.00 -500.00"
+      and case.latest("allowed_time") == "70.00"
+  })
+}
+
+test "a correction and its claim are saved together and once, whatever fails" {
+  set_time_limit(5m)
+  with_server(() => {
+    case = funded_case()
+    manager = admin().with_header("idempotency-key", "k")
+    body = `{"minutes":70,"reason":"Typo"}`
+    _ = (case.bill(700), case.pay("R1", 30))
+
+    _ = simulate(() => case.correct(manager, 1, body))
+    expect becomes_true(5m, () => case.correct(manager, 1, body).end is :status(200))
+    expect case.standing() == "2 fixed_fee 200.00 -530.00"
+    expect case.get("lines").json_at("items.0.corrected_from") == "700.00"
   })
 }

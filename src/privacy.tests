@@ -43,6 +43,7 @@ test "an assessor can't tell that a claimed case has unbilled work" {
 
     // A refusal doesn't depend on whether the amount would fit the line.
     for amount in [1, 2000] { _ = case.cut(assessor, hidden.int_at("id"), Money(amount)) }
+    _ = case.correct(assessor, hidden.int_at("id"), `{"minutes":1,"reason":"Typo"}`)
 
     expect remit("RA1", [case.paid(20), case.advanced(10)]).status() == 201
 
@@ -50,6 +51,7 @@ test "an assessor can't tell that a claimed case has unbilled work" {
     expect case.cut(assessor, 1, 1350).status() == 201
     expect case.decide(assessor, 1, 50).status() == 200
     expect admin().patch("{case.path}/approvals/2", `{"amount":50}`).status() == 200
+    expect case.correct_expense(2, 40).status() == 200
     expect case.reverse(admin(), 1).status() == 201
     expect undo_remittance(1).status() == 200
     worlds.also_get(last_pages(case))
