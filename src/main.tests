@@ -74,6 +74,10 @@ fn Run.amount_near(edit self, limit: Money, most_hundreds: Int) -> Money {
 
 fn Run.stage(edit self) -> Stage { @model.scheme.stages[@rng.below(@model.scheme.stages.size)] }
 
+fn Run.stage_with(self, id: Int) -> Stage {
+  @model.scheme.stages.first_where(each => each.id == id) else panic("its scheme has it")
+}
+
 fn Run.kind(edit self) -> Text {
   if @rng.below(3) > 0 { "time" } else { "expense" }
 }
@@ -126,9 +130,7 @@ fn Run.new_scope(edit self) -> (Stage, Text, Text) {
   }
 
   grant = @model.grants[@rng.below(@model.grants.size)]
-  stage =
-    @model.scheme.stages.first_where(each => each.id == grant.stage_id) else panic("it has one")
-  (stage, grant.kind, if @rng.below(2) == 0 { grant.from } else { grant.to })
+  (@stage_with(grant.stage_id), grant.kind, if @rng.below(2) == 0 { grant.from } else { grant.to })
 }
 
 fn Run.record(edit self) {
@@ -141,7 +143,44 @@ fn Run.record(edit self) {
     @case.spend(stage.id, value, worked_on)
   }
 
-  @model.entries.push(Entry { id: reply.int_at("id"), stage_id: stage.id, kind, worked_on, value })
+  @model.entries.push(Entry {
+    id: reply.int_at("id"),
+    stage_id: stage.id,
+    kind,
+    worked_on,
+    minutes: if kind == "time" { minutes } else { none },
+    value,
+  })
+}
+
+// A correction often leaves nothing, just the line's cuts or its present figure, or takes off what
+// the case is over its threshold by. It may miss that by a minute or a penny.
+fn Run.correct(edit self) {
+  if @model.entries.is_empty() { return }
+  at = @rng.below(@model.entries.size)
+  (entry, earned) = (copy @model.entries[at], @model.claims.last()?.total else 0)
+  excess = @model.estimate(@model.billed()).allowed_time - @model.scheme.threshold
+  targets = [0, entry.value - @model.worth(entry), entry.value, entry.value - max(excess, 50)]
+  (pence, miss) = (targets[@rng.below(4)].units, @rng.below(3) - 1)
+
+  (stage, reason) = (@stage_with(entry.stage_id), "Slip {@rng.below(100)}")
+  (reply, refusal) = if entry.kind == "time" {
+    minutes = max(pence * 60 / stage.hourly_rate.units + miss, 0)
+    (
+      @case.correct_time(entry.id, minutes, reason),
+      @model.correct(at, minutes, stage.value_of(minutes), reason),
+    )
+  } else {
+    amount = Money.units(max(pence + miss, 0))
+    (@case.correct_expense(entry.id, amount, reason), @model.correct(at, none, amount, reason))
+  }
+
+  if refusal is some(code) {
+    expect reply.status() == 409 and reply.text_at("code") == code
+  } else {
+    expect json.decode<Entry>(reply.body) == @model.entries[at]
+    expect json.decode<Money>(@case.latest("total")) <= earned
+  }
 }
 
 fn Run.delete_line(edit self) {
@@ -231,7 +270,7 @@ fn Run.appeal_or_decide(edit self) {
 }
 
 fn Run.step(edit self) {
-  match @rng.below(30) {
+  match @rng.below(34) {
     0 => @approve()
     1..=2 => @amend()
     3..=5 => @pay()
@@ -241,6 +280,7 @@ fn Run.step(edit self) {
     15 => @delete_line()
     16..=18 => @submit()
     19..=22 => @cut()
+    23..=26 => @correct()
     else => @appeal_or_decide()
   }
 }
@@ -256,6 +296,7 @@ fn Run.reach_for(self, other: Model) {
   for entry in other.entries {
     expect_status(@case.cut(@assessor, entry.id, 0.01), 404)
     expect_status(admin().delete("{path}/lines/{entry.id}"), 404)
+    expect_status(@case.correct_time(entry.id, 0), 404)
   }
 
   for payment in other.payments {
@@ -492,7 +533,7 @@ test "the server agrees with a plain model" {
     var runs = List.filled_by(3, i => Run(schemes[i], worker, assessor, 3 * seed + i))
     var funder = Funder { rng: random.new(u64(100 + seed)) }
 
-    for turn in 0..122 {
+    for turn in 0..138 {
       for i in 0..runs.size {
         if turn < 6 { runs[i].approve() } else { runs[i].step() }
         runs[i].compare()
@@ -512,7 +553,7 @@ test "the server agrees with a plain model" {
     // The history went far enough to be worth comparing.
     made = runs.flat_map(run => run.model.claims)
     expect Set.of(made.map(each => each.basis)).size == 2
-    expect Set.of(made.map(each => each.reason)).size == 5
+    expect Set.of(made.map(each => each.reason)).size == 6
     payments = runs.flat_map(run => run.model.payments)
     expect payments.any(each => each.remittance_id is not none and each.reversed_in is not none)
   })

@@ -14,8 +14,11 @@ pub data Entry is Json {
   stage_id: Int,
   kind: Text,
   worked_on: Text,
+  minutes: Int?,
   value: Money,
   claim_number: Int? = none,
+  corrected_from: Money? = none,
+  correction_reason: Text? = none,
 }
 
 pub data Reduction is Json {
@@ -173,6 +176,25 @@ pub fn Model.recalculate(edit self, reason: Str) {
   if @claims.last() is some(last) and last.stages != @estimate(@billed()).stages {
     @add_claim(reason)
   }
+}
+
+// Returns the code of the refusal, if there is one.
+pub fn Model.correct(edit self, at: Int, minutes: Int?, value: Money, reason: Str) -> Text? {
+  entry = copy @entries[at]
+  if entry.claim_number is none { return "not_billed" }
+  is_lower = if minutes is some(right) {
+    right < (entry.minutes else 0)
+  } else {
+    value < entry.value
+  }
+
+  if not is_lower { return "not_lower" }
+  if @worth(Entry { ..entry, value }) < 0 { return "below_cut" }
+
+  corrected_from = entry.corrected_from else entry.value
+  @entries[at] = Entry { ..entry, minutes, value, corrected_from, correction_reason: reason }
+  @recalculate("line_corrected")
+  none
 }
 
 pub fn Model.reverse(edit self, at: Int, reason: Str) {
