@@ -104,3 +104,17 @@ with running(PORT):
     assert timed(admin, "POST", reversal, {"reason": NOTE})["due"] == MOST
     assert is_over_quota(payment(0))
     assert len(timed(admin, "GET", "/reports/approvals-nearly-used?ends_from=2020-01-01")["items"]) == 100
+
+    # Once the other lines under its approval are worth nothing, each correction makes a claim.
+    listed = admin.ok("GET", f"{case}/lines")["items"]
+    expense = next(each for each in listed if each["kind"] == "expense" and each["approval_id"])
+    others = f"""
+        update line set value = 0, corrected_from = value, correction_reason = 'Twice'
+        where (stage_id, kind, worked_on) = ({expense['stage_id']}, 'expense', '{expense['worked_on']}')
+          and id <> {expense['id']}
+        """
+    subprocess.run(["psql", os.environ["DATABASE_URL"], "-qc", others], check=True)
+    for amount, due in (MOST - 1, -1), (0, 1 - MOST):
+        right = {"amount": amount, "reason": NOTE}
+        assert timed(admin, "POST", f"{case}/lines/{expense['id']}/correction", right)["corrected_from"] == MOST
+        assert admin.ok("GET", f"{case}/claims?limit=1")["items"][0]["due"] == due

@@ -27,6 +27,7 @@ def act(seed, case, stage_id, assessor_token):
         office.ok("POST", f"{case}/interim-payments", payment)
         may_lose_race(office, f"{case}/claims")
         assessor.ok("POST", f"{case}/lines/{line['id']}/cuts", {"amount": 10, "reason": "Long"})
+        office.ok("POST", f"{case}/lines/{line['id']}/correction", {"minutes": 28, "reason": "Typo"})
         cut = rng.choice(office.every(f"{case}/cuts"))
         may_lose_race(office, f"{case}/cuts/{cut['id']}/appeal", {"grounds": "Needed"})
         may_lose_race(assessor, f"{case}/cuts/{cut['id']}/decision", {"restored": 4})
@@ -52,7 +53,7 @@ with running(PORTS[0]), running(PORTS[1]):
     admin = Client(PORTS[1], ADMIN)
     claims = admin.every(f"{case}/claims")
     decided = sum(cut["appeal"] == "decided" for cut in admin.every(f"{case}/cuts"))
-    earned = 120 * (30 - 10) + 4 * decided
+    earned = 120 * (28 - 10) + 4 * decided
     assert {claim["basis"] for claim in claims} == {"fixed_fee", "hourly"}
     assert claims[0]["total"] == earned
     assert sum(claim["interim_deducted"] for claim in claims) == 120 * 7
