@@ -44,6 +44,7 @@ pub fn correct(recorded: Recorded, figure: Figure, rate: HourlyRate) -> Recorded
   claim if succeeds {
     result.line.value.units == pence_for(figure, rate)
       and result.line == Line { ..recorded.line, value: result.line.value }
+      and result.minutes == if figure is :minutes(minutes) { some(minutes) } else { none }
       and result.claim_number == recorded.claim_number
       and result.corrected_from == some(recorded.corrected_from else recorded.line.value)
   }
