@@ -5,8 +5,8 @@ and decides whether each case earns fixed fees or is paid by the hour.
 
 Each claim prices all of a case's billed work again. What's `due` is that `total`, less the previous
 claim's total and any new interim payments, plus a payment that it reverses. So it's below zero when
-the office owes money back. A cut, an appeal's decision, a changed approval or a reversal makes a
-new claim by itself.
+the office owes money back. A cut, an appeal's decision, a changed approval, a corrected line or a
+reversal makes a new claim by itself.
 
 The funder's remittances say what it has paid, and a case's balance what's still owed. Enter the
 payment of a claim as a remittance's `claim` item, and not as an interim payment, which the next
@@ -21,9 +21,9 @@ names one. `HOST`, `PORT` and `HOSTS` say where it listens and which names it an
     export ADMIN_TOKEN=$(openssl rand -hex 16)
     kit/bin/with-database tmp/main &
 
-Stop any older build before you upgrade. One from before reversals can't open a case or start on the
-migrated database. The first start works out how each stored case's reference reads, which takes a
-few seconds for 50,000.
+Stop any older build before you upgrade. One from before corrections can't read a correction's claim
+or start on the migrated database. The first start works out how each stored case's reference reads,
+which takes a few seconds for 50,000.
 
 Once it's listening, this takes a case over the threshold, has it cut back under, and appeals:
 
@@ -92,7 +92,8 @@ These are under `/cases/:id`:
 | `PATCH`, `DELETE /approvals/:id` | manager | Changes the dates or the amount, or withdraws it |
 | `POST /time` | office | `stage_id`, `worked_on`, `minutes`, `description` |
 | `POST /expenses` | office | `stage_id`, `worked_on`, `amount`, `description` |
-| `DELETE /lines/:id` | office | |
+| `DELETE /lines/:id` | office | Refuses a line that's billed |
+| `POST /lines/:id/correction` | manager | `reason`, and `minutes` for time or `amount` for an expense. Lowers a billed line, as far as 0 or what's been cut from it. The line then has `corrected_from`, the value that it was first billed at, and the latest `correction_reason` |
 | `POST /interim-payments` | manager | `reference`, `paid_on`, `amount` |
 | `DELETE /interim-payments/:id` | manager | This and the next refuse a payment that has a `remittance_id` |
 | `POST /interim-payments/:id/reversal` | manager | `reason`. Gives back all of a deducted payment, as the `interim_reversed` of the claim that it answers with |
@@ -118,6 +119,11 @@ to make a write safe to retry.
   On fixed fees, a stage gets its own fee if it has allowed time. With no approved work, it gets nothing.
 - If the threshold is at least the sum of the fixed fees, a cut never raises what a case earns, and
   restoring one never lowers it.
+- A correction is accepted exactly when the line is billed, the figure is of its kind and lower, and
+  the new value isn't below its cuts. The line takes that figure and its value, keeps its stage, date,
+  cuts and claim, and remembers the value that it was first billed at.
+- If the threshold is at least the sum of the fixed fees, and a line of time was worth its minutes at
+  its stage's rate, a correction never raises what a case earns.
 - An appeal restores no more than its cut took, and a cut is appealed and decided only once.
 - A claim deducts each waiting interim payment, and none that was deducted before. It gives back
   just the payments that are marked as reversed in it, and a payment can be marked exactly when it's
@@ -129,9 +135,9 @@ to make a write safe to retry.
 
 **Proved,** of the routes. These are only about which functions are called. That the calculations get
 the right rows, and that their answers are saved, is left to the database's checks and the tests:
-- A handler that asks src/access.stet to write a case's approvals, or to cut or restore its lines,
-  later recalculates that case. It isn't proved that the write comes first. Submitting makes a claim
-  before it marks lines as billed, and the compiler lets no other handler ask for those rows.
+- A handler that asks src/access.stet to write a case's approvals, or to cut, restore or correct its
+  lines, later recalculates that case. It isn't proved that the write comes first. Submitting makes a
+  claim before it marks lines as billed, and the compiler lets no other handler ask for those rows.
 - Recalculating a claimed case asks for the price of the billed lines that it loads, and issues a
   claim at that price unless the latest one has it already.
 - On any route, a cut or a decision is only worked out for a caller who has the assessor's role.
@@ -155,6 +161,8 @@ the right rows, and that their answers are saved, is left to the database's chec
 - An `interim` item's whole amount is in unreversed payments on its case until its remittance is
   reversed, and none of it is afterward. A payment only names a remittance that has such an item.
 - Approvals don't overlap, and a threshold covers its fixed fees.
+- A line's minutes and value only change once it's billed, and only downward, with a reason and the
+  value that it was first billed at. Its value is never below its cuts.
 - A line is only cut once it's billed, and agrees with its cuts. A cut and a decision name someone who
   was then an assessor. Only a decision on its open appeal undoes a cut, and restores no more than it
   took.
@@ -167,6 +175,7 @@ added. `update approval set amount = amount` runs the first on every case that h
   reports. Random histories of three cases are compared with a plain model, claim by claim.
 - Balances, `unpaid_since` and the reports of what's outstanding, and that their totals count each
   penny once. The same histories check those, and a script times the reports among 50,000 cases.
+- Which refusal a correction gets, and that one that's refused changes nothing.
 - That all billed work which isn't cut is either allowed or in the report of unfunded work.
 - That an assessor sees no unbilled work. Scenes run with and without it, and each reply to the
   assessor has to be the same. That leaves out timing, and the gaps in later ids.
