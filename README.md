@@ -111,38 +111,43 @@ to make a write safe to retry.
 
 ## What's proved, and what isn't
 
+The proofs are about the calculations, and a few of the steps that routes take. They don't show that
+a route uses the right calculation, gives it the right rows and rate, or saves its answer. The
+database's checks and the tests cover that.
+
 **Proved,** of the calculations in src/rules/:
 - Work counts only within an approval's stage, kind and dates, and up to its amount. A line that no
   approval covers changes neither how a case is paid nor how much.
 - If a case's approvals don't overlap, no more is allowed than was recorded and left uncut.
 - A case is hourly exactly when its allowed time is over the threshold, and no stage gets both fees.
-  On fixed fees, a stage gets its own fee if it has allowed time. With no approved work, it gets nothing.
-- If the threshold is at least the sum of the fixed fees, a cut never raises what a case earns, and
-  restoring one never lowers it.
+  On fixed fees, a stage gets its whole fee if it has any allowed time, however small the approval.
+  With no approved work, it gets nothing.
+- A cut never raises what a case earns, and restoring one never lowers it. A correction never raises
+  it either, if time is valued at the same rate as before. These need a threshold that's at least the
+  sum of the fixed fees, and the database refuses any other scheme.
 - A correction is accepted exactly when the line is billed, the figure is of its kind and lower, and
-  the new value isn't below its cuts. The line takes that figure and its value, keeps its stage, date,
-  cuts and claim, and remembers the value that it was first billed at.
-- If the threshold is at least the sum of the fixed fees, and a line of time was worth its minutes at
-  its stage's rate, a correction never raises what a case earns.
-- An appeal restores no more than its cut took, and a cut is appealed and decided only once.
-- A claim deducts each waiting interim payment, and none that was deducted before. It gives back
-  just the payments that are marked as reversed in it, and a payment can be marked exactly when it's
-  deducted and not yet reversed.
-- If the books balanced before a claim, the dues and the deducted payments that aren't reversed come
-  to exactly its total afterward.
+  the new value isn't below what's still cut from it. The line takes that figure and its value, keeps
+  its stage, date, cuts and claim, and remembers the value that it was first billed at.
+- An appeal gives its line back no more than the cut took, though the case can gain more by passing
+  the threshold. A cut is appealed and decided only once.
+- A claim deducts each waiting interim payment, and none that was deducted before. It gives back only
+  the payments that it reverses. A payment can be reversed exactly when it's been deducted and not
+  yet reversed.
+- All of a case's dues, plus its deducted payments that aren't reversed, come to exactly its latest
+  total. The proof shows that each claim keeps this true, if it was true before.
 - A remittance's items pass their check exactly when they add up to its amount, none is zero, each
   `interim` item is above zero, and no case has two of one kind.
 
-**Proved,** of the routes. These are only about which functions are called. That the calculations get
-the right rows, and that their answers are saved, is left to the database's checks and the tests:
-- A handler that asks src/access.stet to write a case's approvals, or to cut, restore or correct its
-  lines, later recalculates that case. It isn't proved that the write comes first. Submitting makes a
-  claim before it marks lines as billed, and the compiler lets no other handler ask for those rows.
-- Recalculating a claimed case asks for the price of the billed lines that it loads, and issues a
-  claim at that price unless the latest one has it already.
-- On any route, a cut or a decision is only worked out for a caller who has the assessor's role.
-- Recording a remittance never asks to write a claim. Neither that nor reversing one asks to write
-  an approval or a billed line, which are what a case's earnings come from.
+**Proved,** of the steps that routes take:
+- A request that changes an approval, cuts or corrects a line, or decides an appeal also recalculates
+  that case. It isn't proved that the change is saved first. The only other request that can write a
+  billed line is submitting a claim, which makes the claim before it marks any line as billed.
+- Recalculating a case that has a claim prices its billed lines, and makes a new claim if the latest
+  one has a different price. That it makes none otherwise is only tested.
+- On any route, the calculation of a cut or a decision only runs for a caller who's signed in as an
+  assessor.
+- Recording a remittance makes no claim. Neither recording nor reversing one changes an approval or a
+  billed line, which are what a case's earnings come from.
 
 **Checked by the database at every commit,** whichever route or program wrote the rows:
 - A case's latest claim allows just the billed work that its approvals cover, less cuts and up to
