@@ -195,6 +195,45 @@ test "a line's cut stands when it's corrected, so the line can't go below that" 
   })
 }
 
+test "a slip that's been cut doesn't come off again unless the cut is confirmed" {
+  with_server(() => {
+    (case, assessor) = (funded_case(), new_user("asa", "assessor"))
+    _ = (case.bill(140), case.cut(assessor, 1, 70))
+
+    unconfirmed = case.correct_time(1, 70)
+    expect unconfirmed.status() == 409 and unconfirmed.text_at("code") == "cut_not_confirmed"
+    expect unconfirmed.text_at("error").contains("a cut comes off the new figure too")
+    for cut in ["null", "0", "69.99", "70.01"] {
+      body = "\{\"minutes\":70,\"cut\":{cut},\"reason\":\"Typo\"}"
+      expect refusal(case.correct(admin(), 1, body)) == "409 cut_not_confirmed"
+    }
+
+    expect case.correct_time(1, 70, cut: -1).status() == 400
+    expect refusal(case.correct_time(1, 69)) == "409 below_cut"
+    expect refusal(case.correct_time(1, 140)) == "409 not_lower"
+    expect case.get("lines").json_at("items.0.value") == "140.00"
+    expect case.standing() == "2 fixed_fee 200.00 0.00"
+  })
+}
+
+test "the cut to confirm is what's left after appeals, and 0 for a line that has none" {
+  with_server(() => {
+    (a, b, _) = scenes.three_cases()
+    assessor = new_user("asa", "assessor")
+    _ = a.approve(a.advice, "expense", 1000, "2026-01-01", "2026-12-31")
+    _ = (a.spend(a.advice, 500, day), a.submit(), a.cut(assessor, 1, 100), a.appeal(1))
+    expect a.decide(assessor, 1, 40).status() == 200 and a.latest("total") == "440.00"
+    expect refusal(a.correct_expense(1, 450, cut: 100)) == "409 cut_not_confirmed"
+    expect a.correct_expense(1, 450, cut: 60).status() == 200
+    expect a.standing() == "4 fixed_fee 390.00 -50.00"
+
+    _ = b.bill(60)
+    expect refusal(b.correct_time(2, 50, cut: 5)) == "409 cut_not_confirmed"
+    expect b.correct_time(2, 50).status() == 200
+    expect b.correct(admin(), 2, `{"minutes":40,"cut":null,"reason":"Typo"}`).status() == 200
+  })
+}
+
 test "a line that an earlier release billed can be corrected, and its claim stays as it was" {
   inserts: List<Sql> = [
     """

@@ -129,12 +129,29 @@ pub fn TestCase.correct(self, client: TestClient, line_id: Int, body: Str) -> Re
   client.post("{@path}/lines/{line_id}/correction", body)
 }
 
-pub fn TestCase.correct_time(self, line_id: Int, minutes: Int, reason: Str = "Typo") -> Reply {
-  @correct(admin(), line_id, json.object().int("minutes", minutes).text("reason", reason).finish())
+fn correction_json(reason: Str, cut: Money?) -> json.Writer {
+  body = json.object().text("reason", reason)
+  if cut is some(amount) { body.put("cut", amount) } else { body }
 }
 
-pub fn TestCase.correct_expense(self, line_id: Int, amount: Money, reason: Str = "Typo") -> Reply {
-  @correct(admin(), line_id, json.object().put("amount", amount).text("reason", reason).finish())
+pub fn TestCase.correct_time(
+  self,
+  line_id: Int,
+  minutes: Int,
+  reason: Str = "Typo",
+  cut: Money? = none,
+) -> Reply {
+  @correct(admin(), line_id, correction_json(reason, cut).int("minutes", minutes).finish())
+}
+
+pub fn TestCase.correct_expense(
+  self,
+  line_id: Int,
+  amount: Money,
+  reason: Str = "Typo",
+  cut: Money? = none,
+) -> Reply {
+  @correct(admin(), line_id, correction_json(reason, cut).put("amount", amount).finish())
 }
 
 pub fn TestCase.cut(self, client: TestClient, line_id: Int, amount: Money) -> Reply {
