@@ -146,7 +146,12 @@ fn delete_line(office: Office, edit tx: Tx, case_id: Int, id: Int) {
   tx.must_change("delete from {access.unbilled_lines(office, locked)} where id = {id}")
 }
 
-data Correction is Json { reason: Note, minutes: MinutesOrZero? = none, amount: Amount? = none }
+data Correction is Json {
+  reason: Note,
+  minutes: MinutesOrZero? = none,
+  amount: Amount? = none,
+  cut: Amount? = none,
+}
 
 fn Correction.figure(self) -> Figure {
   match (@minutes, @amount) {
@@ -177,7 +182,7 @@ fn correct_line(manager: Manager, edit tx: Tx, case_id: Int, id: Int, given: Cor
   locked = access.lock_case(edit tx, manager.caller, case_id)
   before = error.found(tx.find<Stored>(access.lines(locked.file), id)).recorded
   rate = case_file.stage_rate(edit tx, locked.file, before.line.stage_id)
-  right = correction.correct(before, figure, rate) catch e { fail refused(e) }
+  right = correction.correct(before, figure, rate, given.cut else 0) catch e { fail refused(e) }
 
   saved = row.required(tx.execute_one<Stored>("""
     update {access.locked_lines(locked)}

@@ -153,6 +153,17 @@ fn Run.record(edit self) {
   })
 }
 
+// Mostly what's cut from the line now. It may be left out, a penny off, or from before the appeals.
+fn Run.cut_to_confirm(edit self, entry: Entry) -> Money? {
+  present = entry.value - @model.worth(entry)
+  match @rng.below(8) {
+    0 => none
+    1 => max(present + Money.units(2 * @rng.below(2) - 1), 0)
+    2 => @model.reductions.filter(cut => cut.line_id == entry.id).sum(cut => cut.amount)
+    else => present
+  }
+}
+
 // A correction often leaves nothing, just the line's cuts or its present figure, or takes off what
 // the case is over its threshold by. It may miss that by a minute or a penny.
 fn Run.correct(edit self) {
@@ -164,15 +175,19 @@ fn Run.correct(edit self) {
   (pence, miss) = (targets[@rng.below(4)].units, @rng.below(3) - 1)
 
   (stage, reason) = (@stage_with(entry.stage_id), "Slip {@rng.below(100)}")
+  cut = @cut_to_confirm(entry)
   (reply, refusal) = if entry.kind == "time" {
     minutes = max(pence * 60 / stage.hourly_rate.units + miss, 0)
     (
-      @case.correct_time(entry.id, minutes, reason),
-      @model.correct(at, minutes, stage.value_of(minutes), reason),
+      @case.correct_time(entry.id, minutes, reason, cut),
+      @model.correct(at, minutes, stage.value_of(minutes), reason, cut),
     )
   } else {
     amount = Money.units(max(pence + miss, 0))
-    (@case.correct_expense(entry.id, amount, reason), @model.correct(at, none, amount, reason))
+    (
+      @case.correct_expense(entry.id, amount, reason, cut),
+      @model.correct(at, none, amount, reason, cut),
+    )
   }
 
   if refusal is some(code) {

@@ -179,7 +179,14 @@ pub fn Model.recalculate(edit self, reason: Str) {
 }
 
 // Returns the code of the refusal, if there is one.
-pub fn Model.correct(edit self, at: Int, minutes: Int?, value: Money, reason: Str) -> Text? {
+pub fn Model.correct(
+  edit self,
+  at: Int,
+  minutes: Int?,
+  value: Money,
+  reason: Str,
+  cut: Money?,
+) -> Text? {
   entry = copy @entries[at]
   if entry.claim_number is none { return "not_billed" }
   is_lower = if minutes is some(right) {
@@ -190,6 +197,7 @@ pub fn Model.correct(edit self, at: Int, minutes: Int?, value: Money, reason: St
 
   if not is_lower { return "not_lower" }
   if @worth(Entry { ..entry, value }) < 0 { return "below_cut" }
+  if @worth(Entry { ..entry, value }) != value - (cut else 0) { return "cut_not_confirmed" }
 
   corrected_from = entry.corrected_from else entry.value
   @entries[at] = Entry { ..entry, minutes, value, corrected_from, correction_reason: reason }

@@ -35,7 +35,17 @@ pub spec fn is_valued_at(recorded: Recorded, rate: HourlyRate) -> Bool {
 }
 
 // The line's cuts stand, since only an assessor may undo one. So it can't go below them.
-pub fn correct(recorded: Recorded, figure: Figure, rate: HourlyRate) -> Recorded {
+pub fn correct(
+  recorded: Recorded,
+  figure: Figure,
+  rate: HourlyRate,
+  confirmed_cut: Amount,
+) -> Recorded {
+  // No more and no less comes off the new figure than the manager has agreed to.
+  claim if succeeds {
+    result.line.assessed().units == pence_for(figure, rate) - confirmed_cut.units
+  }
+
   claim succeeds
     == (recorded.claim_number is not none
       and is_above(recorded, figure)

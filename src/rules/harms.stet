@@ -1,6 +1,6 @@
 // What must never happen to the office or the funder, however a case is priced.
 import ./correction { Figure, Recorded }
-import ./money { HourlyRate }
+import ./money { Amount, HourlyRate }
 import ./pricing { Stage, Terms, price }
 import ./promises { allowed_pence, case_pence, fixed_pence, is_within, pence_under }
 import ./work { Approval, Kind, Line }
@@ -93,11 +93,12 @@ pub proof fn corrections_never_pay(
   recorded: Recorded,
   figure: Figure,
   rate: HourlyRate,
+  confirmed_cut: Amount,
 ) {
   require terms.threshold.units >= terms.stages.sum(stage => stage.fixed_fee.units)
   require 0 <= at < lines.size, lines[at] == recorded.line, correction.is_valued_at(recorded, rate)
 
-  spec line = correction.correct(recorded, figure, rate).line catch _ { lines[at] }
+  spec line = correction.correct(recorded, figure, rate, confirmed_cut).line catch _ { lines[at] }
   spec corrected = lines[..at] + [line] + lines[at + 1..]
   claim price(terms, approvals, corrected).total <= price(terms, approvals, lines).total
 
