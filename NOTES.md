@@ -1,12 +1,7 @@
 # Notes
 
 ## Open questions about the spec
-- **May a line be corrected to less than an assessor has cut from it?** The ticket doesn't mention
-  cuts. Here 700 minutes with 100 cut can go down to a value of 100, and anything lower gets 409
-  `below_cut`. Otherwise the line would be worth less than nothing, which no claim or report could
-  account for (rule 12), or a manager would be shrinking an assessor's cut (rule 7). The line earns
-  nothing at that value, but still shows too high a figure. If an appeal then restores some of the
-  cut, that's paid until the line is corrected again.
+None.
 
 ## Rules that must always hold
 1. Only work within an approval's scope and dates counts, once, and up to the approval's amount.
@@ -33,6 +28,7 @@
 15. No remittance changes what a case earns or any earlier claim.
 16. A correction never raises what a case earns, and changes no earlier claim. One that's refused
     changes nothing.
+17. A correction is only saved if its `cut` is the line's at that moment.
 
 ## Other rules
 - A manager enters the funder's figures as a fee scheme. One whose threshold is below the sum of its
@@ -85,8 +81,10 @@
   the minutes that have to be lower, even if they round to the same value. The new value counts
   wherever the old one did, and the line still can't be deleted.
 - A correction leaves the line's cuts and appeals as they are, so a cut comes off the new value in full.
-- A correction with several faults is refused for one: any 400 first, then `not_billed`, `not_lower`
-  and `below_cut`. A figure that's null counts as left out.
+- A line can't be corrected below its cuts. With 100 cut it can go down to a value of 100, where it
+  earns nothing. If an appeal then restores some, that's paid until the line is corrected again.
+- A correction with several faults is refused for one: any 400 first, then `not_billed`, `not_lower`,
+  `below_cut` and `cut_not_confirmed`. A figure that's null counts as left out.
 - A line's `corrected_from` is the value that it was first billed at, before any cuts, and only its
   latest `correction_reason` is kept. An assessor who can see the line sees both.
 - Lines and cases are numbered in order across the office, and an assessor may count the gaps.

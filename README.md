@@ -10,7 +10,11 @@ reversal makes a new claim by itself.
 
 The funder's remittances say what it has paid, and a case's balance what's still owed. Enter the
 payment of a claim as a remittance's `claim` item, and not as an interim payment, which the next
-claim would deduct. NOTES.md has the rules.
+claim would deduct.
+
+A slip that an assessor has already cut needs no correction. The cut would come off the corrected
+figure too, so the slip would come off twice. That's why a correction has to confirm the line's
+`cut`. NOTES.md has the rules.
 
 ## Running it
 
@@ -93,7 +97,7 @@ These are under `/cases/:id`:
 | `POST /time` | office | `stage_id`, `worked_on`, `minutes`, `description` |
 | `POST /expenses` | office | `stage_id`, `worked_on`, `amount`, `description` |
 | `DELETE /lines/:id` | office | Refuses a line that's billed |
-| `POST /lines/:id/correction` | manager | `reason`, and `minutes` for time or `amount` for an expense. Lowers a billed line, as far as 0 or what's been cut from it. The line then has `corrected_from`, the value that it was first billed at, and the latest `correction_reason` |
+| `POST /lines/:id/correction` | manager | `reason`, `minutes` for time or `amount` for an expense, and the line's present `cut`, which is 0 if it's left out. Lowers a billed line, as far as 0 or what's been cut from it. The line then has `corrected_from`, the value that it was first billed at, and the latest `correction_reason` |
 | `POST /interim-payments` | manager | `reference`, `paid_on`, `amount` |
 | `DELETE /interim-payments/:id` | manager | This and the next refuse a payment that has a `remittance_id` |
 | `POST /interim-payments/:id/reversal` | manager | `reason`. Gives back all of a deducted payment, as the `interim_reversed` of the claim that it answers with |
@@ -125,9 +129,10 @@ database's checks and the tests cover that.
 - A cut never raises what a case earns, and restoring one never lowers it. A correction never raises
   it either, if time is valued at the same rate as before. These need a threshold that's at least the
   sum of the fixed fees, and the database refuses any other scheme.
-- A correction is accepted exactly when the line is billed, the figure is of its kind and lower, and
-  the new value isn't below what's still cut from it. The line takes that figure and its value, keeps
-  its stage, date, cuts and claim, and remembers the value that it was first billed at.
+- A correction is accepted exactly when the line is billed, the figure is of its kind and lower, the
+  new value isn't below what's still cut from it, and the `cut` that's confirmed is just that much.
+  The line takes that figure and its value, keeps its stage, date, cuts and claim, and remembers the
+  value that it was first billed at. So just the confirmed cut comes off the new figure.
 - An appeal gives its line back no more than the cut took, though the case can gain more by passing
   the threshold. A cut is appealed and decided only once.
 - A claim deducts each waiting interim payment, and none that was deducted before. It gives back only
@@ -180,7 +185,8 @@ added. `update approval set amount = amount` runs the first on every case that h
   reports. Random histories of three cases are compared with a plain model, claim by claim.
 - Balances, `unpaid_since` and the reports of what's outstanding, and that their totals count each
   penny once. The same histories check those, and a script times the reports among 50,000 cases.
-- Which refusal a correction gets, and that one that's refused changes nothing.
+- Which refusal a correction gets, that one that's refused changes nothing, and that its `cut` is
+  compared with the line's at that moment, even while an assessor is changing it.
 - That all billed work which isn't cut is either allowed or in the report of unfunded work.
 - That an assessor sees no unbilled work. Scenes run with and without it, and each reply to the
   assessor has to be the same. That leaves out timing, and the gaps in later ids.

@@ -31,7 +31,7 @@ fn set_up_office(name: Str) -> Customer {
   cut_ids = List.filled_by(3, _ => case.cut(assessor, line_id, 10).int_at("id"))
   for cut_id in cut_ids[..2] { _ = case.appeal(cut_id) }
   _ = case.decide(assessor, cut_ids[0], 5)
-  _ = case.correct(manager, line_id, `{"minutes":1390,"reason":"Typo"}`)
+  _ = case.correct(manager, line_id, `{"minutes":1390,"cut":25,"reason":"Typo"}`)
   _ = case.correct(manager, expense_id, `{"amount":1890,"reason":"Typo"}`)
   _ = case.pay("{name} 2", 40)
   _ = remit("{name} 3", [case.paid(20), case.advanced(10)], manager)

@@ -7,6 +7,7 @@ import server/scenarios { Reply, becomes_true }
 import server/test_db
 import ./database
 import ./main
+import ./rules/money { Money }
 import ./scenes { TestCase, admin, advice_case, new_user, remit, with_server }
 
 with scenarios
@@ -184,7 +185,7 @@ test "a line's cut stands when it's corrected, so the line can't go below that" 
 
     expect refusal(case.correct_time(2, each(99, 70, 0))) == "409 below_cut"
     expect case.standing() == "2 hourly 650.00 -100.00"
-    line = case.correct_time(2, 100)
+    line = case.correct_time(2, 100, cut: 100)
     expect line.json_at("cut") == "100.00" and line.json_at("corrected_from") == "700.00"
     expect case.latest("allowed_time") == "50.00" and case.get("cuts").body == cuts
     expect refusal(case.cut(assessor, 2, 0.01)) == "409 cut_too_large"
@@ -294,6 +295,29 @@ test "a cut and a correction that are sent at once can't take more than the line
     expect replies.count(reply => reply.status() == 409) == 1
     expect case.standing() == "2 fixed_fee 200.00 -500.00"
       and case.latest("allowed_time") == "70.00"
+  })
+}
+
+test "a correction is only saved with the line's cut at that moment, while an assessor changes it" {
+  with_server(() => {
+    (case, assessor) = (funded_case(), new_user("asa", "assessor"))
+    _ = (case.bill(700), case.cut(assessor, 1, 30), case.appeal(1))
+    (corrects, is_cut_again) = (each(0, 1), each(false, true))
+    (now, confirmed): (Money, Money) = (if is_cut_again { 40 } else { 20 }, each(20, 30, 40))
+    replies = tasks.map_index(2, i => {
+      if i == corrects { return case.correct_time(1, 650, cut: confirmed) }
+      if is_cut_again { case.cut(assessor, 1, 10) } else { case.decide(assessor, 1, 10) }
+    })
+
+    // The claims say which came first.
+    reasons = test_db.rows("select reason from fee_claim where number > 2 order by number")
+    if replies[corrects].status() == 200 {
+      expect confirmed == if reasons[0] == [some("line_corrected")] { 30 } else { now }
+      expect case.latest("total") == "{650 - now}"
+    } else {
+      expect refusal(replies[corrects]) == "409 cut_not_confirmed"
+      expect case.latest("total") == "{700 - now}"
+    }
   })
 }
 

@@ -170,6 +170,10 @@ fn refused(refusal: Refusal) -> error.Error {
     :not_billed => error.conflict("no claim has billed that line", code: "not_billed")
     :not_lower => error.conflict("that isn't below the line's present figure", code: "not_lower")
     :below_cut => error.conflict("that's less than has been cut from the line", code: "below_cut")
+    :cut_not_confirmed => error.conflict(
+      "a cut comes off the new figure too, so confirm it by giving the line's present cut",
+      code: "cut_not_confirmed",
+    )
   }
 }
 

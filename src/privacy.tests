@@ -51,7 +51,7 @@ test "an assessor can't tell that a claimed case has unbilled work" {
     expect case.cut(assessor, 1, 1350).status() == 201
     expect case.decide(assessor, 1, 50).status() == 200
     expect admin().patch("{case.path}/approvals/2", `{"amount":50}`).status() == 200
-    expect case.correct_expense(2, 40).status() == 200
+    expect case.correct_expense(2, 40, cut: 10).status() == 200
     expect case.reverse(admin(), 1).status() == 201
     expect undo_remittance(1).status() == 200
     worlds.also_get(last_pages(case))

@@ -41,7 +41,7 @@ fn writes() -> List<(Text, Text, Text, Text)> {
     ("manager", "POST", "/cases/1/interim-payments", payment),
     ("manager", "DELETE", "/cases/1/interim-payments/2", unread),
     ("manager", "POST", "/cases/1/interim-payments/1/reversal", `{"reason":"Typo"}`),
-    ("manager", "POST", "/cases/1/lines/1/correction", `{"minutes":90,"reason":"Typo"}`),
+    ("manager", "POST", "/cases/1/lines/1/correction", `{"minutes":90,"cut":20,"reason":"Typo"}`),
     ("manager", "POST", "/remittances", remittance),
     ("manager", "POST", "/remittances/1/reversal", `{"reason":"Typo"}`),
     ("caseworker", "POST", "/cases", case_json("New", 1)),

@@ -27,7 +27,13 @@ def act(seed, case, stage_id, assessor_token):
         office.ok("POST", f"{case}/interim-payments", payment)
         may_lose_race(office, f"{case}/claims")
         assessor.ok("POST", f"{case}/lines/{line['id']}/cuts", {"amount": 10, "reason": "Long"})
-        office.ok("POST", f"{case}/lines/{line['id']}/correction", {"minutes": 28, "reason": "Typo"})
+        correction, right = f"{case}/lines/{line['id']}/correction", {"minutes": 28, "reason": "Typo"}
+        status, reply = office.send("POST", correction, {**right, "cut": 10})
+        if status == 200:
+            assert reply["cut"] == 10, reply
+        else:  # Someone else has already won 4 of it back.
+            assert reply["code"] == "cut_not_confirmed", reply
+            assert office.ok("POST", correction, {**right, "cut": 6})["cut"] == 6
         cut = rng.choice(office.every(f"{case}/cuts"))
         may_lose_race(office, f"{case}/cuts/{cut['id']}/appeal", {"grounds": "Needed"})
         may_lose_race(assessor, f"{case}/cuts/{cut['id']}/decision", {"restored": 4})

@@ -10,7 +10,7 @@ pub Recorded is Row
 // What should have been entered.
 pub type Figure = minutes(MinutesOrZero) | amount(Amount)
 
-pub type Refusal = wrong_figure | not_billed | not_lower | below_cut
+pub type Refusal = wrong_figure | not_billed | not_lower | below_cut | cut_not_confirmed
 
 // The line's figure is of the same kind as this one, and higher.
 spec fn is_above(recorded: Recorded, figure: Figure) -> Bool {
@@ -34,7 +34,8 @@ pub spec fn is_valued_at(recorded: Recorded, rate: HourlyRate) -> Bool {
   }
 }
 
-// The line's cuts stand, since only an assessor may undo one. So it can't go below them.
+// The line's cuts stand, since only an assessor may undo one. So it can't go below them. Only the
+// office can tell whether a cut was for the same slip, so it has to confirm how much they come to.
 pub fn correct(
   recorded: Recorded,
   figure: Figure,
@@ -49,7 +50,8 @@ pub fn correct(
   claim succeeds
     == (recorded.claim_number is not none
       and is_above(recorded, figure)
-      and pence_for(figure, rate) >= recorded.line.cut.units)
+      and pence_for(figure, rate) >= recorded.line.cut.units
+      and confirmed_cut == recorded.line.cut)
 
   claim if succeeds {
     result.line.value.units == pence_for(figure, rate)
@@ -74,6 +76,7 @@ pub fn correct(
   if claim_number is none { fail Refusal.not_billed }
   if not is_lower { fail Refusal.not_lower }
   if value < line.cut { fail Refusal.below_cut }
+  if confirmed_cut != line.cut { fail Refusal.cut_not_confirmed }
 
   corrected_from = recorded.corrected_from else line.value
   Recorded { line: Line { ..line, value }, minutes, claim_number, corrected_from }
