@@ -141,6 +141,43 @@ test "one reference is recorded once, when it's sent at once for different cases
   })
 }
 
+// ## Payments that are also entered by hand
+
+test "a payment isn't counted both by hand and as a claim item, whichever is entered first" {
+  with_server(() => {
+    (a, b, c) = three_cases()
+    _ = (a.bill(60), b.bill(60), a.pay("RA9", 200))
+    items = [b.paid(200), a.paid(200)]
+    again = remit(" ra9 ", items)
+    expect again.status() == 409 and again.text_at("code") == "reference_taken"
+    expect names_case(again, a.id) and b.outstanding() == "200.00"
+
+    expect admin().delete("{a.path}/interim-payments/1").status() == 204
+    id = remit(" ra9 ", items).int_at("id")
+    expect a.outstanding() == "0.00" and b.outstanding() == "0.00"
+    expect refusal(a.pay("ra9", 200)) == "409 reference_taken"
+    expect c.pay("ra9", 200).status() == 201
+    expect refusal(remit("RA8", [c.paid(5)])) == "409 no_claim" and c.pay("RA8", 5).status() == 201
+    expect refusal(remit("RA8", [c.paid(5)])) == "409 no_claim"
+
+    expect undo_remittance(id).status() == 200 and a.pay("ra9", 200).status() == 201
+  })
+}
+
+test "a deducted payment keeps its reference from a claim item until it's reversed" {
+  with_server(() => {
+    (a, _, _) = three_cases()
+    _ = (a.bill(60), a.pay("RA9", 200))
+    expect a.submit().json_at("due") == "-200.00"
+    again = remit("RA9", [a.paid(200)])
+    expect again.status() == 409 and again.text_at("code") == "reference_taken"
+
+    expect a.reverse(admin(), 1).status() == 201
+    expect remit("RA9", [a.advanced(50), a.paid(150)]).status() == 201
+    expect a.outstanding() == "0.00"
+  })
+}
+
 // ## Reversing
 
 test "a reversal deletes the waiting payments, gives back the deducted ones and frees the reference" {

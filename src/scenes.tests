@@ -192,6 +192,8 @@ pub fn TestCase.bill(self, minutes: Int) -> Reply {
   @submit()
 }
 
+pub fn TestCase.outstanding(self) -> Text { @worker.get("{@path}/balance").json_at("outstanding") }
+
 pub data TestItem is Json { case_id: Int, kind: Text, amount: Money }
 
 pub fn TestCase.paid(self, amount: Money) -> TestItem {
