@@ -207,14 +207,18 @@ fn Run.delete_line(edit self) {
   _ = @model.entries.remove(at)
 }
 
-// Some are entered under an earlier payment's reference, which is free if that was reversed.
+// Some are entered under an earlier payment's reference, which is free if that was reversed, and
+// some under a remittance's.
 fn Run.pay(edit self) {
   (amount, count) = (@amount(5), @model.payments.size)
-  reference = "R{if @rng.below(3) == 0 { @rng.below(count + 1) } else { count }}"
-  reply = @case.pay(reference, amount)
-  if @model.unreversed().any(payment => payment.reference == reference) {
-    return expect_status(reply, 409)
+  reference: Text = match @rng.below(6) {
+    0..=1 => "R{@rng.below(count + 1)}"
+    2 => @rng.choice(@model.receipts)?.reference else "R{count}"
+    else => "R{count}"
   }
+
+  reply = @case.pay(reference, amount)
+  if @model.counts(reference) { return expect_status(reply, 409) }
 
   @model.payments.push(Payment { id: reply.int_at("id"), reference, amount })
 }
@@ -348,8 +352,7 @@ fn Run.new_items(edit self) -> List<TestItem> {
 
 fn Run.refuses(self, reference: Str, item: TestItem) -> Bool {
   if item.case_id != @case.id { return false }
-  if item.kind == "claim" { return @model.claims.is_empty() }
-  @model.unreversed().any(payment => payment.reference == reference)
+  (item.kind == "claim" and @model.claims.is_empty()) or @model.counts(reference)
 }
 
 // Its reference may be another remittance's, or that of a payment that was entered by hand.
@@ -377,7 +380,7 @@ fn Funder.record(edit self, edit runs: List<Run>) {
 fn Run.receive(edit self, remittance_id: Int, reference: Str, item: TestItem) {
   amount = item.amount
   if item.kind == "claim" {
-    return @model.receipts.push(Receipt { remittance_id, amount })
+    return @model.receipts.push(Receipt { remittance_id, reference, amount })
   }
 
   id = admin().get("{@case.path}/interim-payments").int_at("items.{@model.payments.size}.id")

@@ -40,7 +40,7 @@ pub data Payment is Json {
 }
 
 // A `claim` item of a remittance that hasn't been reversed.
-pub data Receipt { remittance_id: Int, amount: Money }
+pub data Receipt { remittance_id: Int, reference: Text, amount: Money }
 
 pub data StageFees is Json {
   stage_id: Int,
@@ -101,6 +101,12 @@ pub fn Model.unbilled(self) -> List<Entry> { @entries.filter(entry => entry.clai
 
 pub fn Model.unreversed(self) -> List<Payment> {
   @payments.filter(payment => payment.reversed_in is none)
+}
+
+// Whether the case counts any money under this reference, however that was entered.
+pub fn Model.counts(self, reference: Str) -> Bool {
+  @unreversed().any(payment => payment.reference == reference)
+    or @receipts.any(receipt => receipt.reference == reference)
 }
 
 pub fn Model.waiting(self) -> Money {

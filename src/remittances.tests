@@ -1,10 +1,12 @@
 import json
 import keys
+import random
 import tasks
 import server/scenarios { Reply, TestClient, becomes_true }
 import server/test_db
 import ./rules/money { Money }
-import ./scenes { TestItem, admin, remit, undo_remittance, three_cases, with_server }
+import ./scenes { TestCase, TestItem, admin, remit, undo_remittance, three_cases, with_server }
+import ./spellings { letters, written }
 
 with scenarios
 with Keys, keys.KeyChecks = scenes.test_keys()
@@ -176,6 +178,59 @@ test "a deducted payment keeps its reference from a claim item until it's revers
     expect remit("RA9", [a.advanced(50), a.paid(150)]).status() == 201
     expect a.outstanding() == "0.00"
   })
+}
+
+test "a case counts a reference once, however it's written and entered, and even at once" {
+  set_time_limit(2m)
+  with_server(() => {
+    (a, b, _) = three_cases()
+    _ = (a.bill(60), b.bill(60))
+    var rng = random.new(1)
+    ways: List<List<TestItem>> = [
+      [a.paid(5)],
+      [b.paid(10), a.paid(-5)],
+      [a.advanced(5), b.paid(5)],
+      [a.advanced(2), a.paid(3)],
+      [a.paid(3), a.advanced(2)],
+    ]
+
+    for number in 0..60 {
+      (first, second) = (rng.below(letters.size), rng.below(letters.size))
+      typed = List.filled_by(2, _ => written(edit rng, number, first, second))
+      (items, by_hand) = (ways[number % ways.size], rng.below(2))
+
+      // None of these is the same money.
+      other = written(edit rng, number, first, (second + 1) % letters.size)
+      expect a.pay(other, 1).status() == 201
+      if items.all(item => item.case_id == a.id) { expect b.pay(typed[0], 1).status() == 201 }
+
+      replies = if rng.below(2) == 0 {
+        tasks.map_index(2, i => enter(a, typed[i], items, is_by_hand: i == by_hand))
+      } else {
+        List.filled_by(2, i => enter(a, typed[i], items, is_by_hand: i == by_hand))
+      }
+
+      expect replies.map(reply => reply.status()).sorted() == [201, 409]
+      (won, lost) = if replies[0].status() == 201 { (0, 1) } else { (1, 0) }
+      is_submitted = rng.below(2) == 0
+      if is_submitted { expect a.submit().status() == 201 }
+      expect refusal(enter(a, typed[lost], items, lost == by_hand)) == "409 reference_taken"
+
+      // Undoing the one makes room for the other.
+      id = replies[won].int_at("id")
+      undone = match (won == by_hand, is_submitted) {
+        (true, true) => a.reverse(admin(), id)
+        (true, false) => admin().delete("{a.path}/interim-payments/{id}")
+        else => undo_remittance(id)
+      }
+
+      expect undone.status() < 300 and enter(a, typed[lost], items, lost == by_hand).status() == 201
+    }
+  })
+}
+
+fn enter(case: TestCase, reference: Str, items: [TestItem], is_by_hand: Bool) -> Reply {
+  if is_by_hand { case.pay(reference, 5) } else { remit(reference, items) }
 }
 
 // ## Reversing
