@@ -29,6 +29,8 @@ None.
 16. A correction never raises what a case earns, and changes no earlier claim. One that's refused
     changes nothing.
 17. A correction is only saved if its `cut` is the line's at that moment.
+18. No case comes to count one reference both by hand and in a remittance, even when both are sent
+    at once. One that an earlier release stored with both goes on counting both.
 
 ## Other rules
 - A manager enters the funder's figures as a fee scheme. One whose threshold is below the sum of its
@@ -65,6 +67,9 @@ None.
   as another in its case that hasn't been reversed.
 - A remittance's reference is tidied in the same way. It's refused if it reads the same as that of
   any other remittance that hasn't been reversed.
+- An item of either kind, even one that takes money back, is refused if its case has an unreversed
+  payment by hand whose reference reads the same. For a `claim` item, `no_claim` comes first. A
+  payment by hand is refused if an unreversed remittance whose reference reads the same names its case.
 - A remittance's items add up to its amount. None is zero, an `interim` item is above zero, and a
   case has at most one of each kind. A `claim` item needs its case to have a claim, and may overpay.
 - A remittance with several faults is refused for one: first for its items and their sum, then for

@@ -193,6 +193,8 @@ added. `update approval set amount = amount` runs the first on every case that h
 - Signing in, the rest of who may do what, and that a token saves nothing once it's been revoked.
 - That a case's, a payment's or a remittance's reference is only accepted once, however it's written,
   and that opening and finding a case stay quick among 50,000.
+- That no case comes to count one reference both by hand and in a remittance, however it's written,
+  and even when both are sent at once.
 - A remittance's other refusals. slow/fullest-remittance.sh, which the gate doesn't run, records and
   reverses one for 500 cases that are full of lines and payments. Each took under a minute.
 - Retries, crashes and races, including two copies of the built program racing.

@@ -379,6 +379,15 @@ pub fn remittance_items(_: Office) -> sql.Rows<RemittanceItems> {
   RemittanceItems.rows().read_only()
 }
 
+// Those that have an item for the case. None is recorded or reversed while that's locked.
+pub fn remittances_naming(locked: LockedCase) -> sql.Rows<Remittances> {
+  Remittances.rows().read_only().where("""
+    exists (
+      select 1 from {RemittanceItems.rows()} item
+      where item.remittance_id = remittance.id and item.case_id = {locked.file.id})
+    """)
+}
+
 pub fn managed_remittances(_: Manager) -> sql.Writable<Remittances, sql.Everyone> {
   Remittances.rows()
 }

@@ -45,7 +45,7 @@ data Recorded is Row { reference: Text, reversed_in: Int? }
 
 pub type Refusal = over_quota | reference_taken
 
-// The funder's reference keeps one payment from being entered, and so deducted, twice.
+// The funder's reference keeps one payment from being entered, and so counted, twice.
 pub fn add(edit tx: Tx, locked: LockedCase, new: NewPayment, remittance_id: Int?) -> View {
   recorded = tx.all<Recorded>("select reference, reversed_in from {access.payments(locked.file)}")
   if recorded.size >= max_payments { fail Refusal.over_quota }
@@ -56,10 +56,33 @@ pub fn add(edit tx: Tx, locked: LockedCase, new: NewPayment, remittance_id: Int?
     fail Refusal.reference_taken
   }
 
+  if remittance_id is none and is_remitted(edit tx, locked, reference) {
+    fail Refusal.reference_taken
+  }
+
   row.required(tx.execute_one<View>("""
     insert into {access.locked_payments(locked)} (case_id, reference, paid_on, amount, remittance_id)
     values ({locked.file.id}, {reference}, {new.paid_on}, {new.amount}, {remittance_id}) returning *
     """))
+}
+
+fn is_remitted(edit tx: Tx, locked: LockedCase, reference: Str) -> Bool {
+  tx.one<Int>("""
+    select id from {access.remittances_naming(locked)}
+    where reading_hash = {references.reading_hash(reference)} and reversal_reason is null
+    """)
+    is not none
+}
+
+// Whether the case counts a payment that was entered by hand, under a reference that reads the
+// same.
+pub fn is_entered_by_hand(edit tx: Tx, locked: LockedCase, reference: Str) -> Bool {
+  key = reading_of(reference)
+  entered = tx.all<Text>("""
+    select reference from {access.payments(locked.file)}
+    where remittance_id is null and reversed_in is null
+    """)
+  entered.any(other => reading_of(other) == key)
 }
 
 fn record_payment(manager: Manager, edit tx: Tx, case_id: Int, new: NewPayment) -> Created<View> {

@@ -93,7 +93,7 @@ fn record_remittance(manager: Manager, edit tx: Tx, new: NewRemittance) -> Creat
   remittance_id = summary.id.value
   for item in new.items {
     match item.kind {
-      :toward_claims => check_claimed(edit tx, cases[item.case_id])
+      :toward_claims => check_claim_item(edit tx, cases[item.case_id], reference)
       :interim => {
         amount = Payable(item.amount)
         payment = NewPayment { reference: new.reference, paid_on: new.paid_on, amount }
@@ -121,10 +121,16 @@ fn refused(fault: Fault) -> error.Error {
   }
 }
 
-fn check_claimed(edit tx: Tx, locked: LockedCase) {
+fn check_claim_item(edit tx: Tx, locked: LockedCase, reference: Str) {
   if tx.one<Int>("select number from {access.claims(locked.file)} limit 1") is none {
     fail error.conflict("case {locked.file.id} has no claim", code: "no_claim")
   }
+
+  if payments.is_entered_by_hand(edit tx, locked, reference) { fail taken_on(locked.file.id) }
+}
+
+fn taken_on(case_id: Int) -> error.Error {
+  error.conflict("case {case_id} has a payment with that reference", code: "reference_taken")
 }
 
 fn add_payment(edit tx: Tx, locked: LockedCase, new: NewPayment, remittance_id: Int) {
@@ -132,8 +138,7 @@ fn add_payment(edit tx: Tx, locked: LockedCase, new: NewPayment, remittance_id: 
   _ = payments.add(edit tx, locked, new, remittance_id) catch payments.Refusal(refusal) {
     fail match refusal {
       :over_quota => error.conflict("case {id} has too many interim payments", code: "over_quota")
-      :reference_taken =>
-        error.conflict("case {id} has a payment with that reference", code: "reference_taken")
+      :reference_taken => taken_on(id)
     }
   }
 }

@@ -81,6 +81,14 @@ with running(PORTS[0]), running(PORTS[1]):
         assert status == 400 and reply.get("code") != "unknown_case", reply
 
     load(PAID_BY_HAND)
+
+    # Each claim item is compared with all of its case's payments. The last case has one that matches.
+    by_hand = {"reference": "ra4", "paid_on": "2020-03-01", "amount": 1}
+    status, payment = send(f"/cases/{CASES}/interim-payments", by_hand)
+    status, reply = send("/remittances", remittance("RA4", "claim", 1, IDS))
+    assert (status, reply["code"]) == (409, "reference_taken") and str(CASES) in reply["error"].split()
+    Client(PORTS[0], ADMIN).ok("DELETE", f"/cases/{CASES}/interim-payments/{payment['id']}")
+
     before = owed()
     largest = remittance(NAME, "interim", MOST // CASES, IDS)
     status, recorded = send("/remittances", largest)

@@ -65,3 +65,15 @@ with running(PORTS[0]), running(PORTS[1]):
     assert sum(claim["interim_deducted"] for claim in claims) == 120 * 7
     assert sum(claim["interim_reversed"] for claim in claims) == 15 * 7
     assert sum(claim["due"] for claim in claims) == earned - (120 - 15) * 7
+
+    # Each reference is sent by hand through one copy, and in a remittance through the other.
+    def enter(is_by_hand, number):
+        paid = {"reference": f"RA{number}", "paid_on": "2020-03-01", "amount": 1}
+        items = [{"case_id": opened["id"], "kind": "claim", "amount": 1}]
+        request = (f"{case}/interim-payments", paid) if is_by_hand else ("/remittances", {**paid, "items": items})
+        return Client(PORTS[is_by_hand], ADMIN).send("POST", *request)[0]
+
+    with ThreadPoolExecutor(2) as pool:
+        for number in range(100):
+            assert sorted(pool.map(enter, [False, True], [number] * 2)) == [201, 409]
+    assert admin.ok("GET", f"{case}/balance")["outstanding"] == earned - (120 - 15) * 7 - 100
