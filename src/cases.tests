@@ -8,7 +8,8 @@ import server/test_db
 import ./database
 import ./main
 import ./scenes {
-  TestCase, add_advice_scheme, admin, case_json, new_user, scheme_json, with_server,
+  TestCase, add_advice_scheme, admin, case_json, change_reference, new_user, scheme_json,
+  with_server,
 }
 import ./spellings { letters, written }
 
@@ -149,6 +150,65 @@ test "a matter has no second case however it's written, and no other is mistaken
       }
 
       expect open_case(typed[4]).text_at("reference") == typed[4]
+    }
+  })
+}
+
+// ## Changing a reference
+
+fn refusal(reply: Reply) -> Text { "{reply.status()} {reply.text_at("code")}" }
+
+test "a case under the wrong scheme gives up its reference once it earns nothing" {
+  with_server(() => {
+    [wrong, other] = scenes.open_cases(2) else panic("there are two")
+    _ = wrong.bill(700)
+    for reference in ["H/1 void", "h/2"] {
+      reply = change_reference(wrong.id, reference)
+      expect reply.status() == 409 and reply.text_at("code") == "case_earns"
+    }
+
+    _ = wrong.correct_time(1, 0)
+    claims = admin().get("{wrong.path}/claims")
+    expect refusal(change_reference(wrong.id, "h/2")) == "409 reference_taken"
+    for reference in ["", " ", "x".repeat(201)] {
+      expect change_reference(wrong.id, reference).status() == 400
+    }
+
+    for body in [`{"reference":"H/1 void","scheme_id":1}`, `{"reference":null}`, `{}`] {
+      expect admin().patch(wrong.path, body).status() == 400
+    }
+
+    for client in [wrong.worker, new_user("asa", "assessor")] {
+      expect change_reference(wrong.id, "H/1 void", client).status() == 403
+    }
+
+    expect change_reference(99, "H/1 void").status() == 404
+    changed = change_reference(wrong.id, "H/1 void")
+    expect changed.status() == 200 and admin().get(wrong.path).body == changed.body
+    expect changed.body == `{"id":1,"reference":"H/1 void","client":"Jo","scheme_id":1}`
+    expect claims.int_at("items.size") == 2
+    expect admin().get("{wrong.path}/claims").body == claims.body
+
+    scheme_id = admin().post("/schemes", scheme_json("Family")).int_at("id")
+    reopened = admin().post("/cases", case_json("H/1", scheme_id))
+    expect reopened.status() == 201
+    expect admin().get("/cases?reference=h%2F1").json_at("items") == "[{reopened.body}]"
+    expect open_case("h/1 VOID").status() == 409
+    expect change_reference(other.id, "h/2").text_at("reference") == "h/2"
+  })
+}
+
+test "each report has a case's new reference" {
+  with_server(() => {
+    (case, assessor) = (scenes.open_cases(1)[0], new_user("asa", "assessor"))
+    _ = (case.bill(700), case.cut(assessor, 1, 50), case.appeal(1), case.pay("R1", 30))
+    _ = admin().patch("{case.path}/approvals/1", `{"amount":0}`)
+    _ = case.work(case.advice, 5, "2026-05-04")
+    expect change_reference(case.id, " Void ").status() == 200
+
+    nearly_used = "approvals-nearly-used?ends_from=2026-01-01"
+    for report in ["outstanding", "unbilled-work", "unfunded-work", "open-appeals", nearly_used] {
+      expect admin().get("/reports/{report}").text_at("items.0.reference") == " Void "
     }
   })
 }

@@ -73,6 +73,10 @@ pub fn advice_case(hourly_rate: Int = 60) -> TestCase {
   TestCase { id, path: "/cases/{id}", worker, advice: stage_id, court: stage_id }
 }
 
+pub fn change_reference(case_id: Int, reference: Str, client: TestClient = admin()) -> Reply {
+  client.patch("/cases/{case_id}", json.object().text("reference", reference).finish())
+}
+
 pub fn TestCase.approve(
   self,
   stage_id: Int,
