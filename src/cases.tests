@@ -212,3 +212,45 @@ test "each report has a case's new reference" {
     }
   })
 }
+
+test "a reference is free just while no other case has it, even as several go for it at once" {
+  set_time_limit(2m)
+  var rng = random.new(2)
+
+  // Each case's matter and reference, by id. An earlier release stored two cases for matter 0.
+  var held = Map<Int, (Int, Text)>()
+  for i, number in [0, 0, 1, 2, 3] {
+    held[i + 1] = (number, spell(edit rng, number) + " ".repeat(i))
+  }
+
+  with_stored_cases(held.values().map(each => each.1), () => {
+    for turn in 0..60 {
+      // Two cases are changed to one matter's reference, which someone may be opening too.
+      number = rng.below(held.size + 2)
+      var ids = held.keys()
+      rng.shuffle(edit ids)
+      askers: List<Int?> = [ids[0], ids[1], none]
+      typed = List.filled_by(if turn % 4 == 0 { 3 } else { 2 }, _ => spell(edit rng, number))
+      replies = tasks.map_index(typed.size, i => {
+        if askers[i] is some(id) { change_reference(id, typed[i]) } else { open_case(typed[i]) }
+      })
+
+      holders = ids.filter(id => held[id].0 == number)
+      may_win = List.filled_by(typed.size, i => holders.all(id => askers[i] == some(id)))
+      expect replies.count(reply => reply.status() < 300) == if may_win.has(true) { 1 } else { 0 }
+      for i, reply in replies {
+        if reply.status() < 300 {
+          expect may_win[i]
+          held[reply.int_at("id")] = (number, typed[i])
+        } else {
+          expect refusal(reply) == "409 reference_taken"
+        }
+      }
+
+      for matter in [number, rng.below(held.size + 2)] {
+        expect look_up(admin(), spell(edit rng, matter))
+          == held.values().filter(each => each.0 == matter).map(each => each.1)
+      }
+    }
+  })
+}

@@ -634,5 +634,14 @@ pub Migrations is db.Schema {
           execute function figure_only_falls_by_correction()
         """,
     ),
+    // Stored cases may read the same, and the server gives them their hashes as it starts.
+    db_rules.on_update(
+      "changed_case_reads_like_no_other",
+      "legal_case",
+      """
+        new.reference = old.reference or new.reading_hash is null
+        or (select count(*) from legal_case alike where alike.reading_hash = new.reading_hash) = 1
+        """,
+    ),
   ]
 }

@@ -251,6 +251,20 @@ test "the database refuses a new case that has another's reading, or none" {
   })
 }
 
+test "the database refuses to change a case's reference to another's reading" {
+  with_server(() => {
+    _ = (new_case("ann"), new_case("bo"))
+    copied: Sql = """
+      update legal_case
+      set reference = 'Ann', reading_hash = (select reading_hash from legal_case where id = 1)
+      where id = 2
+      """
+    expect refusal([copied]) == "500 it broke the rule changed_case_reads_like_no_other"
+    fresh: Sql = "update legal_case set reference = 'Cy', reading_hash = 'cy' where id = 2"
+    expect refusal([fresh]) == "it was saved"
+  })
+}
+
 const out_of_date: Str = "500 it broke the rule latest_claim_is_current"
 
 test "the database refuses to change what billed work earns without a new claim" {

@@ -7,7 +7,8 @@ import server/scenarios { Reply, TestClient, wait }
 import ./model { Balance, Claim, Entry, Grant, Model, Payment, Receipt, Reduction, Scheme, Stage }
 import ./rules/money { Money }
 import ./scenes {
-  TestCase, TestItem, admin, case_json, new_user, remit, undo_remittance, with_server,
+  TestCase, TestItem, admin, case_json, change_reference, new_user, remit, undo_remittance,
+  with_server,
 }
 
 with scenarios
@@ -288,6 +289,19 @@ fn Run.appeal_or_decide(edit self) {
   @model.recalculate("appeal_decided")
 }
 
+// Whatever its past, a case can give up its reference exactly when it earns nothing. The model has
+// no reference, so comparing with it shows that nothing else changes.
+fn Run.change_reference(self, reference: Str) {
+  reply = change_reference(@case.id, reference)
+  if (@model.claims.last()?.total else 0) > 0 {
+    expect reply.status() == 409 and reply.text_at("code") == "case_earns"
+  } else {
+    expect_status(reply, 200)
+  }
+
+  expect (admin().get(@case.path).text_at("reference") == reference) == (reply.status() == 200)
+}
+
 fn Run.step(edit self) {
   match @rng.below(34) {
     0 => @approve()
@@ -552,6 +566,7 @@ test "the server agrees with a plain model" {
     var funder = Funder { rng: random.new(u64(100 + seed)) }
 
     for turn in 0..138 {
+      runs[turn % runs.size].change_reference("Turn {turn}")
       for i in 0..runs.size {
         if turn < 6 { runs[i].approve() } else { runs[i].step() }
         runs[i].compare()
