@@ -1,7 +1,10 @@
 # Notes
 
 ## Open questions about the spec
-None.
+- **Should a case that has given up its reference be kept from earning again?** The ticket says that
+  nothing else about it changes. So if its total was only 0 because an approval was withdrawn or a
+  cut stood, a new approval or a won appeal pays for its work again, even if that's since been
+  claimed on the new case. Correcting its lines down as far as they go leaves only the appeals.
 
 ## Rules that must always hold
 1. Only work within an approval's scope and dates counts, once, and up to the approval's amount.
@@ -15,7 +18,7 @@ None.
 8. A case's latest claim is the price of its billed work, under its approvals and cuts as they are now.
 9. An account has one token at most. Once its revocation or replacement has been answered, it saves
    nothing more, so that answer waits for the token's writes that are under way.
-10. A new case's reference never reads the same as another's, even when both are opened at once.
+10. A new or changed reference never reads the same as another case's, even when both are sent at once.
 11. A case's dues, plus its deducted payments that aren't reversed, come to its latest total. No
     earlier claim changes.
 12. A case's billed work, less its cuts, is exactly its latest claim's allowed time and expenses,
@@ -62,7 +65,10 @@ None.
 - Two references read the same whatever their capitals, invisible characters and kinds of space or
   dash. `R1`, `R 1` and `R-1` are different, and so are lookalike letters from different alphabets.
 - A case's reference is kept as it was typed. Stored cases that already read the same all go on
-  working, and their reference is taken until the last of them is deleted.
+  working, and their reference is taken until the last of them is deleted or gives it up. So one of
+  them can't be changed to any spelling of that reference, even its own.
+- A case that gives up its reference keeps its scheme, lines, payments and balance, and goes on
+  working. `case_earns` comes before `reference_taken`, and a case with no claim earns nothing.
 - An interim payment's reference is trimmed and put in capitals. It's refused if it reads the same
   as another in its case that hasn't been reversed.
 - A remittance's reference is tidied in the same way. It's refused if it reads the same as that of

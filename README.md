@@ -76,6 +76,7 @@ cases that have a claim, and their billed lines. There are two limits to that se
 | `GET /schemes`, `/schemes/:id` | all | |
 | `POST /cases` | office | `reference`, `client`, `scheme_id` |
 | `GET /cases?reference=`, `/cases/:id` | all | Finds every case whose reference reads the same |
+| `PATCH /cases/:id` | manager | `reference`. Frees the old one at once, unless the case's latest claim has a total above 0. For a case under the wrong scheme, correct its lines to 0, change its reference, and open the matter again |
 | `DELETE /cases/:id` | office | |
 | `POST /remittances` | manager | `reference`, `paid_on`, `amount`, and 1 to 500 `items` that add up to it (each `case_id`, `kind`, `amount`). A `claim` item pays toward its case's claims, or takes money back if it's below zero. An `interim` item records an interim payment |
 | `POST /remittances/:id/reversal` | manager | `reason`. Its `claim` items stop counting, and its interim payments are deleted, or reversed if they've been deducted |
@@ -164,8 +165,9 @@ database's checks and the tests cover that.
   scheme's figures never change, and a scheme that has a case gains no stage.
 - A deducted payment only changes by being reversed, once, with a reason. A later claim gives back
   the whole of it, and no claim gives back anything else.
-- A new case has a hash of how its reference reads, and no other case has that hash. The server works
-  the hash out, so after changing a reference by hand, set its `reading_hash` to null and restart.
+- A new case has a hash of how its reference reads, and no other case has that hash. Nor has any
+  other case the hash of a changed reference. The server works the hash out, so if you change a
+  reference in SQL, set its `reading_hash` to null and restart. That skips this check.
 - A remittance's items add up to its amount, and none is changed or deleted. Its figures never change,
   it's reversed once at most, and no two that are unreversed have the same hash of their reference.
 - An `interim` item's whole amount is in unreversed payments on its case until its remittance is
@@ -192,7 +194,8 @@ added. `update approval set amount = amount` runs the first on every case that h
   assessor has to be the same. That leaves out timing, and the gaps in later ids.
 - Signing in, the rest of who may do what, and that a token saves nothing once it's been revoked.
 - That a case's, a payment's or a remittance's reference is only accepted once, however it's written,
-  and that opening and finding a case stay quick among 50,000.
+  and that opening a case, finding it and changing its reference stay quick among 50,000.
+- That a case's reference only changes while it earns nothing, and that nothing else changes with it.
 - That no case comes to count one reference both by hand and in a remittance, however it's written,
   and even when both are sent at once.
 - A remittance's other refusals. slow/fullest-remittance.sh, which the gate doesn't run, records and

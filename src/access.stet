@@ -195,6 +195,8 @@ pub Cases is row_ids.Table {
 
 pub fn office_cases(_: Office) -> sql.Writable<Cases, sql.Everyone> { Cases.rows() }
 
+pub fn managed_cases(_: Manager) -> sql.Writable<Cases, sql.Everyone> { Cases.rows() }
+
 // For the server's start, when there's no caller.
 pub fn unhashed_cases() -> sql.Writable<Cases, sql.Everyone> {
   Cases.rows().where("reading_hash is null")

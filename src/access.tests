@@ -4,7 +4,9 @@ import server/access_test { Customer }
 import server/request_search
 import server/scenarios
 import server/test_db
-import ./scenes { admin, approved_case, new_user, remit, undo_remittance, with_server }
+import ./scenes {
+  admin, approved_case, change_reference, new_user, remit, undo_remittance, with_server,
+}
 
 with scenarios
 with Keys, keys.KeyChecks = scenes.test_keys()
@@ -14,6 +16,7 @@ fn set_up_office(name: Str) -> Customer {
   case = approved_case(name)
   (manager, assessor) =
     (new_user("{name} manager", "manager"), new_user("{name} assessor", "assessor"))
+  _ = change_reference(case.id, "{name} renamed", manager)
   spare = manager.post(
     "{case.path}/approvals",
     """
@@ -65,6 +68,7 @@ fn set_up_office(name: Str) -> Customer {
       ([case.worker, assessor], "select id, amount, reversal_reason from remittance"),
     ],
     refused: [
+      (case.worker, "PATCH /cases/:case_id"),
       (case.worker, "POST PATCH DELETE /cases/:case_id/approvals/*"),
       (case.worker, "POST DELETE /cases/:case_id/interim-payments/*"),
       (case.worker, "POST /cases/:case_id/lines/:id/correction"),

@@ -96,6 +96,7 @@ test "an assessor can't tell that there's a case with no claim" {
 
     unclaimed = TestCase { ..case, path }
     _ = (unclaimed.cut(assessor, 3, 1), unclaimed.decide(assessor, 1, 50), assessor.delete(path))
+    _ = scenes.change_reference(hidden.int_at("id"), "cy", assessor)
     worlds.also_get(last_pages(case))
   })
 }

@@ -35,6 +35,7 @@ fn writes() -> List<(Text, Text, Text, Text)> {
     ("manager", "POST", "/accounts/2/token", unread),
     ("manager", "DELETE", "/accounts/2/token", unread),
     ("manager", "POST", "/schemes", scheme_json("Family")),
+    ("manager", "PATCH", "/cases/2", `{"reference":"Void"}`),
     ("manager", "POST", "/cases/1/approvals", approval),
     ("manager", "PATCH", "/cases/1/approvals/1", `{"amount":9}`),
     ("manager", "DELETE", "/cases/1/approvals/1", unread),

@@ -80,6 +80,7 @@ with running(PORT):
 
     admin, assessor = Client(PORT, ADMIN), Client(PORT, token)
     assert timed(admin, "GET", "/reports/unbilled-work")["items"][0]["lines"] == LINES
+    assert timed(admin, "PATCH", case, {"reference": "\ufdfa" * 200})["reference"] == "\ufdfa" * 200
     estimate = timed(admin, "GET", f"{case}/estimate")
     claim = timed(admin, "POST", f"{case}/claims")
     assert estimate["due"] == claim["due"] == (len(scopes) - PAYMENTS) * MOST
