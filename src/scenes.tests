@@ -102,8 +102,8 @@ pub fn TestCase.spend(self, stage_id: Int, amount: Money, day: Str = "2027-02-15
   @worker.post("{@path}/expenses", line_json(stage_id, day).put("amount", amount).finish())
 }
 
-pub fn TestCase.pay(self, reference: Str, amount: Money) -> Reply {
-  body = json.object().text("reference", reference).text("paid_on", "2027-02-20")
+pub fn TestCase.pay(self, reference: Str, amount: Money, day: Str = "2027-02-20") -> Reply {
+  body = json.object().text("reference", reference).text("paid_on", day)
   admin().post("{@path}/interim-payments", body.put("amount", amount).finish())
 }
 
@@ -214,8 +214,9 @@ pub fn remit(
   items: [TestItem],
   client: TestClient = admin(),
   amount: Money? = none,
+  day: Str = "2026-06-01",
 ) -> Reply {
-  body = json.object().text("reference", reference).text("paid_on", "2026-06-01")
+  body = json.object().text("reference", reference).text("paid_on", day)
   total = amount else items.sum(item => item.amount)
   client.post("/remittances", body.put("amount", total).put("items", copy items).finish())
 }
