@@ -1,6 +1,8 @@
 // Work and payments are only recorded for a day that has come.
 import keys
-import server/scenarios { Reply }
+import random
+import time
+import server/scenarios { Reply, move_clock }
 import ./scenes { remit, three_cases, with_server }
 
 with scenarios
@@ -25,5 +27,35 @@ test "a payment can't be dated in the future, by hand or in a remittance" {
     expect a.pay("R1", 100, "2027-03-01").status() == 201
     expect remit("RA1", [a.paid(100)], day: "2027-03-01").status() == 201
     expect refusal(a.pay("R1", 100, "2027-03-02")) == "400 future_payment"
+  })
+}
+
+test "at any hour, each route records just the days that have begun somewhere" {
+  set_time_limit(2m)
+  with_server(() => {
+    (a, _, _) = three_cases()
+    _ = a.bill(60)
+    var rng = random.new(1)
+
+    // The clock starts at 09:00 UTC. Each day begins first at 10:00 UTC on the day before.
+    for turn, wait in [59m, 2m, 13h + 58m, 2m] + List.filled_by(12, _ => 1h * rng.below(9000)) {
+      move_clock(wait)
+      for ahead in [-1 - rng.below(9000), 0, 1, 2, 3 + rng.below(900_000)] {
+        date = time.date(Clock.now()).plus_days(ahead) else panic("it's before the year 9999")
+        (day, has_begun) = ("{date}", date.start_of_day() - 14h <= Clock.now())
+        replies: List<(Reply, Text)> = [
+          (a.work(a.advice, 5, day), "future_work"),
+          (a.spend(a.advice, 5, day), "future_work"),
+          (a.pay("Hand {turn} {day}", 5, day), "future_payment"),
+          (remit("Claim {turn} {day}", [a.paid(5)], day: day), "future_payment"),
+          (remit("Interim {turn} {day}", [a.advanced(5)], day: day), "future_payment"),
+        ]
+
+        for (reply, code) in replies {
+          expect reply.status() == if has_begun { 201 } else { 400 }
+          expect has_begun or reply.text_at("code") == code
+        }
+      }
+    }
   })
 }
