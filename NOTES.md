@@ -52,7 +52,8 @@
   that's only over an approval's amount is billed, and is paid if the amount is raised later.
 - The report of unfunded work counts approvals that have ended, and lists a case while either figure
   is above zero. Room under one approval doesn't offset another.
-- Work can't be dated after today, in the time zone that's furthest ahead.
+- Work, a payment or a remittance can't be dated after today, in the time zone that's furthest ahead.
+  A payment that an earlier release stored with a later day is deducted and reversed like any other.
 - A stage earns its fixed fee once any of its time is allowed, and loses it if all of that is cut.
 - A scheme never changes. A case can be deleted while it's empty and no remittance names it, even a
   reversed one. A line can be deleted until it's billed, and an interim payment that was entered by
@@ -78,8 +79,9 @@
   payment by hand is refused if an unreversed remittance whose reference reads the same names its case.
 - A remittance's items add up to its amount. None is zero, an `interim` item is above zero, and a
   case has at most one of each kind. A `claim` item needs its case to have a claim, and may overpay.
-- A remittance with several faults is refused for one: first for its items and their sum, then for
-  an unknown case, then for its own reference, and then for the first item that its case refuses.
+- A remittance with several faults is refused for one: first for its day, then for its items and
+  their sum, then for an unknown case, then for its own reference, and then for the first item that
+  its case refuses.
 - A payment that came in a remittance is only deleted or reversed with all of that remittance. By
   itself it gets `in_remittance`, whether it's waiting, deducted or reversed. An assessor who can see
   the case sees its `remittance_id`, and the remittance's reason once it's reversed.

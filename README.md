@@ -110,9 +110,9 @@ These are under `/cases/:id`:
 | `POST /cuts/:id/decision` | assessor | `restored`, which is 0 if the appeal fails |
 | `GET /approvals`, `/lines`, `/interim-payments`, `/claims`, `/cuts` | all | The newest claim is first |
 
-Amounts are numbers with up to two decimal places. A list has `items`, and if it has a `next`, pass
-that as `?after=`. A refusal has an `error`, and often a `code`. Send an `idempotency-key` header
-to make a write safe to retry.
+Amounts are numbers with up to two decimal places, and `worked_on` and `paid_on` can't be after
+today. A list has `items`, and if it has a `next`, pass that as `?after=`. A refusal has an `error`,
+and often a `code`. Send an `idempotency-key` header to make a write safe to retry.
 
 ## What's proved, and what isn't
 
@@ -189,6 +189,7 @@ added. `update approval set amount = amount` runs the first on every case that h
   penny once. The same histories check those, and a script times the reports among 50,000 cases.
 - Which refusal a correction gets, that one that's refused changes nothing, and that its `cut` is
   compared with the line's at that moment, even while an assessor is changing it.
+- That neither work nor a payment can be dated in the future.
 - That all billed work which isn't cut is either allowed or in the report of unfunded work.
 - That an assessor sees no unbilled work. Scenes run with and without it, and each reply to the
   assessor has to be the same. That leaves out timing, and the gaps in later ids.

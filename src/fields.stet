@@ -1,4 +1,4 @@
-// The types of fields that several requests have.
+// The types of fields that several requests have, and their limits.
 import time { Date }
 import server/owned
 
@@ -10,3 +10,9 @@ pub type Paging = owned.Wanted<100>
 
 // Postgres has no year 0.
 pub type Day = Date where it.year >= 1
+
+// How far ahead of UTC the office's clock can be.
+const earliest_zone = 14h
+
+// Neither work nor a payment can be dated after this.
+pub fn today() -> Date { time.date(Clock.now() + earliest_zone) }

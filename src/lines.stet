@@ -20,9 +20,6 @@ import ./rules/work { Kind, Line }
 
 const max_lines = 10_000  // for each case
 
-// How far ahead of UTC the office's clock can be.
-const earliest_zone = 14h
-
 pub fn add_routes(edit router: access.Router) {
   router.change("POST /cases/:case_id/time", record_time)
   router.change("POST /cases/:case_id/expenses", record_expense)
@@ -110,7 +107,7 @@ fn record(
   minutes: Int?,
   description: Str,
 ) -> Created<View> {
-  if line.worked_on > time.date(Clock.now() + earliest_zone) {
+  if line.worked_on > fields.today() {
     fail error.bad_request("that day hasn't come yet", code: "future_work")
   }
 

@@ -43,6 +43,12 @@ pub View is Json { writes_null = true }
 
 data Recorded is Row { reference: Text, reversed_in: Int? }
 
+pub fn check_paid_on(day: Day) {
+  if day > fields.today() {
+    fail error.bad_request("that day hasn't come yet", code: "future_payment")
+  }
+}
+
 pub type Refusal = over_quota | reference_taken
 
 // The funder's reference keeps one payment from being entered, and so counted, twice.
@@ -87,6 +93,7 @@ pub fn is_entered_by_hand(edit tx: Tx, locked: LockedCase, reference: Str) -> Bo
 
 fn record_payment(manager: Manager, edit tx: Tx, case_id: Int, new: NewPayment) -> Created<View> {
   locked = access.lock_case(edit tx, manager.caller, case_id)
+  check_paid_on(new.paid_on)
   added = add(edit tx, locked, new, remittance_id: none) catch Refusal(refusal) {
     fail match refusal {
       :over_quota => error.conflict("the case has too many interim payments", code: "over_quota")
