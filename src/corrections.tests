@@ -1,9 +1,10 @@
 // A manager lowers a billed line that was entered too high, and the case is priced again.
+import json
 import keys
 import sql
 import tasks
 import server/db { Schema }
-import server/scenarios { Reply, becomes_true }
+import server/scenarios { Reply, becomes_true, wait }
 import server/test_db
 import ./database
 import ./main
@@ -157,6 +158,30 @@ test "only a manager corrects a line, to a lower figure of its own kind, and an 
   })
 }
 
+test "a line says who last corrected it and when, even if that made no claim" {
+  with_server(() => {
+    case = funded_case()
+    (max, mia) = (new_user("max", "manager"), new_user("mia", "manager"))
+    _ = case.bill(1000)
+    for field in ["corrected_by", "corrected_at"] {
+      expect case.get("lines").json_at("items.0.{field}") == "null"
+    }
+
+    for (manager, id, minutes) in [(copy max, 3, 900), (mia, 4, 850)] {
+      wait(1m)
+      sent_at = Clock.now()
+      line = case.correct(manager, 1, "\{\"minutes\":{minutes},\"reason\":\"Typo\"}")
+      expect line.int_at("corrected_by") == id and line.int_at("recorded_by") == 2
+      expect sent_at <= json.decode<Moment>(line.json_at("corrected_at")) <= Clock.now()
+      expect case.get("lines").json_at("items.0") == line.body and case.latest("number") == "1"
+    }
+
+    before = case.get("lines").body
+    expect refusal(case.correct(max, 1, `{"minutes":860,"reason":"Typo"}`)) == "409 not_lower"
+    expect new_user("asa", "assessor").get("{case.path}/lines").body == before
+  })
+}
+
 test "an expense is only corrected to a lower amount in whole pence" {
   with_server(() => {
     case = funded_case()
@@ -265,6 +290,51 @@ test "a line that an earlier release billed can be corrected, and its claim stay
     claims = admin().get("/cases/1/claims")
     expect claims.json_at("items.0.due") == "-500.00"
     expect claims.json_at("items.1") == first.json_at("items.0")
+  })
+}
+
+test "a stored correction names nobody, and stored payments that would now be refused still work" {
+  inserts: List<Sql> = [
+    """
+      do $$ begin
+        insert into scheme (name, threshold) values ('Housing', 600);
+        insert into stage values (1, 1, 'Advice', 200, 60);
+      end $$
+      """,
+    """
+      do $$ begin
+        insert into legal_case values (1, 'H/1', 'Jo', 1, sha256('h/1'));
+        insert into approval values (1, 1, 1, 'time', '2026-01-01', '2026-12-31', 800);
+        insert into fee_claim values (1, 1, 1, now(), 'hourly', 700, 700, 0, 0, 700);
+        insert into fee_claim values (1, 2, 1, now(), 'fixed_fee', 70, 200, 700, 0, -500, 'line_corrected');
+        insert into claim_stage values (1, 1, 1, 700, 0, 700, 0), (1, 2, 1, 70, 200, 0, 0);
+        insert into line values (1, 1, 1, 'time', '2026-05-04', 70, 'Call', 70, 0, 1, 1, 700, 'Typo');
+      end $$
+      """,
+    """
+      do $$ begin
+        insert into interim_payment values (1, 1, 'RA9', '2026-06-01', 200), (2, 1, 'F1', '2062-06-01', 10);
+        insert into remittance values (1, 'RA9', sha256('ra9'), '2026-06-01', 200);
+        insert into remittance_item values (1, 0, 1, 'claim', 200);
+      end $$
+      """,
+  ]
+
+  test_db.run(main.main, database.Migrations.steps[..76], inserts: inserts, () => {
+    case = TestCase { id: 1, path: "/cases/1", worker: admin(), advice: 1, court: 1 }
+    expect case.outstanding() == "-210.00"
+    expect case.get("lines").json_at("items.0.corrected_from") == "700.00"
+    for field in ["corrected_by", "corrected_at"] {
+      expect case.get("lines").json_at("items.0.{field}") == "null"
+    }
+
+    expect case.submit().json_at("interim_deducted") == "210.00" and case.latest("number") == "3"
+    for id in [2, 1] { expect case.reverse(admin(), id).status() == 201 }
+    expect case.outstanding() == "0.00"
+    expect refusal(case.pay("RA9", 200)) == "409 reference_taken"
+
+    expect case.cut(new_user("asa", "assessor"), 1, 5).status() == 201
+    expect case.correct_time(1, 60, cut: 5).int_at("corrected_by") == 1
   })
 }
 
