@@ -643,5 +643,31 @@ pub Migrations is db.Schema {
         or (select count(*) from legal_case alike where alike.reading_hash = new.reading_hash) = 1
         """,
     ),
+    // An older build would correct a line and leave it naming whoever corrected it before.
+    db.step(
+      "add_corrected_by",
+      "alter table line add corrected_by bigint references account, add corrected_at timestamptz",
+    ).block_rollback(),
+    // Like figure_only_falls_by_correction, it doesn't run for a line that's only billed or cut.
+    db.step(
+      "manager_signs_each_correction",
+      """
+        create function manager_signs_each_correction() returns trigger language plpgsql as $$
+        begin
+          if (new.minutes, new.value) is not distinct from (old.minutes, old.value)
+            or new.corrected_at is null
+            or not exists (select 1 from account where id = new.corrected_by and role = 'manager')
+          then
+            raise sqlstate '23R01' using constraint = 'manager_signs_each_correction';
+          end if;
+          return null;
+        end $$;
+        create constraint trigger manager_signs_each_correction after update on line
+          initially deferred for each row
+          when ((new.minutes, new.value, new.corrected_by, new.corrected_at)
+            is distinct from (old.minutes, old.value, old.corrected_by, old.corrected_at))
+          execute function manager_signs_each_correction()
+        """,
+    ),
   ]
 }

@@ -461,7 +461,8 @@ fn correct_by_hand(line_id: Int, minutes: Int?, value: Int, from: Int?, reason: 
   refusal([
     """
       update line
-      set minutes = {minutes}, value = {value}, corrected_from = {from}, correction_reason = {reason}
+      set minutes = {minutes}, value = {value}, corrected_from = {from}, correction_reason = {reason},
+        corrected_by = 1, corrected_at = now()
       where id = {line_id}
       """,
   ])
@@ -496,6 +497,25 @@ test "the database only lets a billed expense fall" {
     _ = (case.spend(case.advice, 60), case.submit())
     expect correct_by_hand(1, none, each(60, 61), from: 60, reason: "Typo") == not_a_correction
     expect correct_by_hand(1, none, 59, from: 60, reason: "Typo") == "it was saved"
+  })
+}
+
+test "the database has each correction name a manager and a time, which only another changes" {
+  with_server(() => {
+    set_up_cut()
+    lower =
+      "update line set minutes = 50, value = 50, corrected_from = 60, correction_reason = 'Typo'"
+    unsigned = "500 it broke the rule manager_signs_each_correction"
+    for (by, at) in [("null", "now()"), ("2", "now()"), ("3", "now()"), ("1", "null")] {
+      signed = "{lower}, corrected_by = {by}, corrected_at = {at} where id = 1"
+      expect refusal(as_one_statement(signed)) == unsigned
+    }
+
+    expect correct_by_hand(1, 50, 50, from: 60, reason: "Typo") == "it was saved"
+    _ = new_user("max", "manager")
+    for change in ["corrected_by = 4", "corrected_by = null", "corrected_at = '2027-01-01'"] {
+      expect refusal(as_one_statement("update line set {change} where id = 1")) == unsigned
+    }
   })
 }
 

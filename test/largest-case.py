@@ -110,7 +110,8 @@ with running(PORT):
     listed = admin.ok("GET", f"{case}/lines")["items"]
     expense = next(each for each in listed if each["kind"] == "expense" and each["approval_id"])
     others = f"""
-        update line set value = 0, corrected_from = value, correction_reason = 'Twice'
+        update line set value = 0, corrected_from = value, correction_reason = 'Twice',
+          corrected_by = 1, corrected_at = now()
         where (stage_id, kind, worked_on) = ({expense['stage_id']}, 'expense', '{expense['worked_on']}')
           and id <> {expense['id']}
         """
