@@ -99,7 +99,8 @@
 - A correction with several faults is refused for one: any 400 first, then `not_billed`, `not_lower`,
   `below_cut` and `cut_not_confirmed`. A figure that's null counts as left out.
 - A line's `corrected_from` is the value that it was first billed at, before any cuts, and only its
-  latest `correction_reason` is kept. An assessor who can see the line sees both.
+  latest `correction_reason`, `corrected_by` and `corrected_at` are kept. The last two are null for a
+  correction that an earlier release made. An assessor who can see the line sees all four.
 - Lines and cases are numbered in order across the office, and an assessor may count the gaps.
 - Managers issue assessors' tokens, and are trusted not to use them.
 - The admin's token is only changed by its setting, and can't be replaced or revoked through the API.

@@ -25,9 +25,9 @@ names one. `HOST`, `PORT` and `HOSTS` say where it listens and which names it an
     export ADMIN_TOKEN=$(openssl rand -hex 16)
     kit/bin/with-database tmp/main &
 
-Stop any older build before you upgrade. One from before corrections can't read a correction's claim
-or start on the migrated database. The first start works out how each stored case's reference reads,
-which takes a few seconds for 50,000.
+Stop any older build before you upgrade. It can't correct a line in the migrated database, or start
+on it again. The first start works out how each stored case's reference reads, which takes a few
+seconds for 50,000.
 
 Once it's listening, this takes a case over the threshold, has it cut back under, and appeals:
 
@@ -98,7 +98,7 @@ These are under `/cases/:id`:
 | `POST /time` | office | `stage_id`, `worked_on`, `minutes`, `description` |
 | `POST /expenses` | office | `stage_id`, `worked_on`, `amount`, `description` |
 | `DELETE /lines/:id` | office | Refuses a line that's billed |
-| `POST /lines/:id/correction` | manager | `reason`, `minutes` for time or `amount` for an expense, and the line's present `cut`, which is 0 if it's left out. Lowers a billed line, as far as 0 or what's been cut from it. The line then has `corrected_from`, the value that it was first billed at, and the latest `correction_reason` |
+| `POST /lines/:id/correction` | manager | `reason`, `minutes` for time or `amount` for an expense, and the line's present `cut`, which is 0 if it's left out. Lowers a billed line, as far as 0 or what's been cut from it. The line then has `corrected_from`, the value that it was first billed at, and the latest correction's `correction_reason`, `corrected_by` and `corrected_at` |
 | `POST /interim-payments` | manager | `reference`, `paid_on`, `amount` |
 | `DELETE /interim-payments/:id` | manager | This and the next refuse a payment that has a `remittance_id` |
 | `POST /interim-payments/:id/reversal` | manager | `reason`. Gives back all of a deducted payment, as the `interim_reversed` of the claim that it answers with |
@@ -173,8 +173,8 @@ database's checks and the tests cover that.
 - An `interim` item's whole amount is in unreversed payments on its case until its remittance is
   reversed, and none of it is afterward. A payment only names a remittance that has such an item.
 - Approvals don't overlap, and a threshold covers its fixed fees.
-- A line's minutes and value only change once it's billed, and only downward, with a reason and the
-  value that it was first billed at. Its value is never below its cuts.
+- A line's minutes and value only change once it's billed, and only downward, with a reason, the
+  value that it was first billed at, a manager's id and a time. Its value is never below its cuts.
 - A line is only cut once it's billed, and agrees with its cuts. A cut and a decision name someone who
   was then an assessor. Only a decision on its open appeal undoes a cut, and restores no more than it
   took.
@@ -189,6 +189,7 @@ added. `update approval set amount = amount` runs the first on every case that h
   penny once. The same histories check those, and a script times the reports among 50,000 cases.
 - Which refusal a correction gets, that one that's refused changes nothing, and that its `cut` is
   compared with the line's at that moment, even while an assessor is changing it.
+- That `corrected_by` and `corrected_at` are those of the latest correction.
 - That neither work nor a payment can be dated in the future.
 - That all billed work which isn't cut is either allowed or in the report of unfunded work.
 - That an assessor sees no unbilled work. Scenes run with and without it, and each reply to the

@@ -34,6 +34,8 @@ data Stored is Row {
   description: Text,
   recorded_by: Int,
   correction_reason: Text?,
+  corrected_by: Int?,
+  corrected_at: Moment?,
 }
 
 data View {
@@ -50,6 +52,8 @@ data View {
   claim_number: Int?,
   corrected_from: Amount?,
   correction_reason: Text?,
+  corrected_by: Int?,
+  corrected_at: Moment?,
 }
 
 View is Json { writes_null = true }
@@ -71,6 +75,8 @@ fn Stored.view(self, approvals: [StoredApproval]) -> View {
     claim_number,
     corrected_from,
     correction_reason: @correction_reason,
+    corrected_by: @corrected_by,
+    corrected_at: @corrected_at,
   }
 }
 
@@ -188,7 +194,8 @@ fn correct_line(manager: Manager, edit tx: Tx, case_id: Int, id: Int, given: Cor
   saved = row.required(tx.execute_one<Stored>("""
     update {access.locked_lines(locked)}
     set minutes = {right.minutes}, value = {right.line.value},
-      corrected_from = {right.corrected_from}, correction_reason = {given.reason}
+      corrected_from = {right.corrected_from}, correction_reason = {given.reason},
+      corrected_by = {locked.by}, corrected_at = {Clock.now()}
     where id = {id} returning *
     """))
   claims.recalculate(edit tx, locked, :line_corrected)
