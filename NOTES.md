@@ -45,11 +45,14 @@
 - An approval is for time or for expenses, so a funder's single figure is entered as two. If they
   shared an amount, restoring a cut expense could squeeze time out, and winning an appeal lose money.
 - A line's value is its minutes at its stage's rate, rounded to the nearest penny, with halves up.
+  It's each line that's rounded and not the total, even where that takes a case over its threshold.
 - An approval includes its first and last days. Two for one stage and kind of work can't share a day.
-- An approval's amount limits the work that's allowed, and not the fixed fee. A cut makes room under
-  it for other work.
+- An approval's amount limits the work that's allowed, and not the fixed fee, so one minute under an
+  approval of 0.01 earns all of that. A cut makes room under the amount for other work.
 - Work outside every approval can be recorded, and stays unbilled until an approval covers it. Work
   that's only over an approval's amount is billed, and is paid if the amount is raised later.
+- A line that matches another gets no warning. So work that's been cut, even with its appeal lost,
+  can be entered and claimed again, and it's for an assessor to cut that too.
 - The report of unfunded work counts approvals that have ended, and lists a case while either figure
   is above zero. Room under one approval doesn't offset another.
 - Work, a payment or a remittance can't be dated after today, in the time zone that's furthest ahead.
@@ -65,6 +68,7 @@
 - A claim can be submitted just to deduct an interim payment.
 - Two references read the same whatever their capitals, invisible characters and kinds of space or
   dash. `R1`, `R 1` and `R-1` are different, and so are lookalike letters from different alphabets.
+  Payments whose references differ all count, with no warning, even for one case, day and amount.
 - A case's reference is kept as it was typed. Stored cases that already read the same all go on
   working, and their reference is taken until the last of them is deleted or gives it up. So one of
   them can't be changed to any spelling of that reference, even its own.
@@ -87,7 +91,8 @@
   the case sees its `remittance_id`, and the remittance's reason once it's reversed.
 - A case's balance counts an interim payment from when it's recorded, so deducting it changes nothing.
 - `unpaid_since` goes by all that the case holds now, whenever that was paid. So money that's taken
-  back, or a reversal, can move it to an earlier claim.
+  back, or a reversal, can move it to an earlier claim. A claim whose total dips to what the case
+  holds restarts it, even if that was a slip in an approval which is then undone.
 - A line can be cut several times. Each cut can be appealed once, with no deadline, and stands until
   the decision. Any assessor may decide, including the one who made the cut.
 - A manager can correct a billed line to a lower figure, even 0, any number of times. For time it's
@@ -102,7 +107,8 @@
   latest `correction_reason`, `corrected_by` and `corrected_at` are kept. The last two are null for a
   correction that an earlier release made. An assessor who can see the line sees all four.
 - Lines and cases are numbered in order across the office, and an assessor may count the gaps.
-- Managers issue assessors' tokens, and are trusted not to use them.
+- Managers issue assessors' tokens, and are trusted not to use them. Nothing stops one from replacing
+  an assessor's token, and deciding the office's own appeal in that assessor's name.
 - The admin's token is only changed by its setting, and can't be replaced or revoked through the API.
 - A scheme has at most 50 stages, and a case 200 approvals, 10,000 lines and 1,000 interim payments.
   An amount is at most 100,000,000, an hourly rate 1,000,000, and a line of time 1,440 minutes. A

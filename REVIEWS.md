@@ -1,5 +1,8 @@
 # Reviews
 
+The owner has answered questions 1 to 12 below, and NOTES.md has the answers as rules. The program
+has changed for 2, 6, 9, 11 and 12, and the rest stay as they're described here.
+
 ## 2027-01-09, after corrections (68517c1)
 
 **No bug was found.** These were tried on the running server:
