@@ -1,10 +1,9 @@
 # Notes
 
 ## Open questions about the spec
-- **Should a case that has given up its reference be kept from earning again?** The ticket says that
-  nothing else about it changes. So if its total was only 0 because an approval was withdrawn or a
-  cut stood, a new approval or a won appeal pays for its work again, even if that's since been
-  claimed on the new case. Correcting its lines down as far as they go leaves only the appeals.
+- **Should a case that has given up its reference be kept from earning again?** Today it goes on
+  working like any other. So a new approval, a won appeal or a claim of its unbilled lines pays for
+  its work, even if that's since been claimed on the new case too.
 
 ## Rules that must always hold
 1. Only work within an approval's scope and dates counts, once, and up to the approval's amount.

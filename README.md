@@ -76,7 +76,7 @@ cases that have a claim, and their billed lines. There are two limits to that se
 | `GET /schemes`, `/schemes/:id` | all | |
 | `POST /cases` | office | `reference`, `client`, `scheme_id` |
 | `GET /cases?reference=`, `/cases/:id` | all | Finds every case whose reference reads the same |
-| `PATCH /cases/:id` | manager | `reference`. Frees the old one at once, unless the case's latest claim has a total above 0. For a case under the wrong scheme, correct its lines to 0, change its reference, and open the matter again |
+| `PATCH /cases/:id` | manager | `reference`. Frees the old one at once, unless the case's latest claim has a total above 0. For a case under the wrong scheme, correct its lines as low as they'll go, change its reference, and open the matter again |
 | `DELETE /cases/:id` | office | |
 | `POST /remittances` | manager | `reference`, `paid_on`, `amount`, and 1 to 500 `items` that add up to it (each `case_id`, `kind`, `amount`). A `claim` item pays toward its case's claims, or takes money back if it's below zero. An `interim` item records an interim payment |
 | `POST /remittances/:id/reversal` | manager | `reason`. Its `claim` items stop counting, and its interim payments are deleted, or reversed if they've been deducted |
