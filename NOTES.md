@@ -1,10 +1,5 @@
 # Notes
 
-## Open questions about the spec
-- **Should a case that has given up its reference be kept from earning again?** Today it goes on
-  working like any other. So a new approval, a won appeal or a claim of its unbilled lines pays for
-  its work, even if that's since been claimed on the new case too.
-
 ## Rules that must always hold
 1. Only work within an approval's scope and dates counts, once, and up to the approval's amount.
 2. A case is paid by the hour exactly when its allowed time is over the threshold.
@@ -71,8 +66,9 @@
 - A case's reference is kept as it was typed. Stored cases that already read the same all go on
   working, and their reference is taken until the last of them is deleted or gives it up. So one of
   them can't be changed to any spelling of that reference, even its own.
-- A case that gives up its reference keeps its scheme, lines, payments and balance, and goes on
-  working. `case_earns` comes before `reference_taken`, and a case with no claim earns nothing.
+- A case whose reference has changed keeps its scheme, lines, payments and balance, and can go on
+  earning, since the same route mends a mistyped reference before a first claim. `case_earns` comes
+  before `reference_taken`, and a case with no claim earns nothing.
 - An interim payment's reference is trimmed and put in capitals. It's refused if it reads the same
   as another in its case that hasn't been reversed.
 - A remittance's reference is tidied in the same way. It's refused if it reads the same as that of
