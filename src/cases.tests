@@ -198,6 +198,32 @@ test "a case under the wrong scheme gives up its reference once it earns nothing
   })
 }
 
+test "a case whose reference has changed can earn again" {
+  with_server(() => {
+    (case, assessor) = (scenes.open_cases(1)[0], new_user("asa", "assessor"))
+    _ = (case.bill(700), case.cut(assessor, 1, 100), case.correct_time(1, 100, cut: 100))
+    expect change_reference(case.id, "H/2").status() == 200
+
+    _ = (case.appeal(1), case.decide(assessor, 1, 100))
+    expect ["number", "reason", "total", "due"].map(field => case.latest(field))
+      == ["4", `"appeal_decided"`, "200.00", "200.00"]
+    expect refusal(change_reference(case.id, "H/3")) == "409 case_earns"
+
+    _ = case.correct_time(1, 0)
+    expect ["number", "total", "due"].map(field => case.latest(field)) == ["5", "0.00", "-200.00"]
+    expect change_reference(case.id, "H/3").status() == 200
+  })
+}
+
+test "an empty case whose reference has changed can be deleted, which leaves both free" {
+  with_server(() => {
+    case = scenes.advice_case()
+    expect change_reference(case.id, "H/2").status() == 200
+    expect admin().delete(case.path).status() == 204
+    for reference in ["H/1", "h/2"] { expect open_case(reference).status() == 201 }
+  })
+}
+
 test "each report has a case's new reference" {
   with_server(() => {
     (case, assessor) = (scenes.open_cases(1)[0], new_user("asa", "assessor"))

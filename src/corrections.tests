@@ -112,6 +112,30 @@ test "a correction's claim deducts the waiting payments, and bills no new lines"
   })
 }
 
+test "a payment goes on waiting until a correction makes a claim" {
+  with_server(() => {
+    (case, _, _) = scenes.three_cases()
+    _ = (case.bill(1000), case.pay("R1", 100, "2026-06-01"))
+
+    expect case.correct_time(1, 900).status() == 200 and case.latest("number") == "1"
+    expect case.get("interim-payments").json_at("items.0.deducted_in") == "null"
+    expect case.outstanding() == "700.00"
+
+    _ = case.correct_time(1, 750)
+    expect case.standing() == "2 hourly 750.00 -150.00"
+    expect case.latest("interim_deducted") == "100.00" and case.outstanding() == "650.00"
+  })
+}
+
+test "a correction with two figures is refused before its case is looked for" {
+  with_server(() => {
+    path = "/cases/99/lines/1/correction"
+    both = admin().post(path, `{"minutes":5,"amount":5,"reason":"Typo"}`)
+    expect refusal(both) == "400 wrong_figure"
+    expect admin().post(path, `{"minutes":5,"reason":"Typo"}`).status() == 404
+  })
+}
+
 test "corrected time is valued at its stage's rate" {
   with_server(() => {
     case = funded_case(hourly_rate: 50)

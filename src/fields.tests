@@ -3,7 +3,7 @@ import keys
 import random
 import time
 import server/scenarios { Reply, move_clock }
-import ./scenes { remit, three_cases, with_server }
+import ./scenes { TestCase, remit, three_cases, with_server }
 
 with scenarios
 with Keys, keys.KeyChecks = scenes.test_keys()
@@ -27,6 +27,17 @@ test "a payment can't be dated in the future, by hand or in a remittance" {
     expect a.pay("R1", 100, "2027-03-01").status() == 201
     expect remit("RA1", [a.paid(100)], day: "2027-03-01").status() == 201
     expect refusal(a.pay("R1", 100, "2027-03-02")) == "400 future_payment"
+  })
+}
+
+test "an unknown case or stage is refused before a future day, except in a remittance" {
+  with_server(() => {
+    (a, _, _) = three_cases()
+    (missing, day) = (TestCase { ..a, id: 99, path: "/cases/99" }, "2062-06-01")
+    expect missing.work(a.advice, 60, day).status() == 404
+    expect missing.pay("R1", 5, day).status() == 404
+    expect refusal(remit("RA1", [missing.paid(5)], day: day)) == "400 future_payment"
+    expect refusal(a.work(stage_id: 99, minutes: 60, day: day)) == "400 unknown_stage"
   })
 }
 

@@ -180,6 +180,50 @@ test "a deducted payment keeps its reference from a claim item until it's revers
   })
 }
 
+fn expect_taken(reply: Reply, message: Str) {
+  expect refusal(reply) == "409 reference_taken" and reply.text_at("error") == message
+}
+
+test "a refusal says where the reference is taken, and goes by the first item that's refused" {
+  with_server(() => {
+    (a, b, c) = three_cases()
+    _ = (a.bill(60), b.bill(60), a.pay("R1", 10, "2026-06-01"))
+    for item in [a.paid(5), a.advanced(5)] {
+      expect_taken(remit("R1", [item, c.paid(5)]), "case 1 has a payment with that reference")
+    }
+
+    expect refusal(remit("R1", [c.paid(5), a.paid(5)])) == "409 no_claim"
+    expect remit("R1", [b.paid(5)]).status() == 201
+    for case in [a, c] {
+      expect_taken(remit("R1", [case.paid(5)]), "another remittance has that reference")
+    }
+
+    for case in [a, b] {
+      expect_taken(case.pay("R1", 10, "2026-06-01"), "that payment is recorded")
+    }
+
+    expect [a, b, c].map(case => case.outstanding()) == ["190.00", "195.00", "0.00"]
+  })
+}
+
+test "a case that's full of payments says so before it looks at a reference, and takes claim items" {
+  set_time_limit(5m)
+  with_server(() => {
+    (a, _, _) = three_cases()
+    _ = a.bill(60)
+    for number in 1..=1000 {
+      expect a.pay("R{number}", 0.01, "2026-06-01").status() == 201
+    }
+
+    expect refusal(a.pay("R1", 0.01, "2026-06-01")) == "409 over_quota"
+    expect refusal(remit("R1", [a.advanced(5)])) == "409 over_quota"
+    expect refusal(remit("R1", [a.paid(5)])) == "409 reference_taken"
+    expect refusal(a.pay("R1", 0.01, "2062-06-01")) == "400 future_payment"
+    expect remit("RA1", [a.paid(5)]).status() == 201 and a.outstanding() == "185.00"
+    expect refusal(a.pay("RA1", 0.01, "2026-06-01")) == "409 over_quota"
+  })
+}
+
 test "a case counts a reference once, however it's written and entered, and even at once" {
   set_time_limit(2m)
   with_server(() => {
