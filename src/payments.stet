@@ -15,6 +15,7 @@ import ./claims { Claim }
 import ./fields { Day, Name, Note }
 import ./references { reading_of }
 import ./rules/money { Payable }
+import ./rules/remittance { Kind }
 import ./rules/settlement { Payment }
 
 const max_payments = 1000  // for each case
@@ -25,8 +26,6 @@ pub fn add_routes(edit router: access.Router) {
   router.change("DELETE /cases/:case_id/interim-payments/:id", delete_payment)
   router.change("POST /cases/:case_id/interim-payments/:id/reversal", reverse_payment)
 }
-
-pub data NewPayment is Json { reference: Name, paid_on: Day, amount: Payable }
 
 pub data View is Row {
   id: Id<Payments>,
@@ -41,67 +40,79 @@ pub data View is Row {
 
 pub View is Json { writes_null = true }
 
-data Recorded is Row { reference: Text, reversed_in: Int? }
-
 pub fn check_paid_on(day: Day) {
   if day > fields.today() {
     fail error.bad_request("that day hasn't come yet", code: "future_payment")
   }
 }
 
+// ## Whether a case can take more money
+
+pub type Source = by_hand | remittance_item(Kind)
 pub type Refusal = over_quota | reference_taken
 
-// The funder's reference keeps one payment from being entered, and so counted, twice.
-pub fn add(edit tx: Tx, locked: LockedCase, new: NewPayment, remittance_id: Int?) -> View {
-  recorded = tx.all<Recorded>("select reference, reversed_in from {access.payments(locked.file)}")
-  if recorded.size >= max_payments { fail Refusal.over_quota }
+const counts_by_hand: Sql = "(remittance_id is null and reversed_in is null)"
 
-  reference = references.tidied(new.reference)
-  key = reading_of(reference)
-  if recorded.any(other => other.reversed_in is none and reading_of(other.reference) == key) {
-    fail Refusal.reference_taken
+data Held is Row { reference: Text, counts_by_hand: Bool }
+
+// Ask this before counting any money on a case, with the reference as it will be stored. So that no
+// money counts twice, a case counts each of the funder's references once: on a payment that was
+// entered by hand, or on a remittance that names the case. Reversing either frees the reference.
+pub fn check_can_take(edit tx: Tx, locked: LockedCase, source: Source, reference: Str) {
+  // A `claim` item isn't kept as a payment, so it needs no room, and needn't read all of them.
+  needs_room = source is :by_hand | :remittance_item(:interim)
+  held = tx.all<Held>("""
+    select reference, {counts_by_hand} as counts_by_hand from {access.payments(locked.file)}
+    where {needs_room} or {counts_by_hand}
+    """)
+  if needs_room and held.size >= max_payments { fail Refusal.over_quota }
+
+  reading = reading_of(reference)
+  is_on_payment = held.any(each => each.counts_by_hand and reading_of(each.reference) == reading)
+  is_on_remittance = match source {
+    // Saving the item's remittance has shown that no other has the reference, on any case.
+    :remittance_item(_) => false
+    :by_hand => tx.one<Int>("""
+      select id from {access.remittances_naming(locked)}
+      where reading_hash = {references.reading_hash(reference)} and reversal_reason is null
+      """)
+      is not none
   }
 
-  if remittance_id is none and is_remitted(edit tx, locked, reference) {
-    fail Refusal.reference_taken
-  }
+  if is_on_payment or is_on_remittance { fail Refusal.reference_taken }
+}
 
+// ## Recording
+
+// Saves a payment that `check_can_take` has passed.
+pub fn add(
+  edit tx: Tx,
+  locked: LockedCase,
+  reference: Str,
+  paid_on: Day,
+  amount: Payable,
+  remittance_id: Int?,
+) -> View {
   row.required(tx.execute_one<View>("""
     insert into {access.locked_payments(locked)} (case_id, reference, paid_on, amount, remittance_id)
-    values ({locked.file.id}, {reference}, {new.paid_on}, {new.amount}, {remittance_id}) returning *
+    values ({locked.file.id}, {reference}, {paid_on}, {amount}, {remittance_id}) returning *
     """))
 }
 
-fn is_remitted(edit tx: Tx, locked: LockedCase, reference: Str) -> Bool {
-  tx.one<Int>("""
-    select id from {access.remittances_naming(locked)}
-    where reading_hash = {references.reading_hash(reference)} and reversal_reason is null
-    """)
-    is not none
-}
-
-// Whether the case counts a payment that was entered by hand, under a reference that reads the
-// same.
-pub fn is_entered_by_hand(edit tx: Tx, locked: LockedCase, reference: Str) -> Bool {
-  key = reading_of(reference)
-  entered = tx.all<Text>("""
-    select reference from {access.payments(locked.file)}
-    where remittance_id is null and reversed_in is null
-    """)
-  entered.any(other => reading_of(other) == key)
-}
+data NewPayment is Json { reference: Name, paid_on: Day, amount: Payable }
 
 fn record_payment(manager: Manager, edit tx: Tx, case_id: Int, new: NewPayment) -> Created<View> {
   locked = access.lock_case(edit tx, manager.caller, case_id)
   check_paid_on(new.paid_on)
-  added = add(edit tx, locked, new, remittance_id: none) catch Refusal(refusal) {
+  reference = references.tidied(new.reference)
+  check_can_take(edit tx, locked, :by_hand, reference) catch Refusal(refusal) {
     fail match refusal {
       :over_quota => error.conflict("the case has too many interim payments", code: "over_quota")
       :reference_taken => error.conflict("that payment is recorded", code: "reference_taken")
     }
   }
 
-  Created(added)
+  Created(add(edit tx, locked, reference, new.paid_on, new.amount, remittance_id: none))
 }
 
 data Listed is Json { items: List<View> }
@@ -111,9 +122,12 @@ fn list_payments(user: User, edit tx: Tx, case_id: Int) -> Listed {
   Listed { items: tx.all<View>("select * from {access.payments(file)} order by id") }
 }
 
+// ## Undoing
+
 data Stored is Row { payment: Payment, remittance_id: Int? }
 
-fn entered_by_hand(edit tx: Tx, locked: LockedCase, id: Int) -> Payment {
+// Fails if the payment came in a remittance, since that's only undone whole.
+fn load_to_undo(edit tx: Tx, locked: LockedCase, id: Int) -> Payment {
   stored = error.found(tx.find<Stored>(access.payments(locked.file), id))
   if stored.remittance_id is not none {
     fail error.conflict("that payment is part of a remittance", code: "in_remittance")
@@ -124,7 +138,7 @@ fn entered_by_hand(edit tx: Tx, locked: LockedCase, id: Int) -> Payment {
 
 fn delete_payment(manager: Manager, edit tx: Tx, case_id: Int, id: Int) {
   locked = access.lock_case(edit tx, manager.caller, case_id)
-  payment = entered_by_hand(edit tx, locked, id)
+  payment = load_to_undo(edit tx, locked, id)
   if payment.deducted_in is not none {
     fail error.conflict("a claim has deducted that payment", code: "already_deducted")
   }
@@ -142,7 +156,7 @@ fn reverse_payment(
   reversal: Reversal,
 ) -> Created<Claim> {
   locked = access.lock_case(edit tx, manager.caller, case_id)
-  payment = entered_by_hand(edit tx, locked, id)
+  payment = load_to_undo(edit tx, locked, id)
   Created(claims.give_back(edit tx, locked, payment, reversal.reason))
 }
 

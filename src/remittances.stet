@@ -11,10 +11,10 @@ import server/row_ids { Id }
 import server/verbs { Verbs }
 import ./access { LockedCase, Manager, Office, Remittances }
 import ./fields { Day, Name, Paging }
-import ./payments { NewPayment, Reversal }
+import ./payments { Reversal }
 import ./references
 import ./rules/money { Payable, SignedAmount }
-import ./rules/remittance { Fault, Item }
+import ./rules/remittance { Fault, Item, Kind }
 
 pub fn add_routes(edit router: access.Router) {
   // 500 items can take 75 KB once they're indented, and about a minute if their cases are all full.
@@ -93,13 +93,10 @@ fn record_remittance(manager: Manager, edit tx: Tx, new: NewRemittance) -> Creat
 
   remittance_id = summary.id.value
   for item in new.items {
-    match item.kind {
-      :toward_claims => check_claim_item(edit tx, cases[item.case_id], reference)
-      :interim => {
-        amount = Payable(item.amount)
-        payment = NewPayment { reference: new.reference, paid_on: new.paid_on, amount }
-        add_payment(edit tx, cases[item.case_id], payment, remittance_id)
-      }
+    locked = cases[item.case_id]
+    check_item(edit tx, locked, item.kind, reference)
+    if item.kind == :interim {
+      _ = payments.add(edit tx, locked, reference, new.paid_on, Payable(item.amount), remittance_id)
     }
   }
 
@@ -122,24 +119,20 @@ fn refused(fault: Fault) -> error.Error {
   }
 }
 
-fn check_claim_item(edit tx: Tx, locked: LockedCase, reference: Str) {
-  if tx.one<Int>("select number from {access.claims(locked.file)} limit 1") is none {
-    fail error.conflict("case {locked.file.id} has no claim", code: "no_claim")
+// Fails if the case refuses an item of this kind.
+fn check_item(edit tx: Tx, locked: LockedCase, kind: Kind, reference: Str) {
+  id = locked.file.id
+  if kind == :toward_claims
+      and tx.one<Int>("select number from {access.claims(locked.file)} limit 1") is none {
+    fail error.conflict("case {id} has no claim", code: "no_claim")
   }
 
-  if payments.is_entered_by_hand(edit tx, locked, reference) { fail taken_on(locked.file.id) }
-}
-
-fn taken_on(case_id: Int) -> error.Error {
-  error.conflict("case {case_id} has a payment with that reference", code: "reference_taken")
-}
-
-fn add_payment(edit tx: Tx, locked: LockedCase, new: NewPayment, remittance_id: Int) {
-  id = locked.file.id
-  _ = payments.add(edit tx, locked, new, remittance_id) catch payments.Refusal(refusal) {
+  source: payments.Source = :remittance_item(kind)
+  payments.check_can_take(edit tx, locked, source, reference) catch payments.Refusal(refusal) {
     fail match refusal {
       :over_quota => error.conflict("case {id} has too many interim payments", code: "over_quota")
-      :reference_taken => taken_on(id)
+      :reference_taken =>
+        error.conflict("case {id} has a payment with that reference", code: "reference_taken")
     }
   }
 }
