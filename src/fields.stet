@@ -1,4 +1,5 @@
 // The types of fields that several requests have, and their limits.
+import error { Sentence }
 import time { Date }
 import server/owned
 
@@ -14,5 +15,10 @@ pub type Day = Date where it.year >= 1
 // How far ahead of UTC the office's clock can be.
 const earliest_zone = 14h
 
-// Neither work nor a payment can be dated after this.
-pub fn today() -> Date { time.date(Clock.now() + earliest_zone) }
+// Neither work nor a payment can be dated after today.
+pub fn check_has_come(day: Date, code: Sentence) {
+  today = time.date(Clock.now() + earliest_zone)
+  if day > today {
+    fail error.bad_request("that day hasn't come yet", code: code)
+  }
+}

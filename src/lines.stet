@@ -113,10 +113,7 @@ fn record(
   minutes: Int?,
   description: Str,
 ) -> Created<View> {
-  if line.worked_on > fields.today() {
-    fail error.bad_request("that day hasn't come yet", code: "future_work")
-  }
-
+  fields.check_has_come(line.worked_on, code: "future_work")
   count = row.required(tx.one<Int>("select count(*) from {access.lines(locked.file)}"))
   if count >= max_lines {
     fail error.conflict("the case has too many lines", code: "over_quota")

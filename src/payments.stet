@@ -40,12 +40,6 @@ pub data View is Row {
 
 pub View is Json { writes_null = true }
 
-pub fn check_paid_on(day: Day) {
-  if day > fields.today() {
-    fail error.bad_request("that day hasn't come yet", code: "future_payment")
-  }
-}
-
 // ## Whether a case can take more money
 
 pub type Source = by_hand | remittance_item(Kind)
@@ -103,7 +97,7 @@ data NewPayment is Json { reference: Name, paid_on: Day, amount: Payable }
 
 fn record_payment(manager: Manager, edit tx: Tx, case_id: Int, new: NewPayment) -> Created<View> {
   locked = access.lock_case(edit tx, manager.caller, case_id)
-  check_paid_on(new.paid_on)
+  fields.check_has_come(new.paid_on, code: "future_payment")
   reference = references.tidied(new.reference)
   check_can_take(edit tx, locked, :by_hand, reference) catch Refusal(refusal) {
     fail match refusal {

@@ -75,7 +75,7 @@ fn record_remittance(manager: Manager, edit tx: Tx, new: NewRemittance) -> Creat
   // It makes no claim, so it can't change what a case earns.
   claim access.locked_claims never called
 
-  payments.check_paid_on(new.paid_on)
+  fields.check_has_come(new.paid_on, code: "future_payment")
   if remittance.fault(new.amount, new.items) is some(fault) { fail refused(fault) }
   cases = access.lock_cases(edit tx, manager.caller, new.items.map(item => item.case_id))
   if new.items.first_where(item => not cases.has(item.case_id)) is some(item) {
