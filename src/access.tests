@@ -47,7 +47,7 @@ fn set_up_office(name: Str) -> Customer {
       \{"stage_id":{case.court},"worked_on":"1999-02-15","minutes":5,"description":"{name} unbilled"}
       """,
   )
-  report = "/reports/approvals-nearly-used?ends_from=2027-01-01&percent=50&limit=1"
+  report = "/reports/approvals-nearly-used?ends_from=2026-01-01&percent=50&limit=1"
   _ = case.worker.get("{report}&after={case.worker.get(report).text_at("next")}")
 
   Customer {

@@ -12,7 +12,7 @@ test "a manager records, amends and withdraws an approval" {
     id = case.approve(case.advice, "time", 900).int_at("id")
     path = "{case.path}/approvals/{id}"
     expect case.worker.patch(path, `{"amount":5000}`).status() == 403
-    expect admin().patch(path, `{"amount":1200.50}`).text_at("ends_on") == "2027-02-28"
+    expect admin().patch(path, `{"amount":1200.50}`).text_at("ends_on") == "2026-12-31"
     expect case.worker.get("{case.path}/approvals").json_at("items.0.amount") == "1200.50"
     expect admin().delete(case.path).status() == 409
 
@@ -32,10 +32,10 @@ test "approvals for the same work can't share a day" {
     id = case.approve(case.advice, "time", 900).int_at("id")
     expect case.approve(case.advice, "expense", 900).status() == 201
     expect case.approve(case.court, "time", 900).status() == 201
-    expect case.approve(case.advice, "time", 9, "2027-02-28", "2027-03-31").status() == 409
-    expect case.approve(case.advice, "time", 9, "2027-03-01", "2027-03-31").status() == 201
+    expect case.approve(case.advice, "time", 9, "2026-12-31", "2027-01-31").status() == 409
+    expect case.approve(case.advice, "time", 9, "2027-01-01", "2027-01-31").status() == 201
 
-    extended = admin().patch("{case.path}/approvals/{id}", `{"ends_on":"2027-03-01"}`)
+    extended = admin().patch("{case.path}/approvals/{id}", `{"ends_on":"2027-01-01"}`)
     expect extended.text_at("code") == "overlapping_approval"
   })
 }

@@ -86,7 +86,7 @@ test "a reversed remittance's payments stop counting, and count again in the one
     (a, b, c) = three_cases()
     items = [a.paid(200), b.advanced(150), c.advanced(50)]
     _ = (a.bill(60), remit("RA1", items), b.bill(60))
-    _ = (b.pay("R2", 30), b.work(b.advice, 600, "2026-05-04"))
+    _ = (b.pay("R2", 30), b.work(b.advice, 600))
     wait(1m)
 
     _ = undo_remittance(1)

@@ -93,8 +93,8 @@ test "stored cases that read the same go on working, and no more can join them" 
     worker = new_user("ann", "caseworker")
     for id in [1, 2] {
       case = TestCase { id, path: "/cases/{id}", worker, advice: 1, court: 1 }
-      _ = case.approve(case.advice, "time", 800, "2026-01-01", "2026-12-31")
-      expect case.work(case.advice, 60, "2026-05-04").status() == 201
+      _ = case.approve(case.advice, "time", 800)
+      expect case.work(case.advice, 60).status() == 201
       expect case.submit().json_at("total") == "200.00"
     }
 
@@ -229,7 +229,7 @@ test "each report has a case's new reference" {
     (case, assessor) = (scenes.open_cases(1)[0], new_user("asa", "assessor"))
     _ = (case.bill(700), case.cut(assessor, 1, 50), case.appeal(1), case.pay("R1", 30))
     _ = admin().patch("{case.path}/approvals/1", `{"amount":0}`)
-    _ = case.work(case.advice, 5, "2026-05-04")
+    _ = case.work(case.advice, 5)
     expect change_reference(case.id, " Void ").status() == 200
 
     nearly_used = "approvals-nearly-used?ends_from=2026-01-01"

@@ -27,7 +27,7 @@ test "a fixed fee is taken back when later work passes the threshold" {
 test "work outside an approval stays unbilled, and a billed line can't be deleted" {
   with_server(() => {
     case = approved_case("ann")
-    outside = case.work(case.advice, 1440, "2027-01-31").int_at("id")
+    outside = case.work(case.advice, 1440, "2025-12-31").int_at("id")
     expect case.submit().text_at("code") == "nothing_to_claim"
 
     billed = case.work(case.advice, 100).int_at("id")
@@ -86,8 +86,8 @@ test "a claim is recalculated when an approval changes" {
   with_server(() => {
     case = new_case("ann")
     path = "{case.path}/approvals/{case.approve(case.advice, "time", 1000).int_at("id")}"
-    _ = case.work(case.advice, 800, "2027-02-01")
-    _ = case.work(case.advice, 800, "2027-02-02")
+    _ = case.work(case.advice, 800, "2026-01-01")
+    _ = case.work(case.advice, 800, "2026-01-02")
     expect case.submit().json_at("total") == "200.00"
     _ = case.work(case.advice, 5)  // No recalculation bills this.
 
@@ -96,9 +96,9 @@ test "a claim is recalculated when an approval changes" {
     _ = admin().patch(path, `{"amount":3000}`)
     expect case.latest("number") == "2"
 
-    _ = admin().patch(path, `{"starts_on":"2027-02-02"}`)
+    _ = admin().patch(path, `{"starts_on":"2026-01-02"}`)
     expect case.latest("due") == "-1400.00"
-    _ = case.approve(case.advice, "time", 900, "2027-02-01", "2027-02-01")
+    _ = case.approve(case.advice, "time", 900, "2026-01-01", "2026-01-01")
     expect case.latest("due") == "1400.00"
     _ = admin().delete(path)
     expect case.latest("total") == "200.00"

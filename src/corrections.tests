@@ -14,13 +14,11 @@ import ./scenes { TestCase, admin, advice_case, new_user, remit, with_server }
 with scenarios
 with Keys, keys.KeyChecks = scenes.test_keys()
 
-const day: Str = "2026-05-04"
-
 // It has 800 approved for time in 2026, and 100 for expenses.
 fn funded_case(hourly_rate: Int = 60) -> TestCase {
   case = advice_case(hourly_rate)
-  _ = case.approve(case.advice, "time", 800, "2026-01-01", "2026-12-31")
-  _ = case.approve(case.advice, "expense", 100, "2026-01-01", "2026-12-31")
+  _ = case.approve(case.advice, "time", 800)
+  _ = case.approve(case.advice, "expense", 100)
   case
 }
 
@@ -45,7 +43,7 @@ test "a correction takes a case back to its fixed fee, and the line can be corre
     expect line.int_at("minutes") == 70 and line.json_at("value") == "70.00"
     expect line.json_at("corrected_from") == "700.00"
     expect line.text_at("correction_reason") == "It was 70"
-    expect line.text_at("worked_on") == day and line.text_at("description") == "Letters"
+    expect line.text_at("worked_on") == "2026-05-04" and line.text_at("description") == "Letters"
     expect line.int_at("stage_id") == case.advice and line.int_at("recorded_by") == 2
     expect case.get("lines").json_at("items.0") == line.body
     expect case.standing() == "2 fixed_fee 200.00 -500.00"
@@ -79,7 +77,7 @@ test "a correction only makes a claim if it changes what's allowed" {
 test "a line that's corrected to nothing earns nothing, and stays on the case" {
   with_server(() => {
     case = funded_case()
-    _ = (case.spend(case.advice, 40, day), case.spend(case.advice, 40, day), case.bill(60))
+    _ = (case.spend(case.advice, 40), case.spend(case.advice, 40), case.bill(60))
     expect remit("RA1", [case.paid(280)]).status() == 201
 
     expect case.correct_expense(2, 0).json_at("minutes") == "null"
@@ -97,9 +95,8 @@ test "a line that's corrected to nothing earns nothing, and stays on the case" {
 test "a correction's claim deducts the waiting payments, and bills no new lines" {
   with_server(() => {
     case = funded_case()
-    _ = (case.bill(660), case.work(case.advice, 30, day))
-    payment = `{"reference":"R1","paid_on":"2026-06-01","amount":100}`
-    _ = admin().post("{case.path}/interim-payments", payment)
+    _ = (case.bill(660), case.work(case.advice, 30))
+    _ = case.pay("R1", 100)
 
     _ = case.correct_time(1, 630)
     expect case.standing() == "2 hourly 630.00 -130.00"
@@ -115,7 +112,7 @@ test "a correction's claim deducts the waiting payments, and bills no new lines"
 test "a payment goes on waiting until a correction makes a claim" {
   with_server(() => {
     (case, _, _) = scenes.three_cases()
-    _ = (case.bill(1000), case.pay("R1", 100, "2026-06-01"))
+    _ = (case.bill(1000), case.pay("R1", 100))
 
     expect case.correct_time(1, 900).status() == 200 and case.latest("number") == "1"
     expect case.get("interim-payments").json_at("items.0.deducted_in") == "null"
@@ -209,7 +206,7 @@ test "a line says who last corrected it and when, even if that made no claim" {
 test "an expense is only corrected to a lower amount in whole pence" {
   with_server(() => {
     case = funded_case()
-    _ = (case.spend(case.advice, 40, day), case.submit())
+    _ = (case.spend(case.advice, 40), case.submit())
     expect refusal(case.correct_time(1, 0)) == "400 wrong_figure"
     expect refusal(case.correct_expense(1, 40)) == "409 not_lower"
     for amount in ["-0.01", "39.999", "100000000.01"] {
@@ -224,12 +221,7 @@ test "an expense is only corrected to a lower amount in whole pence" {
 test "a line's cut stands when it's corrected, so the line can't go below that" {
   with_server(() => {
     (case, assessor) = (funded_case(), new_user("asa", "assessor"))
-    _ = (
-      case.work(case.advice, 50, day),
-      case.bill(700),
-      case.cut(assessor, 2, 100),
-      case.appeal(1),
-    )
+    _ = (case.work(case.advice, 50), case.bill(700), case.cut(assessor, 2, 100), case.appeal(1))
     cuts = case.get("cuts").body
 
     expect refusal(case.correct_time(2, each(99, 70, 0))) == "409 below_cut"
@@ -270,8 +262,8 @@ test "the cut to confirm is what's left after appeals, and 0 for a line that has
   with_server(() => {
     (a, b, _) = scenes.three_cases()
     assessor = new_user("asa", "assessor")
-    _ = a.approve(a.advice, "expense", 1000, "2026-01-01", "2026-12-31")
-    _ = (a.spend(a.advice, 500, day), a.submit(), a.cut(assessor, 1, 100), a.appeal(1))
+    _ = a.approve(a.advice, "expense", 1000)
+    _ = (a.spend(a.advice, 500), a.submit(), a.cut(assessor, 1, 100), a.appeal(1))
     expect a.decide(assessor, 1, 40).status() == 200 and a.latest("total") == "440.00"
     expect refusal(a.correct_expense(1, 450, cut: 100)) == "409 cut_not_confirmed"
     expect a.correct_expense(1, 450, cut: 60).status() == 200

@@ -278,15 +278,15 @@ test "the database refuses to change what billed work earns without a new claim"
     changes: List<Text> = [
       "update approval set amount = 59.99 where kind = 'time'",
       "update approval set amount = 100.01 where kind = 'expense'",
-      "update approval set starts_on = '2027-02-16'",
-      "update approval set ends_on = '2027-02-14'",
+      "update approval set starts_on = '2026-05-05'",
+      "update approval set ends_on = '2026-05-03'",
       "update approval set stage_id = {case.court}",
       "update approval set case_id = {other.id}",
       "delete from approval",
       "update line set claim_number = 1 where claim_number is null",
       """
         insert into line (case_id, stage_id, kind, worked_on, minutes, description, value, recorded_by, claim_number)
-        values (1, 1, 'time', '2027-02-15', 1, 'Call', 1, 1, 1)
+        values (1, 1, 'time', '2026-05-04', 1, 'Call', 1, 1, 1)
         """,
     ]
 
@@ -305,7 +305,7 @@ test "the database refuses to change what billed work earns without a new claim"
 
     // These leave the price as it is.
     expect refusal(["update approval set amount = 60 where kind = 'time'"]) == "it was saved"
-    one_day: Sql = "update approval set starts_on = '2027-02-15', ends_on = '2027-02-15'"
+    one_day: Sql = "update approval set starts_on = '2026-05-04', ends_on = '2026-05-04'"
     expect refusal([one_day]) == "it was saved"
   })
 }
@@ -333,7 +333,7 @@ test "the database refuses a cut or a new approval that isn't followed by a clai
     expect refusal([cut, "update line set cut = 10"]) == out_of_date
 
     _ = admin().delete("{case.path}/approvals/{approval_id}")
-    again: Sql = "insert into approval values (2, 1, 1, 'time', '2027-02-01', '2027-02-28', 100)"
+    again: Sql = "insert into approval values (2, 1, 1, 'time', '2026-01-01', '2026-12-31', 100)"
     expect refusal([again]) == out_of_date
 
     // Nor can the first claim be brought back, by deleting the one that replaced it.
@@ -348,7 +348,7 @@ test "the database refuses a claim for work that no approval allows, or that lea
   with_server(() => {
     case = new_case("ann")
     _ = case.approve(case.advice, "time", 1550)
-    _ = (case.work(case.advice, 1000), case.work(case.advice, 600, "2027-01-31"))
+    _ = (case.work(case.advice, 1000), case.work(case.advice, 600, "2025-12-31"))
     idle = (2, 0, 0, 0)
 
     expect claim_by_hand("hourly", 1550, [(1, 1550, 0, 1550), idle]) == out_of_date
@@ -444,7 +444,7 @@ test "the database refuses to add to a claim or a scheme afterward, or to rename
       ("update cut set appeal = 'open', cut_by = 1", "cut_keeps_its_facts"),
       // No claim would allow the work that this covers.
       (
-        "insert into approval values (9, 1, 3, 'time', '2027-02-01', '2027-02-28', 100)",
+        "insert into approval values (9, 1, 3, 'time', '2026-01-01', '2026-12-31', 100)",
         "stage_is_in_scheme",
       ),
       ("update line set stage_id = 3 where claim_number is null", "stage_is_in_scheme"),

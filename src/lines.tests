@@ -10,10 +10,10 @@ test "a line is valued, and matched to the approval for its stage, kind and day"
   with_server(() => {
     case = new_case("ann")
     id = case.approve(case.advice, "time", 900).int_at("id")
-    matched = case.work(case.advice, 90, "2027-02-28")
+    matched = case.work(case.advice, 90, "2026-12-31")
     expect matched.json_at("value") == "90.00" and matched.int_at("approval_id") == id
     expect matched.int_at("recorded_by") == 2
-    expect case.work(case.advice, 90, "2027-03-01").json_at("approval_id") == "null"
+    expect case.work(case.advice, 90, "2027-01-01").json_at("approval_id") == "null"
     expect case.work(case.court, 90).json_at("approval_id") == "null"
     expect case.spend(case.advice, 12.50).json_at("approval_id") == "null"
 

@@ -51,7 +51,7 @@ fn store_payment(reference: Str, amount: Int) {
   with db.Pool = db.new_pool(), db.Db = test_db.of_scene() {
     _ = db.execute(db.unchecked("""
       insert into interim_payment (case_id, reference, paid_on, amount)
-      values (1, {reference}, '2027-02-20', {amount})
+      values (1, {reference}, '2026-06-01', {amount})
       """))
   }
 }

@@ -29,7 +29,7 @@ fn record_a_lot(case: TestCase) -> Reply {
   _ = (
     case.work(case.court, 30),
     case.spend(case.advice, 5000),
-    case.work(case.advice, 9, "2027-01-31"),
+    case.work(case.advice, 9, "2025-12-31"),
   )
   case.work(case.advice, 1440)
 }
@@ -65,13 +65,13 @@ test "an assessor can't tell that a claim left out work that no approval covers"
     case = assessed_case(assessor)
     _ = case.work(case.court, 30)
     _ = worlds.secretly(owner: case.worker, outsiders: [assessor], () => {
-      case.work(case.advice, 1440, "2027-01-31")
+      case.work(case.advice, 1440, "2025-12-31")
     })
 
     expect case.submit().status() == 201
 
     // Covering it doesn't bill it.
-    expect case.approve(case.advice, "time", 2000, "2027-01-01", "2027-01-31").status() == 201
+    expect case.approve(case.advice, "time", 2000, "2025-12-01", "2025-12-31").status() == 201
     expect case.decide(assessor, 1, 50).status() == 200
     worlds.also_get(["{case.path}/lines?limit=3"])
   })

@@ -187,7 +187,7 @@ fn expect_taken(reply: Reply, message: Str) {
 test "a refusal says where the reference is taken, and goes by the first item that's refused" {
   with_server(() => {
     (a, b, c) = three_cases()
-    _ = (a.bill(60), b.bill(60), a.pay("R1", 10, "2026-06-01"))
+    _ = (a.bill(60), b.bill(60), a.pay("R1", 10))
     for item in [a.paid(5), a.advanced(5)] {
       expect_taken(remit("R1", [item, c.paid(5)]), "case 1 has a payment with that reference")
     }
@@ -198,9 +198,7 @@ test "a refusal says where the reference is taken, and goes by the first item th
       expect_taken(remit("R1", [case.paid(5)]), "another remittance has that reference")
     }
 
-    for case in [a, b] {
-      expect_taken(case.pay("R1", 10, "2026-06-01"), "that payment is recorded")
-    }
+    for case in [a, b] { expect_taken(case.pay("R1", 10), "that payment is recorded") }
 
     expect [a, b, c].map(case => case.outstanding()) == ["190.00", "195.00", "0.00"]
   })
@@ -211,16 +209,14 @@ test "a case that's full of payments says so before it looks at a reference, and
   with_server(() => {
     (a, _, _) = three_cases()
     _ = a.bill(60)
-    for number in 1..=1000 {
-      expect a.pay("R{number}", 0.01, "2026-06-01").status() == 201
-    }
+    for number in 1..=1000 { expect a.pay("R{number}", 0.01).status() == 201 }
 
-    expect refusal(a.pay("R1", 0.01, "2026-06-01")) == "409 over_quota"
+    expect refusal(a.pay("R1", 0.01)) == "409 over_quota"
     expect refusal(remit("R1", [a.advanced(5)])) == "409 over_quota"
     expect refusal(remit("R1", [a.paid(5)])) == "409 reference_taken"
     expect refusal(a.pay("R1", 0.01, "2062-06-01")) == "400 future_payment"
     expect remit("RA1", [a.paid(5)]).status() == 201 and a.outstanding() == "185.00"
-    expect refusal(a.pay("RA1", 0.01, "2026-06-01")) == "409 over_quota"
+    expect refusal(a.pay("RA1", 0.01)) == "409 over_quota"
   })
 }
 
@@ -286,7 +282,7 @@ test "a reversal deletes the waiting payments, gives back the deducted ones and 
     items = [a.paid(200), b.advanced(150), c.advanced(50)]
     recorded = remit("RA1", items)
     expect b.bill(60).json_at("due") == "50.00"
-    _ = (b.pay("R2", 30), b.work(b.advice, 600, "2026-05-04"))
+    _ = (b.pay("R2", 30), b.work(b.advice, 600))
 
     for reason in ["", " ", "x".repeat(4001)] { expect undo_remittance(1, reason).status() == 400 }
     expect undo_remittance(2).status() == 404
@@ -320,7 +316,7 @@ test "a remittance's payments are undone once, whatever else happens to its case
   with_server(() => {
     (a, b, c) = three_cases()
     _ = (remit("RA1", [a.advanced(10), b.advanced(20), c.advanced(40)]), a.bill(60))
-    _ = (b.work(b.advice, 60, "2026-05-04"), c.work(c.advice, 60, "2026-05-04"))
+    _ = (b.work(b.advice, 60), c.work(c.advice, 60))
 
     statuses = tasks.map_index(5, i => {
       reply = match i {

@@ -12,13 +12,13 @@ test "a case is listed while it has unbilled work or a payment to deduct" {
     expect case.worker.get(path).int_at("items.size") == 0
     _ = case.work(case.advice, 100)
     _ = case.spend(case.court, 20.50)
-    outside = case.work(case.advice, 7, "2027-01-31").int_at("id")
+    outside = case.work(case.advice, 7, "2025-12-31").int_at("id")
     _ = other.pay("R1", 40)
 
     first = case.worker.get("{path}?limit=1")
     expect first.json_at("items.0")
       == `{"case_id":1,"reference":"ann","lines":3,`
-        + `"oldest":"2027-01-31","time":107.00,"expenses":20.50,"unapproved":7.00,"interim_waiting":0.00}`
+        + `"oldest":"2025-12-31","time":107.00,"expenses":20.50,"unapproved":7.00,"interim_waiting":0.00}`
     second = case.worker.get("{path}?after={first.text_at("next")}")
     expect second.json_at("items.0.interim_waiting") == "40.00"
 
@@ -54,8 +54,8 @@ test "an approval is nearly used at 80 percent, until it ends" {
   with_server(() => {
     case = new_case("ann")
     path = "/reports/approvals-nearly-used"
-    _ = case.approve(case.advice, "expense", 100, "2027-02-01", "2027-03-01")
-    _ = case.approve(case.court, "expense", 100, "2027-02-01", "2027-02-28")
+    _ = case.approve(case.advice, "expense", 100, to: "2027-03-01")
+    _ = case.approve(case.court, "expense", 100, to: "2027-02-28")
     _ = case.spend(case.advice, 79.99)
     _ = case.spend(case.court, 130)
     expect case.worker.get(path).int_at("items.size") == 0
@@ -82,8 +82,8 @@ fn unfunded(case: TestCase) -> List<Text> {
 test "billed work over an ended approval's amount is listed until it's cut or approved" {
   with_server(() => {
     case = advice_case()
-    approval_id = case.approve(case.advice, "time", 300, "2026-01-01", "2026-12-31").int_at("id")
-    line_id = case.work(case.advice, 700, "2026-05-04").int_at("id")
+    approval_id = case.approve(case.advice, "time", 300).int_at("id")
+    line_id = case.work(case.advice, 700).int_at("id")
     expect unfunded(case) == []
     _ = case.submit()
     expect case.worker.get(unfunded_path).json_at("items")
@@ -99,10 +99,10 @@ test "billed work over an ended approval's amount is listed until it's cut or ap
 test "billed work whose approval is withdrawn is listed less its cuts, for the office alone" {
   with_server(() => {
     (case, assessor) = (advice_case(), new_user("asa", "assessor"))
-    approval_id = case.approve(case.advice, "time", 800, "2026-01-01", "2026-12-31").int_at("id")
-    _ = case.approve(case.advice, "expense", 100, "2026-01-01", "2026-12-31")
-    line_id = case.work(case.advice, 120, "2026-05-04").int_at("id")
-    _ = case.spend(case.advice, 130, "2026-05-04")
+    approval_id = case.approve(case.advice, "time", 800).int_at("id")
+    _ = case.approve(case.advice, "expense", 100)
+    line_id = case.work(case.advice, 120).int_at("id")
+    _ = case.spend(case.advice, 130)
     expect case.submit().json_at("total") == "300.00"
 
     _ = case.cut(assessor, line_id, 20)
@@ -117,7 +117,7 @@ test "room under one approval doesn't offset the work that's over another" {
     case = advice_case()
     _ = case.approve(case.advice, "time", 100, "2026-01-01", "2026-06-30")
     _ = case.approve(case.advice, "time", 500, "2026-07-01", "2026-12-31")
-    _ = (case.work(case.advice, 160, "2026-05-04"), case.work(case.advice, 60, "2026-08-04"))
+    _ = (case.work(case.advice, 160), case.work(case.advice, 60, "2026-08-04"))
     _ = case.submit()
     expect unfunded(case) == ["0.00", "60.00"]
   })

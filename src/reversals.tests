@@ -15,8 +15,8 @@ with Keys, keys.KeyChecks = scenes.test_keys()
 // It earns the fixed fee of 200.
 fn case_with_an_hour() -> TestCase {
   case = advice_case()
-  _ = case.approve(case.advice, "time", 800, "2026-01-01", "2026-12-31")
-  _ = case.work(case.advice, 60, "2026-05-04")
+  _ = case.approve(case.advice, "time", 800)
+  _ = case.work(case.advice, 60)
   case
 }
 
@@ -60,7 +60,7 @@ test "a manager's reversal deducts the waiting payments, and bills no new lines"
     deducted = case.pay("R1", 150).int_at("id")
     expect case.submit().json_at("due") == "50.00"
     waiting = case.pay("R2", 30).int_at("id")
-    _ = case.work(case.advice, 600, "2026-05-04")
+    _ = case.work(case.advice, 600)
 
     early = case.reverse(admin(), waiting)
     expect early.status() == 409 and early.text_at("code") == "not_deducted"
@@ -115,7 +115,7 @@ test "a payment is given back once, whatever else happens to its case at the sam
   with_server(() => {
     case = case_with_an_hour()
     ids = [case.pay("R1", 1000).int_at("id"), case.pay("R2", 70).int_at("id")]
-    _ = (case.submit(), case.work(case.advice, 600, "2026-05-04"), case.pay("R3", 5))
+    _ = (case.submit(), case.work(case.advice, 600), case.pay("R3", 5))
 
     statuses = tasks.map_index(5, i => {
       if i < 4 { case.reverse(admin(), ids[i % 2]).status() } else { case.submit().status() }

@@ -24,11 +24,11 @@ fn set_up() {
 // Each has a role, a method, a path and a body. A route that reads no body still waits for one.
 fn writes() -> List<(Text, Text, Text, Text)> {
   unread = `{      }`
-  line = `{"stage_id":1,"worked_on":"2027-02-15","description":"Call",`
+  line = `{"stage_id":1,"worked_on":"2026-05-04","description":"Call",`
   approval =
-    `{"stage_id":1,"kind":"time","starts_on":"2026-01-01","ends_on":"2026-01-31","amount":9}`
-  payment = `{"reference":"R2","paid_on":"2027-02-20","amount":9}`
-  remittance = `{"reference":"RA2","paid_on":"2027-02-20","amount":9,`
+    `{"stage_id":1,"kind":"time","starts_on":"2025-01-01","ends_on":"2025-01-31","amount":9}`
+  payment = `{"reference":"R2","paid_on":"2026-06-01","amount":9}`
+  remittance = `{"reference":"RA2","paid_on":"2026-06-01","amount":9,`
     + `"items":[{"case_id":1,"kind":"claim","amount":9}]}`
   [
     ("manager", "POST", "/accounts", `{"name":"bo","role":"manager"}`),

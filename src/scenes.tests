@@ -1,5 +1,8 @@
 // What the scenes share. Each runs the real server beside an empty database, on a simulated network
 // and a clock that starts on 2027-03-01.
+//
+// Unless a test gives a day, an approval covers all of 2026, work is dated 2026-05-04, and a
+// payment or a remittance 2026-06-01.
 import json { Json }
 import keys { FakeKeys }
 import server/db { Schema }
@@ -10,6 +13,8 @@ import ./main
 import ./rules/money { Money }
 
 const admin_token: Str = "the admin's token for tests"
+const work_day: Str = "2026-05-04"
+const payment_day: Str = "2026-06-01"
 
 // The test database accepts any client, so its password is empty.
 pub fn test_keys() -> FakeKeys {
@@ -82,8 +87,8 @@ pub fn TestCase.approve(
   stage_id: Int,
   kind: Str,
   amount: Money,
-  from: Str = "2027-02-01",
-  to: Str = "2027-02-28",
+  from: Str = "2026-01-01",
+  to: Str = "2026-12-31",
 ) -> Reply {
   scope = json.object().int("stage_id", stage_id).text("kind", kind)
   body = scope.text("starts_on", from).text("ends_on", to).put("amount", amount)
@@ -94,15 +99,15 @@ fn line_json(stage_id: Int, day: Str) -> json.Writer {
   json.object().int("stage_id", stage_id).text("worked_on", day).text("description", "Letters")
 }
 
-pub fn TestCase.work(self, stage_id: Int, minutes: Int, day: Str = "2027-02-15") -> Reply {
+pub fn TestCase.work(self, stage_id: Int, minutes: Int, day: Str = work_day) -> Reply {
   @worker.post("{@path}/time", line_json(stage_id, day).int("minutes", minutes).finish())
 }
 
-pub fn TestCase.spend(self, stage_id: Int, amount: Money, day: Str = "2027-02-15") -> Reply {
+pub fn TestCase.spend(self, stage_id: Int, amount: Money, day: Str = work_day) -> Reply {
   @worker.post("{@path}/expenses", line_json(stage_id, day).put("amount", amount).finish())
 }
 
-pub fn TestCase.pay(self, reference: Str, amount: Money, day: Str = "2027-02-20") -> Reply {
+pub fn TestCase.pay(self, reference: Str, amount: Money, day: Str = payment_day) -> Reply {
   body = json.object().text("reference", reference).text("paid_on", day)
   admin().post("{@path}/interim-payments", body.put("amount", amount).finish())
 }
@@ -112,7 +117,7 @@ pub fn TestCase.reverse(self, client: TestClient, payment_id: Int, reason: Str =
   client.post("{@path}/interim-payments/{payment_id}/reversal", body)
 }
 
-// A case with 2,000 approved for each stage's time in February, and the same for its expenses.
+// A case with 2,000 approved for each stage's time, and the same for its expenses.
 pub fn approved_case(name: Str) -> TestCase {
   case = new_case(name)
   for stage_id in [case.advice, case.court] {
@@ -173,14 +178,14 @@ pub fn TestCase.decide(self, client: TestClient, cut_id: Int, restored: Money) -
 
 // ## Remittances
 
-// Cases under the advice scheme, each with 800 approved for its time in 2026.
+// Cases under the advice scheme, each with 800 approved for its time.
 pub fn open_cases(count: Int) -> List<TestCase> {
   stage_id = add_advice_scheme().int_at("stages.0.id")
   worker = new_user("ann", "caseworker")
   List.filled_by(count, i => {
     id = worker.post("/cases", case_json("H/{i + 1}", 1)).int_at("id")
     case = TestCase { id, path: "/cases/{id}", worker, advice: stage_id, court: stage_id }
-    expect case.approve(stage_id, "time", 800, "2026-01-01", "2026-12-31").status() == 201
+    expect case.approve(stage_id, "time", 800).status() == 201
     case
   })
 }
@@ -192,7 +197,7 @@ pub fn three_cases() -> (TestCase, TestCase, TestCase) {
 
 // Records that much time on one of those cases, and submits a claim.
 pub fn TestCase.bill(self, minutes: Int) -> Reply {
-  expect @work(@advice, minutes, "2026-05-04").status() == 201
+  expect @work(@advice, minutes).status() == 201
   @submit()
 }
 
@@ -214,7 +219,7 @@ pub fn remit(
   items: [TestItem],
   client: TestClient = admin(),
   amount: Money? = none,
-  day: Str = "2026-06-01",
+  day: Str = payment_day,
 ) -> Reply {
   body = json.object().text("reference", reference).text("paid_on", day)
   total = amount else items.sum(item => item.amount)
