@@ -4,29 +4,27 @@ import server/access_test { Customer }
 import server/request_search
 import server/scenarios
 import server/test_db
-import ./scenes {
-  admin, approved_case, change_reference, new_user, remit, undo_remittance, with_server,
-}
+import ./scenes { change_reference, new_user, remit, two_stage_case, undo_remittance, with_server }
 
 with scenarios
 with Keys, keys.KeyChecks = scenes.test_keys()
 
 // A case with something in each state, which has been through every route that's hard to guess.
 fn set_up_office(name: Str) -> Customer {
-  case = approved_case(name)
+  case = two_stage_case(name, approved: 2000)
   (manager, assessor) =
     (new_user("{name} manager", "manager"), new_user("{name} assessor", "assessor"))
   _ = change_reference(case.id, "{name} renamed", manager)
   spare = manager.post(
     "{case.path}/approvals",
     """
-      \{"stage_id":{case.court},"kind":"time","starts_on":"2027-03-01","ends_on":"2027-03-31","amount":9}
+      \{"stage_id":{case.court()},"kind":"time","starts_on":"2027-03-01","ends_on":"2027-03-31","amount":9}
       """,
   )
   _ = manager.delete("{case.path}/approvals/{spare.int_at("id")}")
   _ = case.worker.delete("{case.path}/lines/{case.work(case.advice, 1).int_at("id")}")
   line_id = case.work(case.advice, 1400).int_at("id")
-  expense_id = case.spend(case.court, 1900).int_at("id")
+  expense_id = case.spend(case.court(), 1900).int_at("id")
   _ = case.pay("{name} 1", 150)
   mistake = case.pay("{name} mistake", 1500).int_at("id")
   misread = remit("{name} misread", [case.advanced(70)], manager).int_at("id")
@@ -38,13 +36,13 @@ fn set_up_office(name: Str) -> Customer {
   _ = case.correct(manager, expense_id, `{"amount":1890,"reason":"Typo"}`)
   _ = case.pay("{name} 2", 40)
   _ = remit("{name} 3", [case.paid(20), case.advanced(10)], manager)
-  _ = case.work(case.court, 5)
+  _ = case.work(case.court(), 5)
 
   // No approval covers this line, so it stays unbilled when the test submits a claim.
   _ = case.worker.post(
     "{case.path}/time",
     """
-      \{"stage_id":{case.court},"worked_on":"1999-02-15","minutes":5,"description":"{name} unbilled"}
+      \{"stage_id":{case.court()},"worked_on":"1999-02-15","minutes":5,"description":"{name} unbilled"}
       """,
   )
   report = "/reports/approvals-nearly-used?ends_from=2026-01-01&percent=50&limit=1"

@@ -1,14 +1,14 @@
 import keys
 import tasks
 import server/scenarios
-import ./scenes { admin, new_case, with_server }
+import ./scenes { admin, two_stage_case, with_server }
 
 with scenarios
 with Keys, keys.KeyChecks = scenes.test_keys()
 
 test "a manager records, amends and withdraws an approval" {
   with_server(() => {
-    case = new_case("ann")
+    case = two_stage_case("ann")
     id = case.approve(case.advice, "time", 900).int_at("id")
     path = "{case.path}/approvals/{id}"
     expect case.worker.patch(path, `{"amount":5000}`).status() == 403
@@ -16,7 +16,7 @@ test "a manager records, amends and withdraws an approval" {
     expect case.worker.get("{case.path}/approvals").json_at("items.0.amount") == "1200.50"
     expect admin().delete(case.path).status() == 409
 
-    other = new_case("bo")
+    other = two_stage_case("bo")
     expect admin().patch("{other.path}/approvals/{id}", `{"amount":1}`).status() == 404
     expect admin().delete("{other.path}/approvals/{id}").status() == 404
     expect case.approve(other.advice, "time", 900).text_at("code") == "unknown_stage"
@@ -28,10 +28,10 @@ test "a manager records, amends and withdraws an approval" {
 
 test "approvals for the same work can't share a day" {
   with_server(() => {
-    case = new_case("ann")
+    case = two_stage_case("ann")
     id = case.approve(case.advice, "time", 900).int_at("id")
     expect case.approve(case.advice, "expense", 900).status() == 201
-    expect case.approve(case.court, "time", 900).status() == 201
+    expect case.approve(case.court(), "time", 900).status() == 201
     expect case.approve(case.advice, "time", 9, "2026-12-31", "2027-01-31").status() == 409
     expect case.approve(case.advice, "time", 9, "2027-01-01", "2027-01-31").status() == 201
 
@@ -42,7 +42,7 @@ test "approvals for the same work can't share a day" {
 
 test "an approval's dates have to make sense" {
   with_server(() => {
-    case = new_case("ann")
+    case = two_stage_case("ann")
     expect case.approve(case.advice, "time", 9, "2027-02-02", "2027-02-01").status() == 400
     expect case.approve(case.advice, "time", 9, "0000-01-01", "2027-02-01").status() == 400
     expect case.approve(case.advice, "time", 9, "0001-01-01", "9999-12-31").status() == 201
@@ -52,7 +52,7 @@ test "an approval's dates have to make sense" {
 
 test "of two overlapping approvals that are sent at once, only one is recorded" {
   with_server(() => {
-    case = new_case("ann")
+    case = two_stage_case("ann")
     statuses = tasks.map_index(2, _ => case.approve(case.advice, "time", 900).status())
     expect statuses.sorted() == [201, 409]
   })

@@ -6,7 +6,9 @@ import server/scenarios { wait }
 import server/test_db
 import ./database
 import ./main
-import ./scenes { TestCase, admin, new_user, remit, three_cases, undo_remittance, with_server }
+import ./scenes {
+  TestCase, admin, new_user, remit, three_one_stage_cases, undo_remittance, with_server,
+}
 
 with scenarios
 with Keys, keys.KeyChecks = scenes.test_keys()
@@ -40,7 +42,7 @@ fn totals() -> (Text, Text) {
 test "a remittance settles one case, leaves another owed and advances money on a third" {
   with_server(() => {
     expect totals() == ("0.00", "0.00")
-    (a, b, c) = three_cases()
+    (a, b, c) = three_one_stage_cases()
     _ = (a.bill(60), b.bill(660), remit(" ra1 ", [a.paid(200), b.paid(400), c.advanced(150)]))
     expect a.worker.get("{a.path}/balance").body
       == `{"earned":200.00,"interim":0.00,"received":200.00,"outstanding":0.00,"unpaid_since":null}`
@@ -63,7 +65,7 @@ test "a remittance settles one case, leaves another owed and advances money on a
 
 test "a balance follows a cut, money that's taken back, an appeal and a reversal" {
   with_server(() => {
-    ((a, b, _), assessor) = (three_cases(), new_user("asa", "assessor"))
+    ((a, b, _), assessor) = (three_one_stage_cases(), new_user("asa", "assessor"))
     _ = (a.bill(660), b.bill(60), remit("RA1", [a.paid(660)]))
     wait(1m)
     cut_id = a.cut(assessor, 1, 90).int_at("id")
@@ -83,7 +85,7 @@ test "a balance follows a cut, money that's taken back, an appeal and a reversal
 
 test "a reversed remittance's payments stop counting, and count again in the one that replaces it" {
   with_server(() => {
-    (a, b, c) = three_cases()
+    (a, b, c) = three_one_stage_cases()
     items = [a.paid(200), b.advanced(150), c.advanced(50)]
     _ = (a.bill(60), remit("RA1", items), b.bill(60))
     _ = (b.pay("R2", 30), b.work(b.advice, 600))
@@ -99,7 +101,7 @@ test "a reversed remittance's payments stop counting, and count again in the one
 
 test "one remittance can pay a case with both kinds of item" {
   with_server(() => {
-    (a, _, _) = three_cases()
+    (a, _, _) = three_one_stage_cases()
     _ = (a.bill(60), remit("RA1", [a.paid(150), a.advanced(50)]))
     expect balance(a) == "200 - 50 - 150 = 0"
   })
@@ -107,7 +109,7 @@ test "one remittance can pay a case with both kinds of item" {
 
 test "a claim is unpaid until its last penny is paid, and a deduction changes no balance" {
   with_server(() => {
-    (a, _, _) = three_cases()
+    (a, _, _) = three_one_stage_cases()
     _ = a.bill(60)
     wait(1m)
     _ = (a.bill(600), a.pay("R1", 199.99))
@@ -123,7 +125,7 @@ test "a claim is unpaid until its last penny is paid, and a deduction changes no
 
 test "the office reads remittances and balances, and only a manager changes them" {
   with_server(() => {
-    ((a, _, _), assessor) = (three_cases(), new_user("asa", "assessor"))
+    ((a, _, _), assessor) = (three_one_stage_cases(), new_user("asa", "assessor"))
     _ = (a.bill(60), remit("RA1", [a.paid(200)]))
     reports: List<Text> = ["/reports/outstanding", "/reports/outstanding-totals"]
     for path in reports + ["/remittances", "/remittances/1", "{a.path}/balance"] {

@@ -8,8 +8,8 @@ import server/test_db
 import ./database
 import ./main
 import ./scenes {
-  TestCase, add_advice_scheme, admin, case_json, change_reference, new_user, scheme_json,
-  with_server,
+  TestCase, admin, case_json, change_reference, new_user, one_stage_case, one_stage_scheme_json,
+  three_one_stage_cases, two_stage_scheme_json, with_server,
 }
 import ./spellings { letters, written }
 
@@ -18,7 +18,7 @@ with Keys, keys.KeyChecks = scenes.test_keys()
 
 test "the whole office shares a case, and an assessor doesn't see one that has no claim" {
   with_server(() => {
-    scheme_id = admin().post("/schemes", scheme_json("Housing")).int_at("id")
+    scheme_id = admin().post("/schemes", two_stage_scheme_json("Housing")).int_at("id")
     (ann, bo) = (new_user("ann", "caseworker"), new_user("bo", "caseworker"))
     id = ann.post("/cases", case_json("H/1", scheme_id)).int_at("id")
     _ = ann.post("/cases", case_json("H/2", scheme_id))
@@ -35,7 +35,7 @@ test "the whole office shares a case, and an assessor doesn't see one that has n
 
 test "a case needs a scheme and a reference of its own, which deleting it frees" {
   with_server(() => {
-    scheme_id = admin().post("/schemes", scheme_json("Housing")).int_at("id")
+    scheme_id = admin().post("/schemes", two_stage_scheme_json("Housing")).int_at("id")
     expect admin().post("/cases", case_json("H/1", 99)).text_at("code") == "unknown_scheme"
     id = admin().post("/cases", case_json("H/1", scheme_id)).int_at("id")
     expect admin().post("/cases", case_json("H/1", scheme_id)).text_at("code") == "reference_taken"
@@ -73,7 +73,7 @@ fn with_stored_cases(references: [Text], scene: fn()) {
 
 test "a matter isn't opened again under a reference that reads the same" {
   with_server(() => {
-    _ = add_advice_scheme()
+    _ = admin().post("/schemes", one_stage_scheme_json())
     id = open_case("H/1").int_at("id")
     for again in ["h/1", "H/1 ", "H/\u{200b}1"] {
       reply = open_case(again)
@@ -92,7 +92,7 @@ test "stored cases that read the same go on working, and no more can join them" 
   with_stored_cases(["H/1", "h/1"], () => {
     worker = new_user("ann", "caseworker")
     for id in [1, 2] {
-      case = TestCase { id, path: "/cases/{id}", worker, advice: 1, court: 1 }
+      case = TestCase(id, worker, stage_ids: [1])
       _ = case.approve(case.advice, "time", 800)
       expect case.work(case.advice, 60).status() == 201
       expect case.submit().json_at("total") == "200.00"
@@ -105,7 +105,7 @@ test "stored cases that read the same go on working, and no more can join them" 
 
 test "a reference whose reading is far longer than it is can be opened and found" {
   with_server(() => {
-    _ = add_advice_scheme()
+    _ = admin().post("/schemes", one_stage_scheme_json())
     long = "\u{fdfa}".repeat(200)
     expect open_case(long).status() == 201 and open_case(long).status() == 409
     expect look_up(admin(), long) == [long]
@@ -160,7 +160,7 @@ fn refusal(reply: Reply) -> Text { "{reply.status()} {reply.text_at("code")}" }
 
 test "a case under the wrong scheme gives up its reference once it earns nothing" {
   with_server(() => {
-    [wrong, other] = scenes.open_cases(2) else panic("there are two")
+    (wrong, other, _) = three_one_stage_cases()
     _ = wrong.bill(700)
     for reference in ["H/1 void", "h/2"] {
       reply = change_reference(wrong.id, reference)
@@ -189,7 +189,7 @@ test "a case under the wrong scheme gives up its reference once it earns nothing
     expect claims.int_at("items.size") == 2
     expect admin().get("{wrong.path}/claims").body == claims.body
 
-    scheme_id = admin().post("/schemes", scheme_json("Family")).int_at("id")
+    scheme_id = admin().post("/schemes", two_stage_scheme_json("Family")).int_at("id")
     reopened = admin().post("/cases", case_json("H/1", scheme_id))
     expect reopened.status() == 201
     expect admin().get("/cases?reference=h%2F1").json_at("items") == "[{reopened.body}]"
@@ -200,7 +200,7 @@ test "a case under the wrong scheme gives up its reference once it earns nothing
 
 test "a case whose reference has changed can earn again" {
   with_server(() => {
-    (case, assessor) = (scenes.open_cases(1)[0], new_user("asa", "assessor"))
+    (case, assessor) = (one_stage_case(time: 800), new_user("asa", "assessor"))
     _ = (case.bill(700), case.cut(assessor, 1, 100), case.correct_time(1, 100, cut: 100))
     expect change_reference(case.id, "H/2").status() == 200
 
@@ -217,7 +217,7 @@ test "a case whose reference has changed can earn again" {
 
 test "an empty case whose reference has changed can be deleted, which leaves both free" {
   with_server(() => {
-    case = scenes.advice_case()
+    case = one_stage_case()
     expect change_reference(case.id, "H/2").status() == 200
     expect admin().delete(case.path).status() == 204
     for reference in ["H/1", "h/2"] { expect open_case(reference).status() == 201 }
@@ -226,7 +226,7 @@ test "an empty case whose reference has changed can be deleted, which leaves bot
 
 test "each report has a case's new reference" {
   with_server(() => {
-    (case, assessor) = (scenes.open_cases(1)[0], new_user("asa", "assessor"))
+    (case, assessor) = (one_stage_case(time: 800), new_user("asa", "assessor"))
     _ = (case.bill(700), case.cut(assessor, 1, 50), case.appeal(1), case.pay("R1", 30))
     _ = admin().patch("{case.path}/approvals/1", `{"amount":0}`)
     _ = case.work(case.advice, 5)

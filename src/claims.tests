@@ -1,20 +1,20 @@
 import keys
 import tasks
 import server/scenarios
-import ./scenes { admin, approved_case, new_case, with_server }
+import ./scenes { admin, two_stage_case, with_server }
 
 with scenarios
 with Keys, keys.KeyChecks = scenes.test_keys()
 
 test "a fixed fee is taken back when later work passes the threshold" {
   with_server(() => {
-    case = approved_case("ann")
+    case = two_stage_case("ann", approved: 2000)
     _ = case.work(case.advice, 1400)
     _ = case.spend(case.advice, 25.50)
     first = case.submit()
     expect first.text_at("basis") == "fixed_fee" and first.json_at("due") == "225.50"
 
-    _ = case.work(case.court, 101)
+    _ = case.work(case.court(), 101)
     second = case.submit()
     expect second.text_at("basis") == "hourly" and second.json_at("total") == "1526.50"
     expect second.json_at("stages.0.fixed_fee") == "0.00"
@@ -26,7 +26,7 @@ test "a fixed fee is taken back when later work passes the threshold" {
 
 test "work outside an approval stays unbilled, and a billed line can't be deleted" {
   with_server(() => {
-    case = approved_case("ann")
+    case = two_stage_case("ann", approved: 2000)
     outside = case.work(case.advice, 1440, "2025-12-31").int_at("id")
     expect case.submit().text_at("code") == "nothing_to_claim"
 
@@ -40,11 +40,11 @@ test "work outside an approval stays unbilled, and a billed line can't be delete
 
 test "an interim payment is deducted by the next claim alone" {
   with_server(() => {
-    case = approved_case("ann")
+    case = two_stage_case("ann", approved: 2000)
     id = case.pay("R1", 150).int_at("id")
     _ = case.work(case.advice, 60)
     expect case.submit().json_at("due") == "50.00"
-    _ = case.work(case.court, 60)
+    _ = case.work(case.court(), 60)
     expect case.submit().json_at("due") == "300.00"
     expect admin().delete("{case.path}/interim-payments/{id}").text_at("code") == "already_deducted"
 
@@ -57,7 +57,7 @@ test "an interim payment is deducted by the next claim alone" {
 
 test "when a claim is submitted three times at once, the work is billed once" {
   with_server(() => {
-    case = approved_case("ann")
+    case = two_stage_case("ann", approved: 2000)
     _ = case.pay("R1", 150)
     _ = case.work(case.advice, 60)
     expect tasks.map_index(3, _ => case.submit().status()).sorted() == [201, 409, 409]
@@ -67,10 +67,10 @@ test "when a claim is submitted three times at once, the work is billed once" {
 
 test "an estimate is the claim that would be made, and saves nothing" {
   with_server(() => {
-    case = approved_case("ann")
+    case = two_stage_case("ann", approved: 2000)
     _ = case.work(case.advice, 1400)
     _ = case.submit()
-    _ = case.work(case.court, 200)
+    _ = case.work(case.court(), 200)
     _ = case.pay("R1", 150)
     estimated = case.worker.get("{case.path}/estimate")
     expect estimated.json_at("due") == "1250.00" and case.latest("number") == "1"
@@ -84,7 +84,7 @@ test "an estimate is the claim that would be made, and saves nothing" {
 
 test "a claim is recalculated when an approval changes" {
   with_server(() => {
-    case = new_case("ann")
+    case = two_stage_case("ann")
     path = "{case.path}/approvals/{case.approve(case.advice, "time", 1000).int_at("id")}"
     _ = case.work(case.advice, 800, "2026-01-01")
     _ = case.work(case.advice, 800, "2026-01-02")

@@ -9,18 +9,13 @@ import server/test_db
 import ./database
 import ./main
 import ./rules/money { Money }
-import ./scenes { TestCase, admin, advice_case, new_user, remit, with_server }
+import ./scenes {
+  TestCase, admin, new_user, one_stage_case, remit, three_one_stage_cases, two_stage_case,
+  with_server,
+}
 
 with scenarios
 with Keys, keys.KeyChecks = scenes.test_keys()
-
-// It has 800 approved for time in 2026, and 100 for expenses.
-fn funded_case(hourly_rate: Int = 60) -> TestCase {
-  case = advice_case(hourly_rate)
-  _ = case.approve(case.advice, "time", 800)
-  _ = case.approve(case.advice, "expense", 100)
-  case
-}
 
 fn TestCase.get(self, part: Str) -> Reply { @worker.get("{@path}/{part}") }
 
@@ -35,7 +30,7 @@ fn refusal(reply: Reply) -> Text { "{reply.status()} {reply.text_at("code")}" }
 
 test "a correction takes a case back to its fixed fee, and the line can be corrected again" {
   with_server(() => {
-    case = funded_case()
+    case = one_stage_case(time: 800, expenses: 100)
     first = case.bill(700)
 
     line = case.correct_time(1, 70, "It was 70")
@@ -59,7 +54,7 @@ test "a correction takes a case back to its fixed fee, and the line can be corre
 
 test "a correction only makes a claim if it changes what's allowed" {
   with_server(() => {
-    case = funded_case()
+    case = one_stage_case(time: 800, expenses: 100)
     expect case.bill(1000).json_at("total") == "800.00"
 
     expect case.correct_time(1, 900).status() == 200 and case.latest("number") == "1"
@@ -76,7 +71,7 @@ test "a correction only makes a claim if it changes what's allowed" {
 
 test "a line that's corrected to nothing earns nothing, and stays on the case" {
   with_server(() => {
-    case = funded_case()
+    case = one_stage_case(time: 800, expenses: 100)
     _ = (case.spend(case.advice, 40), case.spend(case.advice, 40), case.bill(60))
     expect remit("RA1", [case.paid(280)]).status() == 201
 
@@ -94,7 +89,7 @@ test "a line that's corrected to nothing earns nothing, and stays on the case" {
 
 test "a correction's claim deducts the waiting payments, and bills no new lines" {
   with_server(() => {
-    case = funded_case()
+    case = one_stage_case(time: 800, expenses: 100)
     _ = (case.bill(660), case.work(case.advice, 30))
     _ = case.pay("R1", 100)
 
@@ -111,7 +106,7 @@ test "a correction's claim deducts the waiting payments, and bills no new lines"
 
 test "a payment goes on waiting until a correction makes a claim" {
   with_server(() => {
-    (case, _, _) = scenes.three_cases()
+    case = one_stage_case(time: 800)
     _ = (case.bill(1000), case.pay("R1", 100))
 
     expect case.correct_time(1, 900).status() == 200 and case.latest("number") == "1"
@@ -135,7 +130,7 @@ test "a correction with two figures is refused before its case is looked for" {
 
 test "corrected time is valued at its stage's rate" {
   with_server(() => {
-    case = funded_case(hourly_rate: 50)
+    case = one_stage_case(time: 800, expenses: 100, hourly_rate: 50)
     _ = case.bill(70)
     line = case.correct_time(1, 7)
     expect line.json_at("value") == "5.83" and line.json_at("corrected_from") == "58.33"
@@ -144,7 +139,7 @@ test "corrected time is valued at its stage's rate" {
 
 test "only a manager corrects a line, to a lower figure of its own kind, and an assessor sees it" {
   with_server(() => {
-    (case, other) = (funded_case(), scenes.new_case("bo"))
+    (case, other) = (one_stage_case(time: 800, expenses: 100), two_stage_case("bo"))
     assessor = new_user("asa", "assessor")
     _ = case.bill(60)
     before = case.get("lines")
@@ -181,7 +176,7 @@ test "only a manager corrects a line, to a lower figure of its own kind, and an 
 
 test "a line says who last corrected it and when, even if that made no claim" {
   with_server(() => {
-    case = funded_case()
+    case = one_stage_case(time: 800, expenses: 100)
     (max, mia) = (new_user("max", "manager"), new_user("mia", "manager"))
     _ = case.bill(1000)
     for field in ["corrected_by", "corrected_at"] {
@@ -205,7 +200,7 @@ test "a line says who last corrected it and when, even if that made no claim" {
 
 test "an expense is only corrected to a lower amount in whole pence" {
   with_server(() => {
-    case = funded_case()
+    case = one_stage_case(time: 800, expenses: 100)
     _ = (case.spend(case.advice, 40), case.submit())
     expect refusal(case.correct_time(1, 0)) == "400 wrong_figure"
     expect refusal(case.correct_expense(1, 40)) == "409 not_lower"
@@ -220,7 +215,7 @@ test "an expense is only corrected to a lower amount in whole pence" {
 
 test "a line's cut stands when it's corrected, so the line can't go below that" {
   with_server(() => {
-    (case, assessor) = (funded_case(), new_user("asa", "assessor"))
+    (case, assessor) = (one_stage_case(time: 800, expenses: 100), new_user("asa", "assessor"))
     _ = (case.work(case.advice, 50), case.bill(700), case.cut(assessor, 2, 100), case.appeal(1))
     cuts = case.get("cuts").body
 
@@ -239,7 +234,7 @@ test "a line's cut stands when it's corrected, so the line can't go below that" 
 
 test "a slip that's been cut doesn't come off again unless the cut is confirmed" {
   with_server(() => {
-    (case, assessor) = (funded_case(), new_user("asa", "assessor"))
+    (case, assessor) = (one_stage_case(time: 800, expenses: 100), new_user("asa", "assessor"))
     _ = (case.bill(140), case.cut(assessor, 1, 70))
 
     unconfirmed = case.correct_time(1, 70)
@@ -260,7 +255,7 @@ test "a slip that's been cut doesn't come off again unless the cut is confirmed"
 
 test "the cut to confirm is what's left after appeals, and 0 for a line that has none" {
   with_server(() => {
-    (a, b, _) = scenes.three_cases()
+    (a, b, _) = three_one_stage_cases()
     assessor = new_user("asa", "assessor")
     _ = a.approve(a.advice, "expense", 1000)
     _ = (a.spend(a.advice, 500), a.submit(), a.cut(assessor, 1, 100), a.appeal(1))
@@ -337,7 +332,7 @@ test "a stored correction names nobody, and stored payments that would now be re
   ]
 
   test_db.run(main.main, database.Migrations.steps[..76], inserts: inserts, () => {
-    case = TestCase { id: 1, path: "/cases/1", worker: admin(), advice: 1, court: 1 }
+    case = TestCase(id: 1, worker: admin(), stage_ids: [1])
     expect case.outstanding() == "-210.00"
     expect case.get("lines").json_at("items.0.corrected_from") == "700.00"
     for field in ["corrected_by", "corrected_at"] {
@@ -356,7 +351,7 @@ test "a stored correction names nobody, and stored payments that would now be re
 
 test "corrections that are sent at once leave the lowest figure, and make its claim once" {
   with_server(() => {
-    case = funded_case()
+    case = one_stage_case(time: 800, expenses: 100)
     _ = case.bill(700)
     figures = [650, 70, 70, 300]
     statuses = tasks.map_index(4, i => case.correct_time(1, figures[i]).status())
@@ -371,7 +366,7 @@ test "corrections that are sent at once leave the lowest figure, and make its cl
 
 test "a cut and a correction that are sent at once can't take more than the line together" {
   with_server(() => {
-    (case, assessor) = (funded_case(), new_user("asa", "assessor"))
+    (case, assessor) = (one_stage_case(time: 800, expenses: 100), new_user("asa", "assessor"))
     _ = case.bill(700)
     corrects = each(0, 1)
     replies = tasks.map_index(2, i => {
@@ -386,7 +381,7 @@ test "a cut and a correction that are sent at once can't take more than the line
 
 test "a correction is only saved with the line's cut at that moment, while an assessor changes it" {
   with_server(() => {
-    (case, assessor) = (funded_case(), new_user("asa", "assessor"))
+    (case, assessor) = (one_stage_case(time: 800, expenses: 100), new_user("asa", "assessor"))
     _ = (case.bill(700), case.cut(assessor, 1, 30), case.appeal(1))
     (corrects, is_cut_again) = (each(0, 1), each(false, true))
     (now, confirmed): (Money, Money) = (if is_cut_again { 40 } else { 20 }, each(20, 30, 40))
@@ -410,7 +405,7 @@ test "a correction is only saved with the line's cut at that moment, while an as
 test "a correction and its claim are saved together and once, whatever fails" {
   set_time_limit(5m)
   with_server(() => {
-    case = funded_case()
+    case = one_stage_case(time: 800, expenses: 100)
     manager = admin().with_header("idempotency-key", "k")
     body = `{"minutes":70,"reason":"Typo"}`
     _ = (case.bill(700), case.pay("R1", 30))

@@ -1,14 +1,14 @@
 import keys
 import tasks
 import server/scenarios { becomes_true }
-import ./scenes { admin, approved_case, new_user, with_server }
+import ./scenes { admin, new_user, two_stage_case, with_server }
 
 with scenarios
 with Keys, keys.KeyChecks = scenes.test_keys()
 
 test "a cut that drops a case to the threshold puts it back on its fixed fee" {
   with_server(() => {
-    (case, assessor) = (approved_case("ann"), new_user("asa", "assessor"))
+    (case, assessor) = (two_stage_case("ann", approved: 2000), new_user("asa", "assessor"))
     _ = case.work(case.advice, 1000)
     line_id = case.work(case.advice, 600).int_at("id")
     _ = case.submit()
@@ -25,7 +25,7 @@ test "a cut that drops a case to the threshold puts it back on its fixed fee" {
 
 test "cuts that are made at once can't take more than a line is worth" {
   with_server(() => {
-    (case, assessor) = (approved_case("ann"), new_user("asa", "assessor"))
+    (case, assessor) = (two_stage_case("ann", approved: 2000), new_user("asa", "assessor"))
     line_id = case.work(case.advice, 100).int_at("id")
     _ = case.submit()
     statuses = tasks.map_index(3, _ => case.cut(assessor, line_id, 50).status())
@@ -36,7 +36,7 @@ test "cuts that are made at once can't take more than a line is worth" {
 
 test "only an assessor cuts, and sees nothing that's unbilled" {
   with_server(() => {
-    (case, assessor) = (approved_case("ann"), new_user("asa", "assessor"))
+    (case, assessor) = (two_stage_case("ann", approved: 2000), new_user("asa", "assessor"))
     billed = case.work(case.advice, 100).int_at("id")
     expect assessor.get("{case.path}/lines").status() == 404
     _ = case.submit()
@@ -52,7 +52,7 @@ test "only an assessor cuts, and sees nothing that's unbilled" {
 
 test "an appeal that's partly won can lift a case over the threshold again" {
   with_server(() => {
-    (case, assessor) = (approved_case("ann"), new_user("asa", "assessor"))
+    (case, assessor) = (two_stage_case("ann", approved: 2000), new_user("asa", "assessor"))
     _ = case.work(case.advice, 1000)
     line_id = case.work(case.advice, 600).int_at("id")
     _ = case.submit()
@@ -69,7 +69,7 @@ test "an appeal that's partly won can lift a case over the threshold again" {
 
 test "an appeal restores no more than its own cut, and is only heard once" {
   with_server(() => {
-    (case, assessor) = (approved_case("ann"), new_user("asa", "assessor"))
+    (case, assessor) = (two_stage_case("ann", approved: 2000), new_user("asa", "assessor"))
     line_id = case.spend(case.advice, 100).int_at("id")
     _ = case.submit()
     first = case.cut(assessor, line_id, 30).int_at("id")
@@ -89,7 +89,7 @@ test "an appeal restores no more than its own cut, and is only heard once" {
 test "a cut and its recalculation are saved together and once, whatever fails" {
   set_time_limit(5m)
   with_server(() => {
-    case = approved_case("ann")
+    case = two_stage_case("ann", approved: 2000)
     assessor = new_user("asa", "assessor").with_header("idempotency-key", "k")
     line_id = case.work(case.advice, 1000).int_at("id")
     _ = case.work(case.advice, 600)

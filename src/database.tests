@@ -4,7 +4,7 @@ import sql
 import tasks
 import server/scenarios
 import server/test_db
-import ./scenes { admin, approved_case, new_case, new_user, remit, three_cases, with_server }
+import ./scenes { admin, new_user, remit, three_one_stage_cases, two_stage_case, with_server }
 
 with scenarios
 with Keys, keys.KeyChecks = scenes.test_keys()
@@ -33,7 +33,7 @@ fn as_one_statement(script: Str) -> List<Sql> {
 
 // One claim of 200 that deducts a payment of 150, and a payment of 40 that's waiting.
 fn set_up_claim() {
-  case = approved_case("ann")
+  case = two_stage_case("ann", approved: 2000)
   _ = case.pay("R1", 150)
   _ = case.work(case.advice, 60)
   _ = case.submit()
@@ -138,7 +138,7 @@ test "the database refuses overlapping approvals, and a threshold below the fixe
 
 test "the database refuses to restore more than was cut" {
   with_server(() => {
-    (case, assessor) = (new_case("ann"), new_user("asa", "assessor"))
+    (case, assessor) = (two_stage_case("ann"), new_user("asa", "assessor"))
     _ = case.approve(case.advice, "time", 30)  // So the price is the same with or without the cut.
     line_id = case.work(case.advice, 60).int_at("id")
     _ = case.submit()
@@ -176,9 +176,9 @@ const off_scheme: Str = "500 it broke the rule claim_follows_its_scheme"
 
 test "the database gives a case at the threshold each stage's own fixed fee, and nothing else" {
   with_server(() => {
-    case = approved_case("ann")
+    case = two_stage_case("ann", approved: 2000)
     _ = case.work(case.advice, 1400)
-    _ = case.work(case.court, 100)
+    _ = case.work(case.court(), 100)
     good = [(1, 1400, 200, 0), (2, 100, 300, 0)]
     by_the_hour = [(1, 1400, 0, 1400), (2, 100, 0, 100)]
     swapped = [(1, 1400, 300, 0), (2, 100, 200, 0)]
@@ -197,9 +197,9 @@ test "the database gives a case at the threshold each stage's own fixed fee, and
 
 test "the database pays a case over the threshold for just its allowed time" {
   with_server(() => {
-    case = approved_case("ann")
+    case = two_stage_case("ann", approved: 2000)
     _ = case.work(case.advice, 1400)
-    _ = case.work(case.court, 101)
+    _ = case.work(case.court(), 101)
     good = [(1, 1400, 0, 1400), (2, 101, 0, 101)]
     fixed_fees = [(1, 1400, 200, 0), (2, 101, 300, 0)]
     mixed = [(1, 1400, 0, 1400), (2, 101, 300, 0)]
@@ -216,7 +216,7 @@ test "the database pays a case over the threshold for just its allowed time" {
 
 test "the database has a claim list just its scheme's stages, and pays no idle one" {
   with_server(() => {
-    (case, other) = (approved_case("ann"), new_case("bo"))
+    (case, other) = (two_stage_case("ann", approved: 2000), two_stage_case("bo"))
     _ = case.work(case.advice, 60)
     advice = (1, 60, 200, 0)
     idle = (2, 0, 0, 0)
@@ -232,7 +232,7 @@ test "the database has a claim list just its scheme's stages, and pays no idle o
 
 test "the database keeps a case on the terms that it was opened under" {
   with_server(() => {
-    _ = (new_case("ann"), new_case("bo"))
+    _ = (two_stage_case("ann"), two_stage_case("bo"))
     expect refusal(["update scheme set threshold = 1600"]).contains("scheme_is_final")
     expect refusal(["update stage set fixed_fee = 1"]).contains("stage_is_final")
     expect refusal(["update legal_case set scheme_id = 1"]).contains("case_keeps_its_scheme")
@@ -242,7 +242,7 @@ test "the database keeps a case on the terms that it was opened under" {
 
 test "the database refuses a new case that has another's reading, or none" {
   with_server(() => {
-    _ = new_case("ann")
+    _ = two_stage_case("ann")
     copied: Sql = "insert into legal_case select 9, 'Ann', client, 1, reading_hash from legal_case"
     unhashed: Sql = "insert into legal_case (reference, client, scheme_id) values ('bo', 'Jo', 1)"
     for statement in [copied, unhashed] {
@@ -253,7 +253,7 @@ test "the database refuses a new case that has another's reading, or none" {
 
 test "the database refuses to change a case's reference to another's reading" {
   with_server(() => {
-    _ = (new_case("ann"), new_case("bo"))
+    _ = (two_stage_case("ann"), two_stage_case("bo"))
     copied: Sql = """
       update legal_case
       set reference = 'Ann', reading_hash = (select reading_hash from legal_case where id = 1)
@@ -269,7 +269,7 @@ const out_of_date: Str = "500 it broke the rule latest_claim_is_current"
 
 test "the database refuses to change what billed work earns without a new claim" {
   with_server(() => {
-    (case, other) = (new_case("ann"), new_case("bo"))
+    (case, other) = (two_stage_case("ann"), two_stage_case("bo"))
     _ = case.approve(case.advice, "time", 100)
     _ = case.approve(case.advice, "expense", 100)
     _ = (case.work(case.advice, 60), case.spend(case.advice, 130), case.submit())
@@ -280,7 +280,7 @@ test "the database refuses to change what billed work earns without a new claim"
       "update approval set amount = 100.01 where kind = 'expense'",
       "update approval set starts_on = '2026-05-05'",
       "update approval set ends_on = '2026-05-03'",
-      "update approval set stage_id = {case.court}",
+      "update approval set stage_id = {case.court()}",
       "update approval set case_id = {other.id}",
       "delete from approval",
       "update line set claim_number = 1 where claim_number is null",
@@ -326,7 +326,7 @@ test "a check that passed earlier in a statement doesn't let a later change thro
 
 test "the database refuses a cut or a new approval that isn't followed by a claim" {
   with_server(() => {
-    (case, _) = (new_case("ann"), new_user("asa", "assessor"))
+    (case, _) = (two_stage_case("ann"), new_user("asa", "assessor"))
     approval_id = case.approve(case.advice, "time", 100).int_at("id")
     _ = (case.work(case.advice, 60), case.submit())
     cut: Sql = "insert into cut values (1, 1, 1, 10, 'Too long', 3, now())"
@@ -346,7 +346,7 @@ test "the database refuses a cut or a new approval that isn't followed by a clai
 
 test "the database refuses a claim for work that no approval allows, or that leaves some out" {
   with_server(() => {
-    case = new_case("ann")
+    case = two_stage_case("ann")
     _ = case.approve(case.advice, "time", 1550)
     _ = (case.work(case.advice, 1000), case.work(case.advice, 600, "2025-12-31"))
     idle = (2, 0, 0, 0)
@@ -361,7 +361,7 @@ test "the database refuses a claim for work that no approval allows, or that lea
 
 test "two writers that don't lock the case can't leave its claim out of date together" {
   with_server(() => {
-    case = new_case("ann")
+    case = two_stage_case("ann")
     _ = case.approve(case.advice, "expense", 100)
     _ = (case.spend(case.advice, 100), case.submit(), case.spend(case.advice, 50))
 
@@ -382,7 +382,7 @@ test "two writers that don't lock the case can't leave its claim out of date tog
 // A billed line with a cut of 20, and an unbilled line. Account 1 is a manager, 2 is a caseworker
 // and 3 is an assessor. The approval is so small that no cut here changes the price.
 fn set_up_cut() {
-  (case, assessor) = (new_case("ann"), new_user("asa", "assessor"))
+  (case, assessor) = (two_stage_case("ann"), new_user("asa", "assessor"))
   _ = case.approve(case.advice, "time", 10)
   _ = (case.work(case.advice, 60), case.submit(), case.work(case.advice, 60))
   expect case.cut(assessor, 1, 20).status() == 201
@@ -436,7 +436,7 @@ test "the database undoes a cut only by an assessor's decision on an open appeal
 test "the database refuses to add to a claim or a scheme afterward, or to rename who made a cut" {
   with_server(() => {
     set_up_cut()
-    _ = new_case("bo")
+    _ = two_stage_case("bo")
     changes: List<(Sql, Text)> = [
       ("insert into claim_stage values (1, 1, 3, 5000, 100, 0, -100)", "stage_is_in_scheme"),
       ("insert into stage values (9, 1, 'Appeal', 100, 60)", "stage_precedes_cases"),
@@ -492,7 +492,7 @@ test "the database only lets a billed line's figure fall, with a reason and its 
 
 test "the database only lets a billed expense fall" {
   with_server(() => {
-    case = new_case("ann")
+    case = two_stage_case("ann")
     _ = case.approve(case.advice, "expense", 10)  // So no change here alters the price.
     _ = (case.spend(case.advice, 60), case.submit())
     expect correct_by_hand(1, none, each(60, 61), from: 60, reason: "Typo") == not_a_correction
@@ -524,7 +524,7 @@ test "the database has each correction name a manager and a time, which only ano
 // Remittance 1 pays 200 toward case 1's claim. Its payment 1 of 150 on case 2 has been deducted,
 // and its payment 2 of 50 on case 3 is waiting. Payment 3, on case 1, was entered by hand.
 fn set_up_remittance() {
-  (a, b, c) = three_cases()
+  (a, b, c) = three_one_stage_cases()
   _ = (a.bill(60), remit("RA1", [a.paid(200), b.advanced(150), c.advanced(50)]), b.bill(60))
   expect a.pay("R1", 10).status() == 201
 }
@@ -650,7 +650,7 @@ test "no change to one row alters a scheme that's in use, a claim or the facts o
   table = each("scheme", "stage", "fee_claim", "claim_stage", "cut")
   with_server(() => {
     set_up_cut()
-    _ = new_case("bo")
+    _ = two_stage_case("bo")
     before = final_records_after("select 1") else panic("that breaks no rule")
     harmful = tamperings(table).filter(statement => {
       final_records_after(statement) is some(after) and after != before

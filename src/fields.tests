@@ -3,7 +3,7 @@ import keys
 import random
 import time
 import server/scenarios { Reply, move_clock }
-import ./scenes { TestCase, remit, three_cases, with_server }
+import ./scenes { TestCase, one_stage_case, remit, three_one_stage_cases, with_server }
 
 with scenarios
 with Keys, keys.KeyChecks = scenes.test_keys()
@@ -12,7 +12,7 @@ fn refusal(reply: Reply) -> Text { "{reply.status()} {reply.text_at("code")}" }
 
 test "a payment can't be dated in the future, by hand or in a remittance" {
   with_server(() => {
-    (a, b, _) = three_cases()
+    (a, b, _) = three_one_stage_cases()
     _ = a.bill(60)
     for day in ["2062-06-01", "2027-03-02"] {
       for reply in [a.pay("R1", 100, day), remit("RA1", [a.paid(100)], day: day)] {
@@ -32,8 +32,8 @@ test "a payment can't be dated in the future, by hand or in a remittance" {
 
 test "an unknown case or stage is refused before a future day, except in a remittance" {
   with_server(() => {
-    (a, _, _) = three_cases()
-    (missing, day) = (TestCase { ..a, id: 99, path: "/cases/99" }, "2062-06-01")
+    a = one_stage_case(time: 800)
+    (missing, day) = (TestCase(99, a.worker, [a.advice]), "2062-06-01")
     expect missing.work(a.advice, 60, day).status() == 404
     expect missing.pay("R1", 5, day).status() == 404
     expect refusal(remit("RA1", [missing.paid(5)], day: day)) == "400 future_payment"
@@ -44,7 +44,7 @@ test "an unknown case or stage is refused before a future day, except in a remit
 test "at any hour, each route records just the days that have begun somewhere" {
   set_time_limit(2m)
   with_server(() => {
-    (a, _, _) = three_cases()
+    (a, _, _) = three_one_stage_cases()
     _ = a.bill(60)
     var rng = random.new(1)
 

@@ -54,8 +54,7 @@ type Run { case: TestCase, model: Model, assessor: TestClient, rng: random.Rng }
 
 fn Run.new(scheme: Scheme, worker: TestClient, assessor: TestClient, seed: Int) -> Run {
   id = worker.post("/cases", case_json("Case {seed}", scheme.id)).int_at("id")
-  (advice, court) = (scheme.stages[0].id, scheme.stages[1].id)
-  case = TestCase { id, path: "/cases/{id}", worker, advice, court }
+  case = TestCase(id, worker, scheme.stages.map(stage => stage.id))
   Run { case, model: Model { scheme }, assessor, rng: random.new(u64(seed)) }
 }
 

@@ -4,7 +4,7 @@ import tasks
 import server/db
 import server/scenarios
 import server/test_db
-import ./scenes { admin, new_case, with_server }
+import ./scenes { admin, two_stage_case, with_server }
 import ./spellings { letters, written }
 
 with scenarios
@@ -12,7 +12,7 @@ with Keys, keys.KeyChecks = scenes.test_keys()
 
 test "a manager records a payment, and deletes one that was a mistake" {
   with_server(() => {
-    case = new_case("ann")
+    case = two_stage_case("ann")
     path = "{case.path}/interim-payments"
     id = case.pay("R1", 150).int_at("id")
     expect case.worker.get(path).json_at("items.0.deducted_in") == "null"
@@ -25,17 +25,17 @@ test "a manager records a payment, and deletes one that was a mistake" {
 
 test "a payment is only recorded once, though one remittance may pay several cases" {
   with_server(() => {
-    case = new_case("ann")
+    case = two_stage_case("ann")
     expect tasks.map_index(2, _ => case.pay("R1", 150).status()).sorted() == [201, 409]
     expect case.pay(" r1 ", 150).text_at("code") == "reference_taken"
-    expect new_case("bo").pay("R1", 150).status() == 201
+    expect two_stage_case("bo").pay("R1", 150).status() == 201
   })
 }
 
 // A reference that's pasted from a remittance may end in a no-break space.
 test "a payment isn't recorded again with other spaces or capitals in any alphabet" {
   with_server(() => {
-    case = new_case("ann")
+    case = two_stage_case("ann")
     expect case.pay("réf 1\u{a0}", 150).text_at("reference") == "RÉF 1"
     for again in ["RÉF 1", "réf 1", "\u{a0}RÉF 1", "re\u{301}f 1"] {
       expect case.pay(again, 150).text_at("code") == "reference_taken"
@@ -58,7 +58,7 @@ fn store_payment(reference: Str, amount: Int) {
 
 test "a payment that an earlier release recorded isn't recorded again" {
   with_server(() => {
-    case = new_case("ann")
+    case = two_stage_case("ann")
     store_payment("RéF 1", 150)
     expect case.pay("réf 1", 150).text_at("code") == "reference_taken"
     expect case.pay("RÉF 1", 150).status() == 409
@@ -67,7 +67,7 @@ test "a payment that an earlier release recorded isn't recorded again" {
 
 test "a payment isn't recorded again under a reference that looks the same" {
   with_server(() => {
-    case = new_case("ann")
+    case = two_stage_case("ann")
     expect case.pay("LAA 12-3", 150).status() == 201
     again = each("LAA\u{a0}12-3", "LAA  12-3", "LAA 12-3\u{200b}", "LAA 12\u{2011}3")
     expect case.pay(again, 150).status() == 409
@@ -79,7 +79,7 @@ test "a payment isn't recorded again under a reference that looks the same" {
 test "a payment is deducted once however it's written, and no other is mistaken for it" {
   set_time_limit(2m)
   with_server(() => {
-    case = new_case("ann")
+    case = two_stage_case("ann")
     var rng = random.new(1)
     for number in 0..100 {
       (first, second) = (rng.below(letters.size), rng.below(letters.size))

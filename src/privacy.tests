@@ -4,7 +4,7 @@ import keys
 import server/scenarios { Reply, TestClient }
 import server/two_worlds
 import ./rules/money { Money }
-import ./scenes { TestCase, admin, approved_case, new_user, remit, undo_remittance, with_server }
+import ./scenes { TestCase, admin, new_user, remit, two_stage_case, undo_remittance, with_server }
 
 with scenarios
 with Keys, keys.KeyChecks = scenes.test_keys()
@@ -12,7 +12,7 @@ with Keys, keys.KeyChecks = scenes.test_keys()
 // Two billed lines that leave the case under its threshold, with one cut that's being appealed and
 // one that isn't. They're lines 1 and 2, and cuts 1 and 2.
 fn assessed_case(assessor: TestClient) -> TestCase {
-  case = approved_case("ann")
+  case = two_stage_case("ann", approved: 2000)
   _ = (case.work(case.advice, 1400), case.spend(case.advice, 100), case.pay("R1", 150))
   _ = (case.submit(), case.cut(assessor, 1, 50), case.cut(assessor, 2, 10))
   expect case.appeal(1).status() == 200
@@ -27,7 +27,7 @@ fn last_pages(case: TestCase) -> List<Text> {
 // If it were billed, this would pass the threshold, use up approvals and open another stage.
 fn record_a_lot(case: TestCase) -> Reply {
   _ = (
-    case.work(case.court, 30),
+    case.work(case.court(), 30),
     case.spend(case.advice, 5000),
     case.work(case.advice, 9, "2025-12-31"),
   )
@@ -63,7 +63,7 @@ test "an assessor can't tell that a claim left out work that no approval covers"
   two_worlds.run(with_server, worlds => {
     assessor = new_user("asa", "assessor")
     case = assessed_case(assessor)
-    _ = case.work(case.court, 30)
+    _ = case.work(case.court(), 30)
     _ = worlds.secretly(owner: case.worker, outsiders: [assessor], () => {
       case.work(case.advice, 1440, "2025-12-31")
     })
@@ -84,7 +84,7 @@ test "an assessor can't tell that there's a case with no claim" {
     case = assessed_case(assessor)
     hidden = worlds.secretly(owner: case.worker, outsiders: [assessor], () => {
       opened = case.worker.post("/cases", scenes.case_json("bo", 1))
-      other = TestCase { ..case, id: opened.int_at("id"), path: "/cases/{opened.int_at("id")}" }
+      other = TestCase(opened.int_at("id"), case.worker, [case.advice, case.court()])
       _ = (other.approve(other.advice, "time", 900), other.pay("R1", 40), record_a_lot(other))
       opened
     })

@@ -5,7 +5,10 @@ import tasks
 import server/scenarios { Reply, TestClient, becomes_true }
 import server/test_db
 import ./rules/money { Money }
-import ./scenes { TestCase, TestItem, admin, remit, undo_remittance, three_cases, with_server }
+import ./scenes {
+  TestCase, TestItem, admin, one_stage_case, remit, three_one_stage_cases, undo_remittance,
+  with_server,
+}
 import ./spellings { letters, written }
 
 with scenarios
@@ -31,7 +34,7 @@ fn listed(query: Str) -> List<Int> {
 
 test "a remittance pays several cases, and a claim only deducts its interim items" {
   with_server(() => {
-    (a, b, c) = three_cases()
+    (a, b, c) = three_one_stage_cases()
     _ = (a.bill(60), b.bill(660))
     recorded = remit(" ra1 ", [b.paid(400), c.advanced(150), a.paid(200)])
     expect recorded.status() == 201
@@ -54,7 +57,7 @@ test "a remittance pays several cases, and a claim only deducts its interim item
 
 test "a remittance that's refused saves nothing, and any 400 comes before any 409" {
   with_server(() => {
-    (a, b, c) = three_cases()
+    (a, b, c) = three_one_stage_cases()
     _ = a.bill(60)
     expect c.pay("RA1", 50).json_at("remittance_id") == "null"
     (first, before) = (a.paid(200), saved_rows())
@@ -86,7 +89,7 @@ test "a remittance that's refused saves nothing, and any 400 comes before any 40
 
 test "a remittance's figures are limited on either side of zero" {
   with_server(() => {
-    (a, b, _) = three_cases()
+    (a, b, _) = three_one_stage_cases()
     _ = (a.bill(60), b.bill(60))
     for sign in [1, -1] {
       (most, penny) = (Money(100_000_000) * sign, Money.units(sign))
@@ -108,7 +111,7 @@ test "a remittance's figures are limited on either side of zero" {
 
 test "a remittance's payment isn't deleted or reversed by itself" {
   with_server(() => {
-    (a, b, _) = three_cases()
+    (a, b, _) = three_one_stage_cases()
     _ = (remit("RA1", [a.advanced(150), b.advanced(50)]), a.bill(60))
     for i, case in [a, b] {
       expect refusal(admin().delete("{case.path}/interim-payments/{i + 1}")) == "409 in_remittance"
@@ -119,7 +122,7 @@ test "a remittance's payment isn't deleted or reversed by itself" {
 
 test "remittances are listed last entered first, and by case" {
   with_server(() => {
-    (a, b, c) = three_cases()
+    (a, b, c) = three_one_stage_cases()
     _ = (a.bill(60), remit("RA1", [a.paid(5), a.advanced(5)]))
     _ = (remit("RA2", [b.advanced(5)]), remit("RA3", [b.advanced(5), a.paid(-5)]))
     expect listed("") == [3, 2, 1] and listed("?case_id={a.id}") == [3, 1]
@@ -134,7 +137,7 @@ test "remittances are listed last entered first, and by case" {
 
 test "one reference is recorded once, when it's sent at once for different cases and by hand" {
   with_server(() => {
-    (a, b, c) = three_cases()
+    (a, b, c) = three_one_stage_cases()
     items = [a.advanced(5), b.advanced(5), c.advanced(5)]
     expect tasks.map_index(3, i => remit("RA1", [items[i]]).status()).sorted() == [201, 409, 409]
 
@@ -147,7 +150,7 @@ test "one reference is recorded once, when it's sent at once for different cases
 
 test "a payment isn't counted both by hand and as a claim item, whichever is entered first" {
   with_server(() => {
-    (a, b, c) = three_cases()
+    (a, b, c) = three_one_stage_cases()
     _ = (a.bill(60), b.bill(60), a.pay("RA9", 200))
     items = [b.paid(200), a.paid(200)]
     again = remit(" ra9 ", items)
@@ -168,7 +171,7 @@ test "a payment isn't counted both by hand and as a claim item, whichever is ent
 
 test "a deducted payment keeps its reference from a claim item until it's reversed" {
   with_server(() => {
-    (a, _, _) = three_cases()
+    (a, _, _) = three_one_stage_cases()
     _ = (a.bill(60), a.pay("RA9", 200))
     expect a.submit().json_at("due") == "-200.00"
     again = remit("RA9", [a.paid(200)])
@@ -186,7 +189,7 @@ fn expect_taken(reply: Reply, message: Str) {
 
 test "a refusal says where the reference is taken, and goes by the first item that's refused" {
   with_server(() => {
-    (a, b, c) = three_cases()
+    (a, b, c) = three_one_stage_cases()
     _ = (a.bill(60), b.bill(60), a.pay("R1", 10))
     for item in [a.paid(5), a.advanced(5)] {
       expect_taken(remit("R1", [item, c.paid(5)]), "case 1 has a payment with that reference")
@@ -207,7 +210,7 @@ test "a refusal says where the reference is taken, and goes by the first item th
 test "a case that's full of payments says so before it looks at a reference, and takes claim items" {
   set_time_limit(5m)
   with_server(() => {
-    (a, _, _) = three_cases()
+    a = one_stage_case(time: 800)
     _ = a.bill(60)
     for number in 1..=1000 { expect a.pay("R{number}", 0.01).status() == 201 }
 
@@ -223,7 +226,7 @@ test "a case that's full of payments says so before it looks at a reference, and
 test "a case counts a reference once, however it's written and entered, and even at once" {
   set_time_limit(2m)
   with_server(() => {
-    (a, b, _) = three_cases()
+    (a, b, _) = three_one_stage_cases()
     _ = (a.bill(60), b.bill(60))
     var rng = random.new(1)
     ways: List<List<TestItem>> = [
@@ -277,7 +280,7 @@ fn enter(case: TestCase, reference: Str, items: [TestItem], is_by_hand: Bool) ->
 
 test "a reversal deletes the waiting payments, gives back the deducted ones and frees the reference" {
   with_server(() => {
-    (a, b, c) = three_cases()
+    (a, b, c) = three_one_stage_cases()
     _ = a.bill(60)
     items = [a.paid(200), b.advanced(150), c.advanced(50)]
     recorded = remit("RA1", items)
@@ -314,7 +317,7 @@ test "a reversal deletes the waiting payments, gives back the deducted ones and 
 
 test "a remittance's payments are undone once, whatever else happens to its cases at the same time" {
   with_server(() => {
-    (a, b, c) = three_cases()
+    (a, b, c) = three_one_stage_cases()
     _ = (remit("RA1", [a.advanced(10), b.advanced(20), c.advanced(40)]), a.bill(60))
     _ = (b.work(b.advice, 60), c.work(c.advice, 60))
 
@@ -339,7 +342,7 @@ test "a remittance's payments are undone once, whatever else happens to its case
 test "a remittance is recorded and reversed whole and once, whatever fails" {
   set_time_limit(5m)
   with_server(() => {
-    (a, b, c) = three_cases()
+    (a, b, c) = three_one_stage_cases()
     _ = a.bill(60)
     items = [a.paid(200), b.advanced(150), c.advanced(50)]
 

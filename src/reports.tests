@@ -1,17 +1,17 @@
 import keys
 import server/scenarios { wait }
-import ./scenes { TestCase, admin, advice_case, approved_case, new_case, new_user, with_server }
+import ./scenes { TestCase, admin, new_user, one_stage_case, two_stage_case, with_server }
 
 with scenarios
 with Keys, keys.KeyChecks = scenes.test_keys()
 
 test "a case is listed while it has unbilled work or a payment to deduct" {
   with_server(() => {
-    (case, other) = (approved_case("ann"), approved_case("bo"))
+    (case, other) = (two_stage_case("ann", approved: 2000), two_stage_case("bo", approved: 2000))
     path = "/reports/unbilled-work"
     expect case.worker.get(path).int_at("items.size") == 0
     _ = case.work(case.advice, 100)
-    _ = case.spend(case.court, 20.50)
+    _ = case.spend(case.court(), 20.50)
     outside = case.work(case.advice, 7, "2025-12-31").int_at("id")
     _ = other.pay("R1", 40)
 
@@ -32,7 +32,7 @@ test "a case is listed while it has unbilled work or a payment to deduct" {
 
 test "appeals are listed from when they're made until they're decided, oldest first" {
   with_server(() => {
-    (case, assessor) = (approved_case("ann"), new_user("asa", "assessor"))
+    (case, assessor) = (two_stage_case("ann", approved: 2000), new_user("asa", "assessor"))
     path = "/reports/open-appeals"
     line_id = case.work(case.advice, 100).int_at("id")
     _ = case.submit()
@@ -52,12 +52,12 @@ test "appeals are listed from when they're made until they're decided, oldest fi
 
 test "an approval is nearly used at 80 percent, until it ends" {
   with_server(() => {
-    case = new_case("ann")
+    case = two_stage_case("ann")
     path = "/reports/approvals-nearly-used"
     _ = case.approve(case.advice, "expense", 100, to: "2027-03-01")
-    _ = case.approve(case.court, "expense", 100, to: "2027-02-28")
+    _ = case.approve(case.court(), "expense", 100, to: "2027-02-28")
     _ = case.spend(case.advice, 79.99)
-    _ = case.spend(case.court, 130)
+    _ = case.spend(case.court(), 130)
     expect case.worker.get(path).int_at("items.size") == 0
     expect case.worker.get("{path}?percent=79").int_at("items.size") == 1
     expect case.worker.get("{path}?ends_from=2027-02-28").json_at("items.0.remaining") == "-30.00"
@@ -81,7 +81,7 @@ fn unfunded(case: TestCase) -> List<Text> {
 
 test "billed work over an ended approval's amount is listed until it's cut or approved" {
   with_server(() => {
-    case = advice_case()
+    case = one_stage_case()
     approval_id = case.approve(case.advice, "time", 300).int_at("id")
     line_id = case.work(case.advice, 700).int_at("id")
     expect unfunded(case) == []
@@ -98,7 +98,7 @@ test "billed work over an ended approval's amount is listed until it's cut or ap
 
 test "billed work whose approval is withdrawn is listed less its cuts, for the office alone" {
   with_server(() => {
-    (case, assessor) = (advice_case(), new_user("asa", "assessor"))
+    (case, assessor) = (one_stage_case(), new_user("asa", "assessor"))
     approval_id = case.approve(case.advice, "time", 800).int_at("id")
     _ = case.approve(case.advice, "expense", 100)
     line_id = case.work(case.advice, 120).int_at("id")
@@ -114,7 +114,7 @@ test "billed work whose approval is withdrawn is listed less its cuts, for the o
 
 test "room under one approval doesn't offset the work that's over another" {
   with_server(() => {
-    case = advice_case()
+    case = one_stage_case()
     _ = case.approve(case.advice, "time", 100, "2026-01-01", "2026-06-30")
     _ = case.approve(case.advice, "time", 500, "2026-07-01", "2026-12-31")
     _ = (case.work(case.advice, 160), case.work(case.advice, 60, "2026-08-04"))
@@ -126,7 +126,7 @@ test "room under one approval doesn't offset the work that's over another" {
 test "unfunded work is paged in order of case, and leaves out work that's been cut to nothing" {
   with_server(() => {
     assessor = new_user("asa", "assessor")
-    cases = ["ann", "bo", "cy"].map(name => approved_case(name))
+    cases = ["ann", "bo", "cy"].map(name => two_stage_case(name, approved: 2000))
     for case in cases.reversed() { _ = (case.spend(case.advice, 2001), case.submit()) }
     _ = cases[1].cut(assessor, 2, 2001)
     expect admin().delete("{cases[1].path}/approvals/6").status() == 204

@@ -7,18 +7,10 @@ import server/scenarios { Reply, becomes_true }
 import server/test_db
 import ./database
 import ./main
-import ./scenes { TestCase, admin, advice_case, new_user, with_server }
+import ./scenes { admin, new_user, one_stage_case, with_server }
 
 with scenarios
 with Keys, keys.KeyChecks = scenes.test_keys()
-
-// It earns the fixed fee of 200.
-fn case_with_an_hour() -> TestCase {
-  case = advice_case()
-  _ = case.approve(case.advice, "time", 800)
-  _ = case.work(case.advice, 60)
-  case
-}
 
 fn figures(made: Reply) -> List<Text> {
   names = ["number", "total", "previous_total", "interim_deducted", "interim_reversed", "due"]
@@ -27,7 +19,8 @@ fn figures(made: Reply) -> List<Text> {
 
 test "a payment that was entered wrongly is reversed, and entered again" {
   with_server(() => {
-    case = case_with_an_hour()
+    case = one_stage_case(time: 800)
+    _ = case.work(case.advice, 60)
     payments = "{case.path}/interim-payments"
     id = case.pay("R1", 1000).int_at("id")
     first = case.submit()
@@ -56,7 +49,8 @@ test "a payment that was entered wrongly is reversed, and entered again" {
 
 test "a manager's reversal deducts the waiting payments, and bills no new lines" {
   with_server(() => {
-    case = case_with_an_hour()
+    case = one_stage_case(time: 800)
+    _ = case.work(case.advice, 60)
     deducted = case.pay("R1", 150).int_at("id")
     expect case.submit().json_at("due") == "50.00"
     waiting = case.pay("R2", 30).int_at("id")
@@ -113,7 +107,8 @@ test "a payment that an earlier release deducted can be reversed, and its claim 
 
 test "a payment is given back once, whatever else happens to its case at the same time" {
   with_server(() => {
-    case = case_with_an_hour()
+    case = one_stage_case(time: 800)
+    _ = case.work(case.advice, 60)
     ids = [case.pay("R1", 1000).int_at("id"), case.pay("R2", 70).int_at("id")]
     _ = (case.submit(), case.work(case.advice, 600), case.pay("R3", 5))
 
@@ -130,7 +125,8 @@ test "a payment is given back once, whatever else happens to its case at the sam
 test "a reversal and its claim are saved together and once, whatever fails" {
   set_time_limit(5m)
   with_server(() => {
-    case = case_with_an_hour()
+    case = one_stage_case(time: 800)
+    _ = case.work(case.advice, 60)
     manager = admin().with_header("idempotency-key", "k")
     id = case.pay("R1", 1000).int_at("id")
     _ = (case.submit(), case.pay("R2", 30))

@@ -6,7 +6,7 @@ import tasks
 import server/scenarios { wait }
 import server/test_db
 import ./scenes {
-  admin, approved_case, case_json, new_user, remit, scheme_json, with_server, with_token,
+  admin, case_json, new_user, remit, two_stage_case, two_stage_scheme_json, with_server, with_token,
 }
 
 with scenarios
@@ -14,7 +14,7 @@ with Keys, keys.KeyChecks = scenes.test_keys()
 
 // Adds accounts 2 and 3, and all that the writes below need to succeed.
 fn set_up() {
-  (case, assessor) = (approved_case("ann"), new_user("asa", "assessor"))
+  (case, assessor) = (two_stage_case("ann", approved: 2000), new_user("asa", "assessor"))
   _ = (case.work(case.advice, 100), case.pay("R0", 10), case.submit(), case.work(case.advice, 5))
   _ = (case.cut(assessor, 1, 10), case.cut(assessor, 1, 10), case.appeal(1), case.pay("R1", 40))
   _ = remit("RA1", [case.paid(5)])
@@ -34,7 +34,7 @@ fn writes() -> List<(Text, Text, Text, Text)> {
     ("manager", "POST", "/accounts", `{"name":"bo","role":"manager"}`),
     ("manager", "POST", "/accounts/2/token", unread),
     ("manager", "DELETE", "/accounts/2/token", unread),
-    ("manager", "POST", "/schemes", scheme_json("Family")),
+    ("manager", "POST", "/schemes", two_stage_scheme_json("Family")),
     ("manager", "PATCH", "/cases/2", `{"reference":"Void"}`),
     ("manager", "POST", "/cases/1/approvals", approval),
     ("manager", "PATCH", "/cases/1/approvals/1", `{"amount":9}`),

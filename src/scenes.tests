@@ -35,8 +35,18 @@ pub fn new_user(name: Str, role: Str) -> TestClient {
   with_token(name, admin().post("/accounts/{id}/token", "").text_at("token"))
 }
 
-// Both stages pay 60 an hour, so a minute is worth 1.
-pub fn scheme_json(name: Str) -> Text {
+// ## Schemes and cases
+
+// Its threshold is 600, and its stage, Advice, has a fixed fee of 200. At 60 an hour, a minute is
+// worth 1.
+pub fn one_stage_scheme_json(hourly_rate: Int = 60) -> Text {
+  stage = "\{\"name\":\"Advice\",\"fixed_fee\":200,\"hourly_rate\":{hourly_rate}}"
+  "\{\"name\":\"Housing\",\"threshold\":600,\"stages\":[{stage}]}"
+}
+
+// Its threshold is 1,500. Advice has a fixed fee of 200 and Court one of 300, and both pay 60 an
+// hour.
+pub fn two_stage_scheme_json(name: Str) -> Text {
   stages = [
     `{"name":"Advice","fixed_fee":200,"hourly_rate":60}`,
     `{"name":"Court","fixed_fee":300,"hourly_rate":60}`,
@@ -53,29 +63,63 @@ pub fn case_json(reference: Str, scheme_id: Int) -> Text {
     .finish()
 }
 
-// An empty case under a scheme of its own, with the ids of that scheme's two stages.
-pub data TestCase { id: Int, path: Text, worker: TestClient, advice: Int, court: Int }
+// A case and its caseworker, with the ids of its scheme's first stage and any second.
+pub data TestCase { id: Int, path: Text, worker: TestClient, advice: Int, second_stage: Int? }
 
-pub fn new_case(name: Str) -> TestCase {
-  scheme = admin().post("/schemes", scheme_json(name))
-  worker = new_user(name, "caseworker")
-  id = worker.post("/cases", case_json(name, scheme.int_at("id"))).int_at("id")
-  (advice, court) = (scheme.int_at("stages.0.id"), scheme.int_at("stages.1.id"))
-  TestCase { id, path: "/cases/{id}", worker, advice, court }
+// Stands for the case that has this id, and sends no request.
+pub fn TestCase.new(id: Int, worker: TestClient, stage_ids: [Int]) -> TestCase {
+  TestCase { id, path: "/cases/{id}", worker, advice: stage_ids[0], second_stage: stage_ids.get(1) }
 }
 
-// Scheme 1, if it's the first. It has one stage, and a threshold of 600.
-pub fn add_advice_scheme(hourly_rate: Int = 60) -> Reply {
-  stage = "\{\"name\":\"Advice\",\"fixed_fee\":200,\"hourly_rate\":{hourly_rate}}"
-  admin().post("/schemes", "\{\"name\":\"Housing\",\"threshold\":600,\"stages\":[{stage}]}")
+pub fn TestCase.court(self) -> Int { @second_stage else panic("this case's scheme has one stage") }
+
+// Opens a case under the scheme in that reply, and approves these amounts in each of its stages.
+fn open_under(
+  scheme: Reply,
+  reference: Str,
+  worker: TestClient,
+  time: Money?,
+  expenses: Money?,
+) -> TestCase {
+  id = worker.post("/cases", case_json(reference, scheme.int_at("id"))).int_at("id")
+  stage_ids = List.filled_by(scheme.int_at("stages.size"), i => scheme.int_at("stages.{i}.id"))
+  case = TestCase(id, worker, stage_ids)
+  for stage_id in stage_ids {
+    if time is some(amount) {
+      expect case.approve(stage_id, "time", amount).status() == 201
+    }
+
+    if expenses is some(amount) {
+      expect case.approve(stage_id, "expense", amount).status() == 201
+    }
+  }
+
+  case
 }
 
-// An empty case under that scheme, whose one stage stands for both.
-pub fn advice_case(hourly_rate: Int = 60) -> TestCase {
-  stage_id = add_advice_scheme(hourly_rate).int_at("stages.0.id")
+// H/1, with an approval for each amount that's given.
+pub fn one_stage_case(
+  time: Money? = none,
+  expenses: Money? = none,
+  hourly_rate: Int = 60,
+) -> TestCase {
+  scheme = admin().post("/schemes", one_stage_scheme_json(hourly_rate))
+  open_under(scheme, "H/1", new_user("ann", "caseworker"), time, expenses)
+}
+
+// H/1, H/2 and H/3, each with 800 approved for its time.
+pub fn three_one_stage_cases() -> (TestCase, TestCase, TestCase) {
+  scheme = admin().post("/schemes", one_stage_scheme_json())
   worker = new_user("ann", "caseworker")
-  id = worker.post("/cases", case_json("H/1", 1)).int_at("id")
-  TestCase { id, path: "/cases/{id}", worker, advice: stage_id, court: stage_id }
+  cases = List.filled_by(3, i => open_under(scheme, "H/{i + 1}", worker, time: 800, expenses: none))
+  (cases[0], cases[1], cases[2])
+}
+
+// It has a scheme and a caseworker of its own, and all three have this name. An amount that's given
+// is approved for each stage's time, and again for its expenses.
+pub fn two_stage_case(name: Str, approved: Money? = none) -> TestCase {
+  scheme = admin().post("/schemes", two_stage_scheme_json(name))
+  open_under(scheme, name, new_user(name, "caseworker"), time: approved, expenses: approved)
 }
 
 pub fn change_reference(case_id: Int, reference: Str, client: TestClient = admin()) -> Reply {
@@ -115,16 +159,6 @@ pub fn TestCase.pay(self, reference: Str, amount: Money, day: Str = payment_day)
 pub fn TestCase.reverse(self, client: TestClient, payment_id: Int, reason: Str = "Typo") -> Reply {
   body = json.object().text("reason", reason).finish()
   client.post("{@path}/interim-payments/{payment_id}/reversal", body)
-}
-
-// A case with 2,000 approved for each stage's time, and the same for its expenses.
-pub fn approved_case(name: Str) -> TestCase {
-  case = new_case(name)
-  for stage_id in [case.advice, case.court] {
-    for kind in ["time", "expense"] { expect case.approve(stage_id, kind, 2000).status() == 201 }
-  }
-
-  case
 }
 
 pub fn TestCase.submit(self) -> Reply { @worker.post("{@path}/claims", "") }
@@ -178,24 +212,7 @@ pub fn TestCase.decide(self, client: TestClient, cut_id: Int, restored: Money) -
 
 // ## Remittances
 
-// Cases under the advice scheme, each with 800 approved for its time.
-pub fn open_cases(count: Int) -> List<TestCase> {
-  stage_id = add_advice_scheme().int_at("stages.0.id")
-  worker = new_user("ann", "caseworker")
-  List.filled_by(count, i => {
-    id = worker.post("/cases", case_json("H/{i + 1}", 1)).int_at("id")
-    case = TestCase { id, path: "/cases/{id}", worker, advice: stage_id, court: stage_id }
-    expect case.approve(stage_id, "time", 800).status() == 201
-    case
-  })
-}
-
-pub fn three_cases() -> (TestCase, TestCase, TestCase) {
-  cases = open_cases(3)
-  (cases[0], cases[1], cases[2])
-}
-
-// Records that much time on one of those cases, and submits a claim.
+// Records that much time on the first stage, and submits a claim.
 pub fn TestCase.bill(self, minutes: Int) -> Reply {
   expect @work(@advice, minutes).status() == 201
   @submit()

@@ -1,6 +1,6 @@
 import keys
 import server/scenarios
-import ./scenes { admin, new_user, scheme_json, with_server }
+import ./scenes { admin, new_user, two_stage_scheme_json, with_server }
 
 with scenarios
 with Keys, keys.KeyChecks = scenes.test_keys()
@@ -8,18 +8,19 @@ with Keys, keys.KeyChecks = scenes.test_keys()
 test "a manager adds a scheme, which everyone can read" {
   with_server(() => {
     ann = new_user("ann", "caseworker")
-    expect ann.post("/schemes", scheme_json("Housing")).status() == 403
-    added = admin().post("/schemes", scheme_json("Housing"))
+    expect ann.post("/schemes", two_stage_scheme_json("Housing")).status() == 403
+    added = admin().post("/schemes", two_stage_scheme_json("Housing"))
     expect added.status() == 201 and added.text_at("stages.1.name") == "Court"
     expect ann.get("/schemes/{added.int_at("id")}").body == added.body
     expect ann.get("/schemes").json_at("items.0.threshold") == "1500.00"
-    expect admin().post("/schemes", scheme_json("Housing")).text_at("code") == "name_taken"
+    expect admin().post("/schemes", two_stage_scheme_json("Housing")).text_at("code")
+      == "name_taken"
   })
 }
 
 test "a scheme's figures have to make sense" {
   with_server(() => {
-    good = scheme_json("Housing")
+    good = two_stage_scheme_json("Housing")
     expect admin().post("/schemes", good.replace("1500", "499.99")).text_at("code")
       == "threshold_too_low"
     for (right, wrong) in [("200", "-1"), ("200", "200.001"), ("60", "0")] {
