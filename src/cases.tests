@@ -9,7 +9,7 @@ import ./database
 import ./main
 import ./scenes {
   TestCase, admin, case_json, change_reference, new_user, one_stage_case, one_stage_scheme_json,
-  three_one_stage_cases, two_stage_scheme_json, with_server,
+  refusal, three_one_stage_cases, two_stage_scheme_json, with_server,
 }
 import ./spellings { letters, written }
 
@@ -155,8 +155,6 @@ test "a matter has no second case however it's written, and no other is mistaken
 }
 
 // ## Changing a reference
-
-fn refusal(reply: Reply) -> Text { "{reply.status()} {reply.text_at("code")}" }
 
 test "a case under the wrong scheme gives up its reference once it earns nothing" {
   with_server(() => {

@@ -10,7 +10,7 @@ import ./database
 import ./main
 import ./rules/money { Money }
 import ./scenes {
-  TestCase, admin, new_user, one_stage_case, remit, three_one_stage_cases, two_stage_case,
+  TestCase, admin, new_user, one_stage_case, refusal, remit, three_one_stage_cases, two_stage_case,
   with_server,
 }
 
@@ -25,8 +25,6 @@ fn TestCase.standing(self) -> Text {
     .map(field => @get("claims").text_at("items.0.{field}"))
     .join(" ")
 }
-
-fn refusal(reply: Reply) -> Text { "{reply.status()} {reply.text_at("code")}" }
 
 test "a correction takes a case back to its fixed fee, and the line can be corrected again" {
   with_server(() => {

@@ -9,9 +9,9 @@ import ./scenes { admin, new_user, remit, three_one_stage_cases, two_stage_case,
 with scenarios
 with Keys, keys.KeyChecks = scenes.test_keys()
 
-// Runs the statements in one transaction, at the server's isolation level. If it's refused, this
-// returns the status and the reason.
-fn refusal(statements: [Sql]) -> Text {
+// Runs the statements in one transaction, at the server's isolation level. This returns "it was
+// saved", or else the status and the reason.
+fn outcome_of(statements: [Sql]) -> Text {
   with db.Pool = db.new_pool(), db.Db = test_db.of_scene() {
     db.read_committed(tx => {
       for statement in statements { _ = tx.execute_and_count(db.unchecked(statement)) }
@@ -43,14 +43,14 @@ fn set_up_claim() {
 test "the database keeps claims, billed lines and deducted payments as they are" {
   with_server(() => {
     set_up_claim()
-    expect refusal(["update fee_claim set made_by = 1"]).contains("claim_is_final")
-    expect refusal(["update claim_stage set allowed_time = 1"]).contains("claim_stage_is_final")
-    expect refusal(["update line set claim_number = null"]).contains("line_is_billed_once")
-    expect refusal(["delete from line"]).contains("billed_line_stays")
-    expect refusal(["update interim_payment set paid_on = '2027-01-01'"])
+    expect outcome_of(["update fee_claim set made_by = 1"]).contains("claim_is_final")
+    expect outcome_of(["update claim_stage set allowed_time = 1"]).contains("claim_stage_is_final")
+    expect outcome_of(["update line set claim_number = null"]).contains("line_is_billed_once")
+    expect outcome_of(["delete from line"]).contains("billed_line_stays")
+    expect outcome_of(["update interim_payment set paid_on = '2027-01-01'"])
       .contains("payment_is_final")
-    expect refusal(["delete from interim_payment"]).contains("deducted_payment_stays")
-    expect refusal(["delete from claim_stage where stage_id = 2"]).contains("claim_stage_stays")
+    expect outcome_of(["delete from interim_payment"]).contains("deducted_payment_stays")
+    expect outcome_of(["delete from claim_stage where stage_id = 2"]).contains("claim_stage_stays")
   })
 }
 
@@ -67,17 +67,17 @@ test "the database refuses a claim that pays or deducts twice, or skips a paymen
     both_ways: Sql = "insert into claim_stage values (1, 2, 1, 60, 140, 60, 0)"
     deduct: Sql = "update interim_payment set deducted_in = 2 where deducted_in is null"
 
-    expect refusal([skips, stage]).contains("claim_deducts_all_payments")
-    expect refusal([deducts_twice, stage, deduct]).contains("claim_adds_up")
-    expect refusal([pays_twice, stage, deduct]).contains("claim_follows_the_last")
-    expect refusal([good, both_ways, deduct]).contains("paid_one_way")
-    expect refusal([good, stage, deduct]) == "it was saved"
+    expect outcome_of([skips, stage]).contains("claim_deducts_all_payments")
+    expect outcome_of([deducts_twice, stage, deduct]).contains("claim_adds_up")
+    expect outcome_of([pays_twice, stage, deduct]).contains("claim_follows_the_last")
+    expect outcome_of([good, both_ways, deduct]).contains("paid_one_way")
+    expect outcome_of([good, stage, deduct]) == "it was saved"
   })
 }
 
 // A second claim after `set_up_claim`, which deducts the waiting 40 and gives back this much.
 fn reversal_by_hand(amount: Int, marks: Sql, reason: Str = "payment_reversed") -> Text {
-  refusal([
+  outcome_of([
     """
       insert into fee_claim
       values (1, 2, 1, now(), 'fixed_fee', 60, 200, 200, 40, {amount - 40}, {reason}, {amount})
@@ -100,7 +100,7 @@ test "the database gives back just the whole of a deducted payment, in a claim o
       """
 
     unmatched = "claim_gives_back_its_reversal"
-    expect refusal([good]).contains("reversed_in_a_claim")
+    expect outcome_of([good]).contains("reversed_in_a_claim")
     expect reversal_by_hand(150, "select 1").contains(unmatched)
     for amount in [0, 149, 151] { expect reversal_by_hand(amount, good).contains(unmatched) }
     expect reversal_by_hand(150, good, "submitted").contains(unmatched)
@@ -116,14 +116,15 @@ test "the database keeps a reversal as it is, and lets one payment take over its
     set_up_claim()
     _ = admin().post("/cases/1/interim-payments/1/reversal", `{"reason":"Typo"}`)
     reworded: Sql = "update interim_payment set reversal_reason = 'Other' where id = 1"
-    expect refusal([reworded]).contains("payment_is_final")
-    expect refusal(["delete from interim_payment where id = 1"]).contains("deducted_payment_stays")
+    expect outcome_of([reworded]).contains("payment_is_final")
+    expect outcome_of(["delete from interim_payment where id = 1"])
+      .contains("deducted_payment_stays")
 
     again: Sql = """
       insert into interim_payment (case_id, reference, paid_on, amount) values (1, 'R1', now(), 15)
       """
-    expect refusal([again]) == "it was saved"
-    expect refusal([again]).contains("unreversed_references")
+    expect outcome_of([again]) == "it was saved"
+    expect outcome_of([again]).contains("unreversed_references")
   })
 }
 
@@ -131,8 +132,8 @@ test "the database refuses overlapping approvals, and a threshold below the fixe
   with_server(() => {
     set_up_claim()
     overlap: Sql = "update approval set kind = 'time' where stage_id = 2"
-    expect refusal([overlap]).contains("approvals_never_overlap")
-    expect refusal(["update scheme set threshold = 499"]).contains("threshold_covers_fixed_fees")
+    expect outcome_of([overlap]).contains("approvals_never_overlap")
+    expect outcome_of(["update scheme set threshold = 499"]).contains("threshold_covers_fixed_fees")
   })
 }
 
@@ -143,13 +144,13 @@ test "the database refuses to restore more than was cut" {
     line_id = case.work(case.advice, 60).int_at("id")
     _ = case.submit()
     cut_id = case.cut(assessor, line_id, 20).int_at("id")
-    expect refusal(["update line set cut = 0"]).contains("line_agrees_with_its_cuts")
+    expect outcome_of(["update line set cut = 0"]).contains("line_agrees_with_its_cuts")
     too_much: Sql = "update cut set appeal = 'decided', restored = 21"
-    expect refusal([too_much]).contains("restores_no_more_than_cut")
+    expect outcome_of([too_much]).contains("restores_no_more_than_cut")
 
     _ = case.appeal(cut_id)
     _ = case.decide(assessor, cut_id, 5)
-    expect refusal(["update cut set grounds = 'Again'"]).contains("decision_is_final")
+    expect outcome_of(["update cut set grounds = 'Again'"]).contains("decision_is_final")
   })
 }
 
@@ -168,7 +169,7 @@ fn claim_by_hand(basis: Str, allowed_time: Int, stages: [(Int, Int, Int, Int)]) 
     )
   }
 
-  refusal(statements)
+  outcome_of(statements)
 }
 
 // It's a 500, like any broken rule, so that the request search would report it.
@@ -233,10 +234,10 @@ test "the database has a claim list just its scheme's stages, and pays no idle o
 test "the database keeps a case on the terms that it was opened under" {
   with_server(() => {
     _ = (two_stage_case("ann"), two_stage_case("bo"))
-    expect refusal(["update scheme set threshold = 1600"]).contains("scheme_is_final")
-    expect refusal(["update stage set fixed_fee = 1"]).contains("stage_is_final")
-    expect refusal(["update legal_case set scheme_id = 1"]).contains("case_keeps_its_scheme")
-    expect refusal(["update legal_case set client = 'Joe'"]) == "it was saved"
+    expect outcome_of(["update scheme set threshold = 1600"]).contains("scheme_is_final")
+    expect outcome_of(["update stage set fixed_fee = 1"]).contains("stage_is_final")
+    expect outcome_of(["update legal_case set scheme_id = 1"]).contains("case_keeps_its_scheme")
+    expect outcome_of(["update legal_case set client = 'Joe'"]) == "it was saved"
   })
 }
 
@@ -246,7 +247,7 @@ test "the database refuses a new case that has another's reading, or none" {
     copied: Sql = "insert into legal_case select 9, 'Ann', client, 1, reading_hash from legal_case"
     unhashed: Sql = "insert into legal_case (reference, client, scheme_id) values ('bo', 'Jo', 1)"
     for statement in [copied, unhashed] {
-      expect refusal([statement]) == "500 it broke the rule new_case_reads_like_no_other"
+      expect outcome_of([statement]) == "500 it broke the rule new_case_reads_like_no_other"
     }
   })
 }
@@ -259,9 +260,9 @@ test "the database refuses to change a case's reference to another's reading" {
       set reference = 'Ann', reading_hash = (select reading_hash from legal_case where id = 1)
       where id = 2
       """
-    expect refusal([copied]) == "500 it broke the rule changed_case_reads_like_no_other"
+    expect outcome_of([copied]) == "500 it broke the rule changed_case_reads_like_no_other"
     fresh: Sql = "update legal_case set reference = 'Cy', reading_hash = 'cy' where id = 2"
-    expect refusal([fresh]) == "it was saved"
+    expect outcome_of([fresh]) == "it was saved"
   })
 }
 
@@ -300,13 +301,13 @@ test "the database refuses to change what billed work earns without a new claim"
         "{harmless}; {check_now}; set constraints all deferred; {change}; {check_now}",
       ]
 
-      for script in scripts { expect refusal(as_one_statement(script)) == out_of_date }
+      for script in scripts { expect outcome_of(as_one_statement(script)) == out_of_date }
     }
 
     // These leave the price as it is.
-    expect refusal(["update approval set amount = 60 where kind = 'time'"]) == "it was saved"
+    expect outcome_of(["update approval set amount = 60 where kind = 'time'"]) == "it was saved"
     one_day: Sql = "update approval set starts_on = '2026-05-04', ends_on = '2026-05-04'"
-    expect refusal([one_day]) == "it was saved"
+    expect outcome_of([one_day]) == "it was saved"
   })
 }
 
@@ -320,7 +321,7 @@ test "a check that passed earlier in a statement doesn't let a later change thro
         update approval set amount = 1;
       end $$
       """
-    expect refusal([twice]) == out_of_date
+    expect outcome_of([twice]) == out_of_date
   })
 }
 
@@ -330,14 +331,14 @@ test "the database refuses a cut or a new approval that isn't followed by a clai
     approval_id = case.approve(case.advice, "time", 100).int_at("id")
     _ = (case.work(case.advice, 60), case.submit())
     cut: Sql = "insert into cut values (1, 1, 1, 10, 'Too long', 3, now())"
-    expect refusal([cut, "update line set cut = 10"]) == out_of_date
+    expect outcome_of([cut, "update line set cut = 10"]) == out_of_date
 
     _ = admin().delete("{case.path}/approvals/{approval_id}")
     again: Sql = "insert into approval values (2, 1, 1, 'time', '2026-01-01', '2026-12-31', 100)"
-    expect refusal([again]) == out_of_date
+    expect outcome_of([again]) == out_of_date
 
     // Nor can the first claim be brought back, by deleting the one that replaced it.
-    expect refusal([
+    expect outcome_of([
       "delete from claim_stage where claim_number = 2",
       "delete from fee_claim where number = 2",
     ]).contains("claim_stays")
@@ -373,7 +374,7 @@ test "two writers that don't lock the case can't leave its claim out of date tog
 
     // A test runs one statement at a time, so the checks only overlap if they precede the commits.
     check_now: Sql = "set constraints all immediate"
-    outcomes = tasks.map_index(2, i => refusal([changes[i], check_now]))
+    outcomes = tasks.map_index(2, i => outcome_of([changes[i], check_now]))
     expect outcomes.count(outcome => outcome == out_of_date) == 1
     expect outcomes.has("it was saved")
   })
@@ -389,14 +390,14 @@ fn set_up_cut() {
 }
 
 fn cut_by_hand(line_id: Int, by: Int) -> Text {
-  refusal([
+  outcome_of([
     "insert into cut values (2, 1, {line_id}, 5, 'Too long', {by}, now())",
     "update line set cut = cut + 5 where id = {line_id}",
   ])
 }
 
 fn decide_by_hand(by: Int?) -> Text {
-  refusal([
+  outcome_of([
     "update cut set appeal = 'decided', restored = 5, decided_by = {by}",
     "update line set cut = 15 where id = 1",
   ])
@@ -415,15 +416,15 @@ test "the database undoes a cut only by an assessor's decision on an open appeal
   with_server(() => {
     set_up_cut()
     out_of_turn = "cut_is_appealed_then_decided"
-    expect refusal(["delete from cut", "update line set cut = 0"]).contains("cut_stays")
-    expect refusal([
+    expect outcome_of(["delete from cut", "update line set cut = 0"]).contains("cut_stays")
+    expect outcome_of([
       "update cut set appeal = 'open', amount = 1",
       "update line set cut = 1 where id = 1",
     ]).contains(out_of_turn)
     expect decide_by_hand(3).contains(out_of_turn)
 
-    expect refusal(["update cut set appeal = 'open'"]) == "it was saved"
-    expect refusal(["update cut set appeal = 'not_made'"]).contains(out_of_turn)
+    expect outcome_of(["update cut set appeal = 'open'"]) == "it was saved"
+    expect outcome_of(["update cut set appeal = 'not_made'"]).contains(out_of_turn)
     expect decide_by_hand(none).contains("only_an_assessor_decides")
     for by in [1, 2] {
       expect decide_by_hand(by).contains("only_an_assessor_decides")
@@ -451,14 +452,14 @@ test "the database refuses to add to a claim or a scheme afterward, or to rename
     ]
 
     (change, rule) = changes[each(0..changes.size)]
-    expect refusal([change]) == "500 it broke the rule {rule}"
+    expect outcome_of([change]) == "500 it broke the rule {rule}"
   })
 }
 
 // ## Corrections
 
 fn correct_by_hand(line_id: Int, minutes: Int?, value: Int, from: Int?, reason: Str?) -> Text {
-  refusal([
+  outcome_of([
     """
       update line
       set minutes = {minutes}, value = {value}, corrected_from = {from}, correction_reason = {reason},
@@ -508,13 +509,13 @@ test "the database has each correction name a manager and a time, which only ano
     unsigned = "500 it broke the rule manager_signs_each_correction"
     for (by, at) in [("null", "now()"), ("2", "now()"), ("3", "now()"), ("1", "null")] {
       signed = "{lower}, corrected_by = {by}, corrected_at = {at} where id = 1"
-      expect refusal(as_one_statement(signed)) == unsigned
+      expect outcome_of(as_one_statement(signed)) == unsigned
     }
 
     expect correct_by_hand(1, 50, 50, from: 60, reason: "Typo") == "it was saved"
     _ = new_user("max", "manager")
     for change in ["corrected_by = 4", "corrected_by = null", "corrected_at = '2027-01-01'"] {
-      expect refusal(as_one_statement("update line set {change} where id = 1")) == unsigned
+      expect outcome_of(as_one_statement("update line set {change} where id = 1")) == unsigned
     }
   })
 }
@@ -557,7 +558,7 @@ test "the database counts each penny of a remittance once, on the case that it w
       ),
     ]
 
-    for (change, rule) in changes { expect refusal(as_one_statement(change)).contains(rule) }
+    for (change, rule) in changes { expect outcome_of(as_one_statement(change)).contains(rule) }
   })
 }
 
@@ -576,12 +577,12 @@ test "the database reverses all of a remittance or none of it, and only once" {
     ]
 
     for left_out in steps {
-      expect refusal(as_one_statement(steps.filter(step => step != left_out).join(";")))
+      expect outcome_of(as_one_statement(steps.filter(step => step != left_out).join(";")))
         == "500 it broke the rule interim_item_is_paid_until_reversed"
     }
 
-    expect refusal(as_one_statement(steps.join(";"))) == "it was saved"
-    expect refusal(["update remittance set reversal_reason = 'Other'"])
+    expect outcome_of(as_one_statement(steps.join(";"))) == "it was saved"
+    expect outcome_of(["update remittance set reversal_reason = 'Other'"])
       .contains("remittance_is_final")
   })
 }

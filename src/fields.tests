@@ -3,12 +3,10 @@ import keys
 import random
 import time
 import server/scenarios { Reply, move_clock }
-import ./scenes { TestCase, one_stage_case, remit, three_one_stage_cases, with_server }
+import ./scenes { TestCase, one_stage_case, refusal, remit, three_one_stage_cases, with_server }
 
 with scenarios
 with Keys, keys.KeyChecks = scenes.test_keys()
-
-fn refusal(reply: Reply) -> Text { "{reply.status()} {reply.text_at("code")}" }
 
 test "a payment can't be dated in the future, by hand or in a remittance" {
   with_server(() => {

@@ -6,15 +6,13 @@ import server/scenarios { Reply, TestClient, becomes_true }
 import server/test_db
 import ./rules/money { Money }
 import ./scenes {
-  TestCase, TestItem, admin, one_stage_case, remit, three_one_stage_cases, undo_remittance,
+  TestCase, TestItem, admin, one_stage_case, refusal, remit, three_one_stage_cases, undo_remittance,
   with_server,
 }
 import ./spellings { letters, written }
 
 with scenarios
 with Keys, keys.KeyChecks = scenes.test_keys()
-
-fn refusal(reply: Reply) -> Text { "{reply.status()} {reply.text_at("code")}" }
 
 fn names_case(reply: Reply, id: Int) -> Bool { reply.text_at("error").words().has("{id}") }
 

@@ -16,6 +16,8 @@ const admin_token: Str = "the admin's token for tests"
 const work_day: Str = "2026-05-04"
 const payment_day: Str = "2026-06-01"
 
+// ## The server and its callers
+
 // The test database accepts any client, so its password is empty.
 pub fn test_keys() -> FakeKeys {
   FakeKeys.with_keys([("DATABASE_URL", "".bytes), ("ADMIN_TOKEN", admin_token.bytes)])
@@ -34,6 +36,9 @@ pub fn new_user(name: Str, role: Str) -> TestClient {
   id = admin().post("/accounts", body).int_at("id")
   with_token(name, admin().post("/accounts/{id}/token", "").text_at("token"))
 }
+
+// A refusal's status and code, as in "409 no_claim".
+pub fn refusal(reply: Reply) -> Text { "{reply.status()} {reply.text_at("code")}" }
 
 // ## Schemes and cases
 
@@ -126,6 +131,8 @@ pub fn change_reference(case_id: Int, reference: Str, client: TestClient = admin
   client.patch("/cases/{case_id}", json.object().text("reference", reference).finish())
 }
 
+// ## Approvals and work
+
 pub fn TestCase.approve(
   self,
   stage_id: Int,
@@ -151,15 +158,7 @@ pub fn TestCase.spend(self, stage_id: Int, amount: Money, day: Str = work_day) -
   @worker.post("{@path}/expenses", line_json(stage_id, day).put("amount", amount).finish())
 }
 
-pub fn TestCase.pay(self, reference: Str, amount: Money, day: Str = payment_day) -> Reply {
-  body = json.object().text("reference", reference).text("paid_on", day)
-  admin().post("{@path}/interim-payments", body.put("amount", amount).finish())
-}
-
-pub fn TestCase.reverse(self, client: TestClient, payment_id: Int, reason: Str = "Typo") -> Reply {
-  body = json.object().text("reason", reason).finish()
-  client.post("{@path}/interim-payments/{payment_id}/reversal", body)
-}
+// ## Claims and balances
 
 pub fn TestCase.submit(self) -> Reply { @worker.post("{@path}/claims", "") }
 
@@ -167,6 +166,16 @@ pub fn TestCase.submit(self) -> Reply { @worker.post("{@path}/claims", "") }
 pub fn TestCase.latest(self, field: Str) -> Text {
   @worker.get("{@path}/claims?limit=1").json_at("items.0.{field}")
 }
+
+// Records that much time on the first stage, and submits a claim.
+pub fn TestCase.bill(self, minutes: Int) -> Reply {
+  expect @work(@advice, minutes).status() == 201
+  @submit()
+}
+
+pub fn TestCase.outstanding(self) -> Text { @worker.get("{@path}/balance").json_at("outstanding") }
+
+// ## Corrections
 
 pub fn TestCase.correct(self, client: TestClient, line_id: Int, body: Str) -> Reply {
   client.post("{@path}/lines/{line_id}/correction", body)
@@ -197,6 +206,8 @@ pub fn TestCase.correct_expense(
   @correct(admin(), line_id, correction_json(reason, cut).put("amount", amount).finish())
 }
 
+// ## Cuts and appeals
+
 pub fn TestCase.cut(self, client: TestClient, line_id: Int, amount: Money) -> Reply {
   body = json.object().put("amount", amount).text("reason", "Too long")
   client.post("{@path}/lines/{line_id}/cuts", body.finish())
@@ -210,22 +221,28 @@ pub fn TestCase.decide(self, client: TestClient, cut_id: Int, restored: Money) -
   client.post("{@path}/cuts/{cut_id}/decision", json.object().put("restored", restored).finish())
 }
 
-// ## Remittances
+// ## Interim payments
 
-// Records that much time on the first stage, and submits a claim.
-pub fn TestCase.bill(self, minutes: Int) -> Reply {
-  expect @work(@advice, minutes).status() == 201
-  @submit()
+pub fn TestCase.pay(self, reference: Str, amount: Money, day: Str = payment_day) -> Reply {
+  body = json.object().text("reference", reference).text("paid_on", day)
+  admin().post("{@path}/interim-payments", body.put("amount", amount).finish())
 }
 
-pub fn TestCase.outstanding(self) -> Text { @worker.get("{@path}/balance").json_at("outstanding") }
+pub fn TestCase.reverse(self, client: TestClient, payment_id: Int, reason: Str = "Typo") -> Reply {
+  body = json.object().text("reason", reason).finish()
+  client.post("{@path}/interim-payments/{payment_id}/reversal", body)
+}
+
+// ## Remittances
 
 pub data TestItem is Json { case_id: Int, kind: Text, amount: Money }
 
+// A `claim` item.
 pub fn TestCase.paid(self, amount: Money) -> TestItem {
   TestItem { case_id: @id, kind: "claim", amount }
 }
 
+// An `interim` item.
 pub fn TestCase.advanced(self, amount: Money) -> TestItem {
   TestItem { case_id: @id, kind: "interim", amount }
 }
