@@ -1,11 +1,8 @@
 import keys
 import random
 import tasks
-import server/db { Schema }
 import server/scenarios { TestClient, anonymous, wait }
-import server/test_db
-import ./database
-import ./main
+import ./releases { with_stored_rows }
 import ./scenes { new_user, admin, with_server, with_token }
 
 with scenarios
@@ -53,13 +50,12 @@ test "a manager can't take a token for the admin's account, or be told that it's
 }
 
 test "a token that an earlier release stored for the admin's account no longer works" {
-  earlier_steps = database.Migrations.steps[..40]
-  inserts: List<Sql> = [
+  rows: List<Text> = [
     "update account set token_hash = sha256('for the admin')",
     "insert into account (name, role, token_hash) values ('max', 'manager', sha256('for max'))",
   ]
 
-  test_db.run(main.main, earlier_steps, inserts: inserts, () => {
+  with_stored_rows(:before_admin_token_ban, rows, () => {
     expect with_token("second admin", "for the admin").get("/accounts").status() == 401
     expect with_token("max", "for max").get("/accounts").status() == 200
   })

@@ -1,11 +1,9 @@
 import json { Json }
 import keys
-import sql
-import server/db { Schema }
 import server/scenarios { wait }
-import server/test_db
-import ./database
-import ./main
+import ./releases {
+  approval_row, billed_line_row, case_row, claim_rows, payment_row, with_stored_rows,
+}
 import ./scenes {
   TestCase, admin, new_user, remit, three_one_stage_cases, undo_remittance, with_server,
 }
@@ -143,28 +141,27 @@ test "the office reads remittances and balances, and only a manager changes them
 }
 
 test "stored cases have balances, and are unpaid since a day in UTC" {
-  inserts: List<Sql> = [
-    """
-      do $$ begin
-        insert into scheme (name, threshold) values ('Housing', 600);
-        insert into stage values (1, 1, 'Advice', 200, 60);
-      end $$
-      """,
-    """
-      do $$ begin
-        insert into legal_case values (1, 'H/1', 'Jo', 1), (2, 'H/2', 'Jo', 1);
-        insert into approval select id, id, 1, 'time', '2026-01-01', '2026-12-31', 800 from legal_case;
-        insert into fee_claim values
-          (1, 1, 1, '2026-06-01 23:59:59.999Z', 'fixed_fee', 60, 200, 0, 150, 50),
-          (2, 1, 1, '2026-06-02 00:00:00Z', 'fixed_fee', 60, 200, 0, 0, 200);
-        insert into claim_stage select id, 1, 1, 60, 200, 0, 0 from legal_case;
-        insert into line select id, id, 1, 'time', '2026-05-04', 60, 'Call', 60, 0, 1, 1 from legal_case;
-        insert into interim_payment values (1, 1, 'R1', '2026-06-01', 150, 1);
-      end $$
-      """,
+  (last_moment, next_day) = ("2026-06-01 23:59:59.999Z", "2026-06-02 00:00:00Z")
+  rows = [
+    case_row("H/1"),
+    approval_row(amount: 800),
+    claim_rows(
+      "fixed_fee",
+      allowed_time: 60,
+      total: 200,
+      interim_deducted: 150,
+      made_at: last_moment,
+    ),
+    billed_line_row(minutes: 60),
+    payment_row("R1", amount: 150, deducted_in: 1),
+
+    case_row("H/2"),
+    approval_row(amount: 800, case_id: 2),
+    claim_rows("fixed_fee", allowed_time: 60, total: 200, case_id: 2, made_at: next_day),
+    billed_line_row(minutes: 60, case_id: 2),
   ]
 
-  test_db.run(main.main, database.Migrations.steps[..53], inserts: inserts, () => {
+  with_stored_rows(:before_reading_hashes, rows, () => {
     expect admin().get("/cases/1/balance").json_at("outstanding") == "50.00"
     expect admin().get("/cases/1/interim-payments").json_at("items.0.remittance_id") == "null"
     expect totals() == ("250.00", "0.00")

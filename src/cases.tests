@@ -2,11 +2,8 @@ import json { Json }
 import keys
 import random
 import tasks
-import server/db { Schema }
 import server/scenarios { Reply, TestClient }
-import server/test_db
-import ./database
-import ./main
+import ./releases { case_row, with_stored_rows }
 import ./scenes {
   TestCase, admin, case_json, change_reference, new_user, one_stage_case, one_stage_scheme_json,
   refusal, three_one_stage_cases, two_stage_scheme_json, with_server,
@@ -56,19 +53,9 @@ fn look_up(client: TestClient, reference: Str) -> List<Text> {
   json.decode<List<Found>>(reply.json_at("items")).map(case => case.reference)
 }
 
-// Starts the server on a database from when references were compared exactly, which has these
-// cases under scheme 1.
+// An earlier release opened these cases, when references were compared exactly.
 fn with_stored_cases(references: [Text], scene: fn()) {
-  inserts: List<Sql> = [
-    "insert into scheme (name, threshold) values ('Housing', 600)",
-    "insert into stage (scheme_id, name, fixed_fee, hourly_rate) values (1, 'Advice', 200, 60)",
-    """
-      insert into legal_case (reference, client, scheme_id)
-      select unnest({references}::text[]), 'Jo', 1
-      """,
-  ]
-
-  test_db.run(main.main, database.Migrations.steps[..53], inserts: inserts, scene)
+  with_stored_rows(:before_reading_hashes, references.map(each => case_row(each)), scene)
 }
 
 test "a matter isn't opened again under a reference that reads the same" {

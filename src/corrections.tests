@@ -1,13 +1,12 @@
 // A manager lowers a billed line that was entered too high, and the case is priced again.
 import json
 import keys
-import sql
 import tasks
-import server/db { Schema }
 import server/scenarios { Reply, becomes_true, wait }
 import server/test_db
-import ./database
-import ./main
+import ./releases {
+  approval_row, billed_line_row, case_row, claim_rows, corrected_case_rows, with_stored_rows,
+}
 import ./rules/money { Money }
 import ./scenes {
   TestCase, admin, new_user, one_stage_case, refusal, remit, three_one_stage_cases, two_stage_case,
@@ -270,25 +269,14 @@ test "the cut to confirm is what's left after appeals, and 0 for a line that has
 }
 
 test "a line that an earlier release billed can be corrected, and its claim stays as it was" {
-  inserts: List<Sql> = [
-    """
-      do $$ begin
-        insert into scheme (name, threshold) values ('Housing', 600);
-        insert into stage values (1, 1, 'Advice', 200, 60);
-      end $$
-      """,
-    """
-      do $$ begin
-        insert into legal_case values (1, 'H/1', 'Jo', 1);
-        insert into approval values (1, 1, 1, 'time', '2026-01-01', '2026-12-31', 800);
-        insert into fee_claim values (1, 1, 1, now(), 'hourly', 700, 700, 0, 0, 700);
-        insert into claim_stage values (1, 1, 1, 700, 0, 700, 0);
-        insert into line values (1, 1, 1, 'time', '2026-05-04', 700, 'Call', 700, 0, 1, 1);
-      end $$
-      """,
+  rows = [
+    case_row("H/1"),
+    approval_row(amount: 800),
+    claim_rows("hourly", allowed_time: 700, total: 700),
+    billed_line_row(minutes: 700),
   ]
 
-  test_db.run(main.main, database.Migrations.steps[..53], inserts: inserts, () => {
+  with_stored_rows(:before_reading_hashes, rows, () => {
     (stored, first) = (admin().get("/cases/1/lines"), admin().get("/cases/1/claims"))
     for field in ["corrected_from", "correction_reason"] {
       expect stored.json_at("items.0.{field}") == "null"
@@ -302,45 +290,13 @@ test "a line that an earlier release billed can be corrected, and its claim stay
   })
 }
 
-test "a stored correction names nobody, and stored payments that would now be refused still work" {
-  inserts: List<Sql> = [
-    """
-      do $$ begin
-        insert into scheme (name, threshold) values ('Housing', 600);
-        insert into stage values (1, 1, 'Advice', 200, 60);
-      end $$
-      """,
-    """
-      do $$ begin
-        insert into legal_case values (1, 'H/1', 'Jo', 1, sha256('h/1'));
-        insert into approval values (1, 1, 1, 'time', '2026-01-01', '2026-12-31', 800);
-        insert into fee_claim values (1, 1, 1, now(), 'hourly', 700, 700, 0, 0, 700);
-        insert into fee_claim values (1, 2, 1, now(), 'fixed_fee', 70, 200, 700, 0, -500, 'line_corrected');
-        insert into claim_stage values (1, 1, 1, 700, 0, 700, 0), (1, 2, 1, 70, 200, 0, 0);
-        insert into line values (1, 1, 1, 'time', '2026-05-04', 70, 'Call', 70, 0, 1, 1, 700, 'Typo');
-      end $$
-      """,
-    """
-      do $$ begin
-        insert into interim_payment values (1, 1, 'RA9', '2026-06-01', 200), (2, 1, 'F1', '2062-06-01', 10);
-        insert into remittance values (1, 'RA9', sha256('ra9'), '2026-06-01', 200);
-        insert into remittance_item values (1, 0, 1, 'claim', 200);
-      end $$
-      """,
-  ]
-
-  test_db.run(main.main, database.Migrations.steps[..76], inserts: inserts, () => {
+test "a stored correction names nobody, and its line can be cut and corrected again" {
+  with_stored_rows(:before_signed_corrections, corrected_case_rows(), () => {
     case = TestCase(id: 1, worker: admin(), stage_ids: [1])
-    expect case.outstanding() == "-210.00"
     expect case.get("lines").json_at("items.0.corrected_from") == "700.00"
     for field in ["corrected_by", "corrected_at"] {
       expect case.get("lines").json_at("items.0.{field}") == "null"
     }
-
-    expect case.submit().json_at("interim_deducted") == "210.00" and case.latest("number") == "3"
-    for id in [2, 1] { expect case.reverse(admin(), id).status() == 201 }
-    expect case.outstanding() == "0.00"
-    expect refusal(case.pay("RA9", 200)) == "409 reference_taken"
 
     expect case.cut(new_user("asa", "assessor"), 1, 5).status() == 201
     expect case.correct_time(1, 60, cut: 5).int_at("corrected_by") == 1

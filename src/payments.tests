@@ -4,7 +4,8 @@ import tasks
 import server/db
 import server/scenarios
 import server/test_db
-import ./scenes { admin, two_stage_case, with_server }
+import ./releases { corrected_case_rows, payment_row, with_stored_rows }
+import ./scenes { TestCase, admin, refusal, two_stage_case, with_server }
 import ./spellings { letters, written }
 
 with scenarios
@@ -62,6 +63,29 @@ test "a payment that an earlier release recorded isn't recorded again" {
     store_payment("RéF 1", 150)
     expect case.pay("réf 1", 150).text_at("code") == "reference_taken"
     expect case.pay("RÉF 1", 150).status() == 409
+  })
+}
+
+test "stored payments that would now be refused are still counted, deducted and reversed" {
+  // RA9 was entered both by hand and as a remittance's claim item, and F1 is in the future.
+  payments: List<Text> = [
+    payment_row("RA9", amount: 200),
+    """
+      insert into remittance (reference, reading_hash, paid_on, amount)
+      values ('RA9', sha256('ra9'), '2026-06-01', 200);
+      insert into remittance_item (remittance_id, position, case_id, kind, amount)
+      values (1, 0, 1, 'claim', 200)
+      """,
+    payment_row("F1", amount: 10, paid_on: "2062-06-01"),
+  ]
+
+  with_stored_rows(:before_signed_corrections, corrected_case_rows(), later: payments, () => {
+    case = TestCase(id: 1, worker: admin(), stage_ids: [1])
+    expect case.outstanding() == "-210.00"
+    expect case.submit().json_at("interim_deducted") == "210.00" and case.latest("number") == "3"
+    for id in [2, 1] { expect case.reverse(admin(), id).status() == 201 }
+    expect case.outstanding() == "0.00"
+    expect refusal(case.pay("RA9", 200)) == "409 reference_taken"
   })
 }
 

@@ -1,12 +1,9 @@
 // A manager reverses a payment that was deducted by mistake, and a new claim gives it back.
 import keys
-import sql
 import tasks
-import server/db { Schema }
 import server/scenarios { Reply, becomes_true }
 import server/test_db
-import ./database
-import ./main
+import ./releases { case_row, claim_rows, payment_row, with_stored_rows }
 import ./scenes { admin, new_user, one_stage_case, with_server }
 
 with scenarios
@@ -79,24 +76,13 @@ test "a manager's reversal deducts the waiting payments, and bills no new lines"
 }
 
 test "a payment that an earlier release deducted can be reversed, and its claim stays as it was" {
-  inserts: List<Sql> = [
-    """
-      do $$ begin
-        insert into scheme (name, threshold) values ('Housing', 600);
-        insert into stage values (1, 1, 'Advice', 200, 60);
-      end $$
-      """,
-    """
-      do $$ begin
-        insert into legal_case values (1, 'H/1', 'Jo', 1);
-        insert into fee_claim values (1, 1, 1, now(), 'fixed_fee', 0, 0, 0, 1000, -1000);
-        insert into claim_stage values (1, 1, 1, 0, 0, 0, 0);
-        insert into interim_payment values (1, 1, 'R1', '2026-06-01', 1000, 1);
-      end $$
-      """,
+  rows = [
+    case_row("H/1"),
+    claim_rows("fixed_fee", allowed_time: 0, total: 0, interim_deducted: 1000),
+    payment_row("R1", amount: 1000, deducted_in: 1),
   ]
 
-  test_db.run(main.main, database.Migrations.steps[..53], inserts: inserts, () => {
+  with_stored_rows(:before_reading_hashes, rows, () => {
     first = admin().get("/cases/1/claims")
     expect first.json_at("items.0.interim_reversed") == "0.00"
     second = admin().post("/cases/1/interim-payments/1/reversal", `{"reason":"Typo"}`)
