@@ -27,6 +27,7 @@ pub fn approvals(edit tx: Tx, file: CaseFile) -> List<StoredApproval> {
   tx.all<StoredApproval>("select * from {access.approvals(file)} order by id")
 }
 
+// What the rules see of a line, with the id to save it by.
 pub data StoredLine { id: Int, line: Line }
 pub StoredLine is Row
 

@@ -1,4 +1,3 @@
-// A manager lowers a billed line that was entered too high, and the case is priced again.
 import json
 import keys
 import tasks

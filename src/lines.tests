@@ -69,3 +69,14 @@ test "a retry doesn't record time twice, even if a reply is lost" {
     expect case.worker.get("{case.path}/lines").int_at("items.size") == 1
   })
 }
+
+test "a retry doesn't show or record again a line that has been deleted" {
+  with_server(() => {
+    var case = two_stage_case("ann")
+    case.worker = case.worker.with_header("idempotency-key", "k")
+    id = case.work(case.advice, 60).int_at("id")
+    expect scenes.admin().delete("{case.path}/lines/{id}").status() == 204
+    expect case.work(case.advice, 60).status() == 409
+    expect case.worker.get("{case.path}/lines").int_at("items.size") == 0
+  })
+}

@@ -14,6 +14,7 @@ import ./approvals
 import ./balances
 import ./cases
 import ./claims
+import ./corrections
 import ./cuts
 import ./database
 import ./lines
@@ -33,9 +34,9 @@ claim never uses access.locked_approvals except [
 
 claim never uses access.locked_lines except [
   claims.submit,
+  corrections.correct_line,
   cuts.cut_line,
   cuts.decide,
-  lines.correct_line,
 ]
 
 // Whichever route cuts a line or decides an appeal, that request's caller is an assessor.
@@ -48,6 +49,7 @@ fn add_routes(edit router: access.Router) {
   cases.add_routes(edit router)
   approvals.add_routes(edit router)
   lines.add_routes(edit router)
+  corrections.add_routes(edit router)
   payments.add_routes(edit router)
   claims.add_routes(edit router)
   cuts.add_routes(edit router)

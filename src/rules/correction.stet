@@ -3,9 +3,9 @@ import sql { Row }
 import ./money { Amount, HourlyRate, MinutesOrZero }
 import ./work { Line }
 
-// A line with what a correction needs to know of its past. An expense has no `minutes`.
-pub data Recorded { line: Line, minutes: Int?, claim_number: Int?, corrected_from: Amount? }
-pub Recorded is Row
+// What this rule needs to know of a line, and no more. An expense has no `minutes`.
+pub data Correctable { line: Line, minutes: Int?, claim_number: Int?, corrected_from: Amount? }
+pub Correctable is Row
 
 // What should have been entered.
 pub type Figure = minutes(MinutesOrZero) | amount(Amount)
@@ -13,7 +13,7 @@ pub type Figure = minutes(MinutesOrZero) | amount(Amount)
 pub type Refusal = wrong_figure | not_billed | not_lower | below_cut | cut_not_confirmed
 
 // The line's figure is of the same kind as this one, and higher.
-spec fn is_above(recorded: Recorded, figure: Figure) -> Bool {
+spec fn is_above(recorded: Correctable, figure: Figure) -> Bool {
   match figure {
     :minutes(minutes) => recorded.minutes is some(present) and present > minutes
     :amount(amount) => recorded.minutes is none and recorded.line.value > amount
@@ -28,7 +28,7 @@ spec fn pence_for(figure: Figure, rate: HourlyRate) -> Int {
 }
 
 // A line of time is worth its minutes at this rate, as it is when it's recorded.
-pub spec fn is_valued_at(recorded: Recorded, rate: HourlyRate) -> Bool {
+pub spec fn is_valued_at(recorded: Correctable, rate: HourlyRate) -> Bool {
   if recorded.minutes is some(minutes) {
     recorded.line.value.units == (rate.units * minutes + 30) / 60
   }
@@ -37,11 +37,11 @@ pub spec fn is_valued_at(recorded: Recorded, rate: HourlyRate) -> Bool {
 // The line's cuts stand, since only an assessor may undo one. So it can't go below them. Only the
 // office can tell whether a cut was for the same slip, so it has to confirm how much they come to.
 pub fn correct(
-  recorded: Recorded,
+  recorded: Correctable,
   figure: Figure,
   rate: HourlyRate,
   confirmed_cut: Amount,
-) -> Recorded {
+) -> Correctable {
   // No more and no less comes off the new figure than the manager has agreed to.
   claim if succeeds {
     result.line.assessed().units == pence_for(figure, rate) - confirmed_cut.units
@@ -66,7 +66,7 @@ pub fn correct(
     result.line.value <= recorded.line.value and is_valued_at(result, rate)
   }
 
-  Recorded { line, claim_number, .. } = recorded
+  Correctable { line, claim_number, .. } = recorded
   (minutes, value, is_lower): (Int?, Amount, Bool) = match (figure, recorded.minutes) {
     (:minutes(right), some(present)) => (right, money.value_of_time(right, rate), right < present)
     (:amount(right), none) => (none, right, right < line.value)
@@ -79,5 +79,5 @@ pub fn correct(
   if confirmed_cut != line.cut { fail Refusal.cut_not_confirmed }
 
   corrected_from = recorded.corrected_from else line.value
-  Recorded { line: Line { ..line, value }, minutes, claim_number, corrected_from }
+  Correctable { line: Line { ..line, value }, minutes, claim_number, corrected_from }
 }

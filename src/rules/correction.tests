@@ -1,6 +1,6 @@
 import time { Date }
 
-fn billed(minutes: Int?, value: Amount, cut: Amount = 0) -> Recorded {
+fn billed(minutes: Int?, value: Amount, cut: Amount = 0) -> Correctable {
   line = Line {
     stage_id: 1,
     kind: if minutes is none { :expense } else { :time },
@@ -9,18 +9,18 @@ fn billed(minutes: Int?, value: Amount, cut: Amount = 0) -> Recorded {
     cut,
   }
 
-  Recorded { line, minutes, claim_number: 1, corrected_from: none }
+  Correctable { line, minutes, claim_number: 1, corrected_from: none }
 }
 
 test "a line remembers the value that it was first billed at" {
   once = correct(billed(70, 58.33), :minutes(7), 50, 0)
-  expect once == Recorded { ..billed(7, 5.83), corrected_from: 58.33 }
-  expect correct(once, :minutes(0), 50, 0) == Recorded { ..billed(0, 0), corrected_from: 58.33 }
+  expect once == Correctable { ..billed(7, 5.83), corrected_from: 58.33 }
+  expect correct(once, :minutes(0), 50, 0) == Correctable { ..billed(0, 0), corrected_from: 58.33 }
 }
 
 test "fewer minutes are a lower figure, even if they're worth the same" {
   expect correct(billed(3, 0.01), :minutes(2), 0.2, 0)
-    == Recorded { ..billed(2, 0.01), corrected_from: 0.01 }
+    == Correctable { ..billed(2, 0.01), corrected_from: 0.01 }
 }
 
 test "a line can go down to its cuts, and no further" {
@@ -30,7 +30,7 @@ test "a line can go down to its cuts, and no further" {
 }
 
 test "the wrong kind of figure is refused first, and then a line that isn't billed" {
-  unbilled = Recorded { ..billed(60, 60), claim_number: none }
+  unbilled = Correctable { ..billed(60, 60), claim_number: none }
   expect correct(unbilled, :amount(60), 60, 0) fails :wrong_figure
   expect correct(billed(none, 40), :minutes(0), 60, 0) fails :wrong_figure
   expect correct(unbilled, :minutes(each(59, 60)), 60, 0) fails :not_billed

@@ -1,5 +1,5 @@
 // What must never happen to the office or the funder, however a case is priced.
-import ./correction { Figure, Recorded }
+import ./correction { Correctable, Figure }
 import ./money { Amount, HourlyRate }
 import ./pricing { Stage, Terms, price }
 import ./promises { allowed_pence, case_pence, fixed_pence, is_within, pence_under }
@@ -90,7 +90,7 @@ pub proof fn corrections_never_pay(
   approvals: [Approval],
   lines: [Line],
   at: Int,
-  recorded: Recorded,
+  recorded: Correctable,
   figure: Figure,
   rate: HourlyRate,
   confirmed_cut: Amount,
