@@ -9,9 +9,9 @@ import server/row
 import server/row_ids { Id }
 import server/verbs { Verbs }
 import ./access { Cases, Manager, Office, User }
+import ./claims
 import ./fields { Name, Paging }
 import ./references { reading_hash }
-import ./rules/money { Money }
 
 pub fn add_routes(edit router: access.Router) {
   router.change("POST /cases", add_case)
@@ -94,9 +94,7 @@ data NewReference is Json { reference: Name }
 // If the case still earned, opening the matter again would have its work paid for twice.
 fn rename_case(manager: Manager, edit tx: Tx, case_id: Int, new: NewReference) -> Case {
   locked = access.lock_case(edit tx, manager.caller, case_id)
-  claims = access.claims(locked.file)
-  if tx.one<Money>("select total from {claims} order by number desc limit 1") is some(total)
-      and total > 0 {
+  if claims.latest_total(edit tx, locked.file) is some(total) and total > 0 {
     fail error.conflict("the case's latest claim has a total above 0", code: "case_earns")
   }
 

@@ -84,6 +84,12 @@ fn latest(edit tx: Tx, file: CaseFile) -> Claim? {
   found.pop()
 }
 
+// What the case earns, or none if it has no claim. It reads less than `latest`, since a remittance
+// asks it of up to 500 cases.
+pub fn latest_total(edit tx: Tx, file: CaseFile) -> Money? {
+  tx.one<Money>("select total from {access.claims(file)} order by number desc limit 1")
+}
+
 fn next_number(previous: Claim?) -> Int { (previous?.number else 0) + 1 }
 fn total_of(previous: Claim?) -> Money { previous.map(each => each.price.value.total) else 0 }
 
@@ -141,8 +147,7 @@ pub fn recalculate(edit tx: Tx, locked: LockedCase, reason: Reason) {
   }
 
   previous = latest(edit tx, locked.file) else return
-  lines = case_file.billed_lines(edit tx, locked.file)
-  price = case_file.price(edit tx, locked.file, lines)
+  price = price_billed_work(edit tx, locked.file)
   if price != previous.price.value { _ = issue(edit tx, locked, reason, price, previous) }
 }
 
@@ -156,9 +161,13 @@ pub fn give_back(edit tx: Tx, locked: LockedCase, payment: Payment, reason: Str)
     set reversed_in = {reversed.reversed_in}, reversal_reason = {reason} where id = {payment.id}
     """)
 
-  lines = case_file.billed_lines(edit tx, locked.file)
-  price = case_file.price(edit tx, locked.file, lines)
+  price = price_billed_work(edit tx, locked.file)
   issue(edit tx, locked, :payment_reversed, price, previous)
+}
+
+fn price_billed_work(edit tx: Tx, file: CaseFile) -> Price {
+  lines = case_file.billed_lines(edit tx, file)
+  case_file.price(edit tx, file, lines)
 }
 
 fn refused(refusal: Refusal) -> error.Error {

@@ -45,9 +45,7 @@ pub View is Json { writes_null = true }
 pub type Source = by_hand | remittance_item(Kind)
 pub type Refusal = over_quota | reference_taken
 
-const counts_by_hand: Sql = "(remittance_id is null and reversed_in is null)"
-
-data Held is Row { reference: Text, counts_by_hand: Bool }
+const counts_by_hand: Sql = "remittance_id is null and reversed_in is null"
 
 // Ask this before counting any money on a case, with the reference as it will be stored. So that no
 // money counts twice, a case counts each of the funder's references once: on a payment that was
@@ -55,14 +53,15 @@ data Held is Row { reference: Text, counts_by_hand: Bool }
 pub fn check_can_take(edit tx: Tx, locked: LockedCase, source: Source, reference: Str) {
   // A `claim` item isn't kept as a payment, so it needs no room, and needn't read all of them.
   needs_room = source is :by_hand | :remittance_item(:interim)
-  held = tx.all<Held>("""
-    select reference, {counts_by_hand} as counts_by_hand from {access.payments(locked.file)}
-    where {needs_room} or {counts_by_hand}
-    """)
+  var rows = access.payments(locked.file)
+  if not needs_room { rows = rows.where("{counts_by_hand}") }
+
+  // Each payment's reference, or none if it's reversed or came in a remittance.
+  held = tx.all<Text?>("select case when {counts_by_hand} then reference end from {rows}")
   if needs_room and held.size >= max_payments { fail Refusal.over_quota }
 
   reading = reading_of(reference)
-  is_on_payment = held.any(each => each.counts_by_hand and reading_of(each.reference) == reading)
+  is_on_payment = held.any(each => each is some(other) and reading_of(other) == reading)
   is_on_remittance = match source {
     // Saving the item's remittance has shown that no other has the reference, on any case.
     :remittance_item(_) => false

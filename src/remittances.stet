@@ -10,6 +10,7 @@ import server/http { Created }
 import server/row_ids { Id }
 import server/verbs { Verbs }
 import ./access { LockedCase, Manager, Office, Remittances }
+import ./claims
 import ./fields { Day, Name, Paging }
 import ./payments { Reversal }
 import ./references
@@ -122,8 +123,7 @@ fn refused(fault: Fault) -> error.Error {
 // Fails if the case refuses an item of this kind.
 fn check_item(edit tx: Tx, locked: LockedCase, kind: Kind, reference: Str) {
   id = locked.file.id
-  if kind == :toward_claims
-      and tx.one<Int>("select number from {access.claims(locked.file)} limit 1") is none {
+  if kind == :toward_claims and claims.latest_total(edit tx, locked.file) is none {
     fail error.conflict("case {id} has no claim", code: "no_claim")
   }
 
