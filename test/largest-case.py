@@ -1,13 +1,12 @@
 #!/usr/bin/env python3
 """Fills one case to every quota with the largest amounts, and takes it through each route."""
 import os
-import subprocess
 import sys
 import time
 from concurrent.futures import ThreadPoolExecutor
 
 sys.dont_write_bytecode = True
-from service import ADMIN, Client, running
+from service import ADMIN, Client, run_sql, running
 
 PORT = int(os.environ["PORT"])
 STAGES, LINES, PAYMENTS, MOST = 50, 10_000, 1000, 100_000_000
@@ -71,7 +70,7 @@ with running(PORT):
         select case_id, stage_id, kind, worked_on, minutes, 'Work', value, recorded_by
         from line, generate_series(1, {LINES // len(scopes) - 2})
         """
-    subprocess.run(["psql", os.environ["DATABASE_URL"], "-qc", copies], check=True)
+    run_sql(copies)  # The rules stay on, to show that these are lines that the database would take.
     send_all([line(*scope, "Work") for scope in scopes])
     send_all([approval(*scope) for scope in scopes])
     send_all([payment(n) for n in range(PAYMENTS)])
@@ -115,7 +114,7 @@ with running(PORT):
         where (stage_id, kind, worked_on) = ({expense['stage_id']}, 'expense', '{expense['worked_on']}')
           and id <> {expense['id']}
         """
-    subprocess.run(["psql", os.environ["DATABASE_URL"], "-qc", others], check=True)
+    run_sql(others)  # The rules stay on, to show that the latest claim is still right.
     for amount, due in (MOST - 1, -1), (0, 1 - MOST):
         right = {"amount": amount, "reason": NOTE}
         assert timed(admin, "POST", f"{case}/lines/{expense['id']}/correction", right)["corrected_from"] == MOST

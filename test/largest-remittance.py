@@ -69,8 +69,7 @@ def submit(case_id):
 
 
 with running(PORTS[0]), running(PORTS[1]):
-    stages = [{"name": "Advice", "fixed_fee": 200, "hourly_rate": 60}]
-    Client(PORTS[0], ADMIN).ok("POST", "/schemes", {"name": "Housing", "threshold": 600, "stages": stages})
+    Client(PORTS[0], ADMIN).add_housing_scheme()
     load(CLAIMED)
 
     halves = [remittance("RA1", "claim", 100, IDS), remittance("RA2", "claim", 100, reversed(IDS))]

@@ -56,8 +56,7 @@ def check(owed, first_owed):
 
 
 with running(PORT):
-    stages = [{"name": "Advice", "fixed_fee": 200, "hourly_rate": 60}]
-    Client(PORT, ADMIN).ok("POST", "/schemes", {"name": "Housing", "threshold": 600, "stages": stages})
+    Client(PORT, ADMIN).add_housing_scheme()
 
     load(CLAIMED, remitted(1, 700, CASES), remitted(1001, 9, CASES, reason="'Typo'"))
     check(owed=CASES * 150, first_owed=1)

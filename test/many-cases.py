@@ -1,13 +1,12 @@
 #!/usr/bin/env python3
 """Starts on 50,000 cases whose references have no hashes yet, and opens, finds and renames cases."""
 import os
-import subprocess
 import sys
 import time
 from concurrent.futures import ThreadPoolExecutor
 
 sys.dont_write_bytecode = True
-from service import ADMIN, Client, running
+from service import ADMIN, Client, run_sql, running
 
 PORTS = [int(os.environ["PORT"]), int(os.environ["PORT"]) + 1]
 CASES = 50_000
@@ -51,15 +50,15 @@ def best_times(*calls):
 
 
 with running(PORTS[0]):
-    stages = [{"name": "Advice", "fixed_fee": 200, "hourly_rate": 60}]
-    Client(PORTS[0], ADMIN).ok("POST", "/schemes", {"name": "Housing", "threshold": 600, "stages": stages})
+    Client(PORTS[0], ADMIN).add_housing_scheme()
 
-stored = f"""
+# The rules stay on, to show that the database lets a stored case lose its hash, as README.md advises.
+# They refuse a new case that has none, so each starts with a made-up one.
+run_sql(f"""
     insert into legal_case (reference, reading_hash, client, scheme_id)
     select 'H/' || n, int4send(n), 'Jo', 1 from generate_series(1, {CASES}) n
-    """
-for statement in (stored, "update legal_case set reading_hash = null"):
-    subprocess.run(["psql", os.environ["DATABASE_URL"], "-qc", statement], check=True)
+    """)
+run_sql("update legal_case set reading_hash = null")
 
 start = time.monotonic()
 with running(PORTS[0]), running(PORTS[1]):

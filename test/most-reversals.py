@@ -12,10 +12,7 @@ REASON = "\x01" * 4000  # In JSON, no character is longer than one of these.
 
 with running(PORT):
     admin = Client(PORT, ADMIN)
-    stages = [{"name": "Advice", "fixed_fee": 200, "hourly_rate": 60}]
-    scheme = admin.ok("POST", "/schemes", {"name": "Housing", "threshold": 600, "stages": stages})
-    opened = admin.ok("POST", "/cases", {"reference": "H/1", "client": "Jo", "scheme_id": scheme["id"]})
-    case = f"/cases/{opened['id']}"
+    case = admin.open_housing_case()
     payments = f"{case}/interim-payments"
 
     payment = {"paid_on": "2020-03-01", "amount": MOST}

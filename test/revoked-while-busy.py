@@ -24,13 +24,8 @@ def cut_until_refused(token, path):
 
 with running(PORTS[0]), running(PORTS[1]):
     admin = Client(PORTS[1], ADMIN)
-    stages = [{"name": "Advice", "fixed_fee": 200, "hourly_rate": 60}]
-    scheme = admin.ok("POST", "/schemes", {"name": "Housing", "threshold": 600, "stages": stages})
-    opened = admin.ok("POST", "/cases", {"reference": "H/1", "client": "Jo", "scheme_id": scheme["id"]})
-    case, scope = f"/cases/{opened['id']}", {"stage_id": scheme["stages"][0]["id"]}
-    dates = {"starts_on": "2020-01-01", "ends_on": "2020-12-31"}
-    admin.ok("POST", f"{case}/approvals", {**scope, "kind": "time", "amount": 9000, **dates})
-    work = {**scope, "worked_on": "2020-02-01", "minutes": 1440, "description": "Hearing"}
+    case = admin.open_housing_case(approved_time=9000)
+    work = {"stage_id": 1, "worked_on": "2020-02-01", "minutes": 1440, "description": "Hearing"}
     cuts = f"{case}/lines/{admin.ok('POST', f'{case}/time', work)['id']}/cuts"
     admin.ok("POST", f"{case}/claims")
     account = admin.ok("POST", "/accounts", {"name": "Asa", "role": "assessor"})

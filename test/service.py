@@ -41,6 +41,21 @@ class Client:
         account = self.ok("POST", "/accounts", {"name": role, "role": role})
         return self.ok("POST", f"/accounts/{account['id']}/token")["token"]
 
+    def add_housing_scheme(self, threshold=600):
+        """Adds scheme 1, with just stage 1. Its fixed fee is 200, and a minute is worth 1."""
+        stages = [{"name": "Advice", "fixed_fee": 200, "hourly_rate": 60}]
+        self.ok("POST", "/schemes", {"name": "Housing", "threshold": threshold, "stages": stages})
+
+    def open_housing_case(self, approved_time=None, threshold=600):
+        """Adds that scheme and case 1, and returns the case's path. Any approval is for all of 2020."""
+        self.add_housing_scheme(threshold)
+        opened = self.ok("POST", "/cases", {"reference": "H/1", "client": "Jo", "scheme_id": 1})
+        case = f"/cases/{opened['id']}"
+        if approved_time is not None:
+            limits = {"starts_on": "2020-01-01", "ends_on": "2020-12-31", "amount": approved_time}
+            self.ok("POST", f"{case}/approvals", {"stage_id": 1, "kind": "time", **limits})
+        return case
+
 
 def is_up(port):
     try:
@@ -67,9 +82,13 @@ def running(port):
         server.wait()
 
 
+def run_sql(script):
+    """Writes rows directly, in one transaction. The database checks them by its rules."""
+    subprocess.run(["psql", os.environ["DATABASE_URL"], "-qc", script], check=True)
+
+
 def load(*statements):
-    """Writes rows directly, without the database's rules, which would take minutes to check them."""
+    """Like run_sql with the database's rules off, for rows that they would take minutes to check."""
     tables = "legal_case approval line interim_payment fee_claim claim_stage remittance remittance_item".split()
     off, on = ([f"alter table {table} {how} trigger user" for table in tables] for how in ("disable", "enable"))
-    script = ";".join([*off, *statements, "set constraints all immediate", *on])
-    subprocess.run(["psql", os.environ["DATABASE_URL"], "-qc", script], check=True)
+    run_sql(";".join([*off, *statements, "set constraints all immediate", *on]))

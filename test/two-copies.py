@@ -1,5 +1,9 @@
 #!/usr/bin/env python3
-"""Eight people work on one case at once, through two copies of the server. The books must balance."""
+"""Runs two races on one case, through two copies of the server.
+
+In the first, eight people work on the case at once, and the books must balance. In the second, each
+of 100 references is sent both by hand and in a remittance, and only one of the two may count.
+"""
 import os
 import random
 import sys
@@ -9,10 +13,9 @@ sys.dont_write_bytecode = True
 from service import ADMIN, Client, running
 
 PORTS = [int(os.environ["PORT"]), int(os.environ["PORT"]) + 1]
-THRESHOLD, FIXED_FEE = 1500, 200
 
 
-def act(seed, case, stage_id, assessor_token):
+def act(seed, case, assessor_token):
     rng = random.Random(seed)
     office, assessor = Client(PORTS[seed % 2], ADMIN), Client(PORTS[seed % 2], assessor_token)
 
@@ -21,7 +24,7 @@ def act(seed, case, stage_id, assessor_token):
         assert status in (200, 201, 409), (path, status, reply)
 
     for turn in range(15):
-        work = {"stage_id": stage_id, "worked_on": "2020-02-01", "minutes": 30, "description": "Call"}
+        work = {"stage_id": 1, "worked_on": "2020-02-01", "minutes": 30, "description": "Call"}
         line = office.ok("POST", f"{case}/time", work)
         payment = {"reference": f"{seed}-{turn}", "paid_on": "2020-03-01", "amount": 7}
         office.ok("POST", f"{case}/interim-payments", payment)
@@ -42,19 +45,11 @@ def act(seed, case, stage_id, assessor_token):
         may_lose_race(office, f"{case}/interim-payments/{wrong['id']}/reversal", {"reason": "Typo"})
 
 
-with running(PORTS[0]), running(PORTS[1]):
-    admin = Client(PORTS[0], ADMIN)
-    stages = [{"name": "Advice", "fixed_fee": FIXED_FEE, "hourly_rate": 60}]
-    scheme = admin.ok("POST", "/schemes", {"name": "Housing", "threshold": THRESHOLD, "stages": stages})
-    stage_id = scheme["stages"][0]["id"]
-    opened = admin.ok("POST", "/cases", {"reference": "H/1", "client": "Jo", "scheme_id": scheme["id"]})
-    case = f"/cases/{opened['id']}"
-    dates = {"starts_on": "2020-01-01", "ends_on": "2020-12-31"}
-    admin.ok("POST", f"{case}/approvals", {"stage_id": stage_id, "kind": "time", "amount": 9000, **dates})
-    token = admin.new_token("assessor")
-
+def race_to_work(case):
+    """Returns what the case is owed afterward."""
+    token = Client(PORTS[0], ADMIN).new_token("assessor")
     with ThreadPoolExecutor(8) as pool:
-        list(pool.map(lambda seed: act(seed, case, stage_id, token), range(8)))
+        list(pool.map(lambda seed: act(seed, case, token), range(8)))
 
     admin = Client(PORTS[1], ADMIN)
     claims = admin.every(f"{case}/claims")
@@ -64,16 +59,27 @@ with running(PORTS[0]), running(PORTS[1]):
     assert claims[0]["total"] == earned
     assert sum(claim["interim_deducted"] for claim in claims) == 120 * 7
     assert sum(claim["interim_reversed"] for claim in claims) == 15 * 7
-    assert sum(claim["due"] for claim in claims) == earned - (120 - 15) * 7
+    owed = earned - (120 - 15) * 7
+    assert sum(claim["due"] for claim in claims) == owed
+    return owed
 
-    # Each reference is sent by hand through one copy, and in a remittance through the other.
+
+def race_to_enter_payments(case, owed):
+    """Each reference is sent by hand through one copy, and in a remittance through the other."""
+
     def enter(is_by_hand, number):
         paid = {"reference": f"RA{number}", "paid_on": "2020-03-01", "amount": 1}
-        items = [{"case_id": opened["id"], "kind": "claim", "amount": 1}]
+        items = [{"case_id": 1, "kind": "claim", "amount": 1}]
         request = (f"{case}/interim-payments", paid) if is_by_hand else ("/remittances", {**paid, "items": items})
         return Client(PORTS[is_by_hand], ADMIN).send("POST", *request)[0]
 
     with ThreadPoolExecutor(2) as pool:
         for number in range(100):
             assert sorted(pool.map(enter, [False, True], [number] * 2)) == [201, 409]
-    assert admin.ok("GET", f"{case}/balance")["outstanding"] == earned - (120 - 15) * 7 - 100
+    assert Client(PORTS[1], ADMIN).ok("GET", f"{case}/balance")["outstanding"] == owed - 100
+
+
+with running(PORTS[0]), running(PORTS[1]):
+    case = Client(PORTS[0], ADMIN).open_housing_case(approved_time=9000, threshold=1500)
+    owed = race_to_work(case)
+    race_to_enter_payments(case, owed)
