@@ -1,77 +1,111 @@
 # Legal Aid Fee Claims
 
-An HTTP service on Postgres that matches a legal aid office's recorded work to funding approvals,
-and decides whether each case earns fixed fees or is paid by the hour.
+A legal aid office works on its clients' cases, and a funder pays for that work. This program records
+the work, decides what each case has earned under the funder's rules, and shows what the funder still
+owes. It's an HTTP service, written in Stet, that keeps its data in Postgres.
 
-Each claim prices all of a case's billed work again. What's `due` is that `total`, less the previous
-claim's total and any new interim payments, plus a payment that it reverses. So it's below zero when
-the office owes money back. A cut, an appeal's decision, a changed approval, a corrected line or a
-reversal makes a new claim by itself.
+## The words that you need
 
-The funder's remittances say what it has paid, and a case's balance what's still owed. Enter the
-payment of a claim as a remittance's `claim` item, and not as an interim payment, which the next
-claim would deduct.
+- A **scheme** is the funder's price list for one type of case. It has a **threshold** and one or more
+  **stages**, such as advice and court. Each stage has a fixed fee and an hourly rate.
+- A **case** is one client's matter. It's opened under a scheme, and known by its **reference**.
+- An **approval** is the funder's permission for time or for expenses in one stage of a case, between
+  two dates and up to an amount.
+- A **line** is one piece of recorded work, which is either time or an expense. Work is **allowed** as
+  far as an approval covers it.
+- A **claim** asks the funder for what the case has earned, and **bills** the lines that approvals
+  cover. Each stage with allowed time earns its fixed fee, unless the value of the case's allowed time
+  is over the threshold. Then the case is paid by the hour. Allowed expenses are repaid either way.
+- An **assessor** works for the funder, and may **cut** the value of a billed line. The office may
+  **appeal** the cut, and an assessor then decides how much of it to restore.
+- A **correction** is the office lowering a billed line that it entered too high.
+- An **interim payment** is money that the funder pays in advance. The next claim deducts it.
+- A **remittance** is the funder's notice of a payment, with an **item** for each sum that it paid on
+  a case. A wrong remittance, or a wrong interim payment that's been deducted, is **reversed**.
 
-A slip that an assessor has already cut needs no correction. The cut would come off the corrected
-figure too, so the slip would come off twice. That's why a correction has to confirm the line's
-`cut`. NOTES.md has the rules.
+## Taking a case from opening to payment
 
-## Running it
-
-It needs Postgres 14 or later. `with-database` starts a development database unless `DATABASE_URL`
-names one. `HOST`, `PORT` and `HOSTS` say where it listens and which names it answers to.
+You need `stet`, `curl` and `openssl`. From the top of the project, build the program and start it.
+`with-database` gives it a development database, which keeps its data from one run to the next. The
+ids below are those of a first run. The last line prints `ok` once the server is ready, and if it
+doesn't, server.log says why.
 
     stet build
     export ADMIN_TOKEN=$(openssl rand -hex 16)
-    kit/bin/with-database tmp/main &
+    kit/bin/with-database tmp/main 2> server.log &
+    curl -s --retry 30 --retry-delay 1 --retry-connrefused 127.0.0.1:8080/healthz; echo
 
-Stop any older build before you upgrade. It can't correct a line in the migrated database, or start
-on it again. The first start works out how each stored case's reference reads, which takes a few
-seconds for 50,000.
+Every other request needs a token. `ADMIN_TOKEN` is a manager's, which can do all of the office's
+work. Define two shortcuts, and make an account for an assessor.
 
-Once it's listening, this takes a case over the threshold, has it cut back under, and appeals:
-
+    get() { curl -s "127.0.0.1:8080$2" -H "Authorization: Bearer $1"; echo; }
     post() { curl -s "127.0.0.1:8080$2" -H "Authorization: Bearer $1" --json "${3:-}"; echo; }
     post $ADMIN_TOKEN /accounts '{"name": "Asa", "role": "assessor"}'
     ASSESSOR=$(post $ADMIN_TOKEN /accounts/2/token | cut -d '"' -f 4)
+
+Enter the funder's scheme, open a case under it, and record an approval for time worth up to 800.
 
     post $ADMIN_TOKEN /schemes '{"name": "Housing", "threshold": 600,
       "stages": [{"name": "Advice", "fixed_fee": 200, "hourly_rate": 60}]}'
     post $ADMIN_TOKEN /cases '{"reference": "H/1", "client": "Jo Bloggs", "scheme_id": 1}'
     post $ADMIN_TOKEN /cases/1/approvals '{"stage_id": 1, "kind": "time", "amount": 800,
       "starts_on": "2026-01-01", "ends_on": "2026-12-31"}'
+
+Record 11 hours of work and an interim payment of 100, and submit a claim. The work is worth 660,
+which is over the threshold, so the claim is `hourly`. Its `total` is 660, and 560 is `due`.
+
     post $ADMIN_TOKEN /cases/1/time '{"stage_id": 1, "worked_on": "2026-05-04", "minutes": 660,
       "description": "Preparing for the hearing"}'
     post $ADMIN_TOKEN /cases/1/interim-payments '{"reference": "R1", "paid_on": "2026-06-01", "amount": 100}'
+    post $ADMIN_TOKEN /cases/1/claims
 
-    post $ADMIN_TOKEN /cases/1/claims                                             # hourly, 560 due
-    post $ASSESSOR /cases/1/lines/1/cuts '{"amount": 90, "reason": "Too long"}'   # fixed, 460 owed back
+The assessor cuts the line by 90, which drops the case to its fixed fee. The service makes a second
+claim by itself, with a `total` of 200. Its `due` is -460, since the first claim asked for too much.
+
+    post $ASSESSOR /cases/1/lines/1/cuts '{"amount": 90, "reason": "Too long"}'
+    get $ADMIN_TOKEN '/cases/1/claims?limit=1'
+
+The office appeals and wins back 60. A third claim is `hourly` again, with a `total` of 630 and 430
+`due`.
+
     post $ADMIN_TOKEN /cases/1/cuts/1/appeal '{"grounds": "The bundle had 900 pages"}'
-    post $ASSESSOR /cases/1/cuts/1/decision '{"restored": 60}'                    # hourly, 430 due
-    curl -s 127.0.0.1:8080/cases/1/claims -H "Authorization: Bearer $ADMIN_TOKEN"
+    post $ASSESSOR /cases/1/cuts/1/decision '{"restored": 60}'
+    get $ADMIN_TOKEN '/cases/1/claims?limit=1'
 
-The case has earned 630 and had 100 of it, so a remittance of 500 leaves 30 outstanding:
+The case has earned 630 and had 100 of it. Record the funder's remittance for the other 530, and the
+balance shows nothing `outstanding`. The last command stops the server.
 
-    post $ADMIN_TOKEN /remittances '{"reference": "RA1", "paid_on": "2026-07-01", "amount": 500,
-      "items": [{"case_id": 1, "kind": "claim", "amount": 500}]}'
-    curl -s 127.0.0.1:8080/cases/1/balance -H "Authorization: Bearer $ADMIN_TOKEN"
+    post $ADMIN_TOKEN /remittances '{"reference": "RA1", "paid_on": "2026-07-01", "amount": 530,
+      "items": [{"case_id": 1, "kind": "claim", "amount": 530}]}'
+    get $ADMIN_TOKEN /cases/1/balance
+    kill $!
+
+## Claims, payments and slips
+
+A claim never changes. Each new one prices all of the case's billed work again, and that's its
+`total`. What's `due` is that total, less the previous claim's total and any new interim payments,
+plus a payment that it reverses. So it's below zero when the office owes money back. The service
+makes a claim by itself when a cut, a decision, a correction or a changed approval alters the billed
+work that's allowed, and when a deducted payment is reversed.
+
+**Enter the payment of a claim as a remittance's `claim` item.** Don't enter it as an interim
+payment, which the next claim would deduct.
+
+**A slip that an assessor has already cut needs no correction.** The cut would come off the corrected
+figure too, so the slip would come off twice. That's why a correction has to confirm the line's `cut`.
+
+NOTES.md has the finer rules.
 
 ## Routes
 
-The office is its caseworkers and managers, and `ADMIN_TOKEN` is a manager's. An assessor only sees
-cases that have a claim, and their billed lines. There are two limits to that separation:
-- An assessor can count the gaps in ids, and so tell how many earlier lines and cases are hidden or
-  deleted, though not what they hold or which case a line is on. Thousands of unbilled lines also
-  make that case's list of lines measurably slower for an assessor. A payment's `remittance_id` is
-  such an id too.
-- Managers issue assessors' tokens, and so are trusted not to use them. With one, a manager could
-  decide the office's own appeal.
+Each account is a caseworker's, a manager's or an assessor's, and "office" below means the first two.
+An assessor only sees the cases that have a claim, and their billed lines.
 
 | Route | Who | Body, or what it does |
 |-|-|-|
 | `POST /accounts` | manager | `name`, `role` (`caseworker`, `manager` or `assessor`) |
 | `GET /accounts` | manager | |
-| `POST`, `DELETE /accounts/:id/token` | manager | Replaces or revokes the token, except the admin's |
+| `POST`, `DELETE /accounts/:id/token` | manager | Replaces or revokes the token, except the admin's, which only `ADMIN_TOKEN` sets |
 | `POST /schemes` | manager | `name`, `threshold`, `stages` (each `name`, `fixed_fee`, `hourly_rate`) |
 | `GET /schemes`, `/schemes/:id` | all | |
 | `POST /cases` | office | `reference`, `client`, `scheme_id` |
@@ -114,92 +148,93 @@ Amounts are numbers with up to two decimal places, and `worked_on` and `paid_on`
 today. A list has `items`, and if it has a `next`, pass that as `?after=`. A refusal has an `error`,
 and often a `code`. Send an `idempotency-key` header to make a write safe to retry.
 
-## What's proved, and what isn't
+## Running it for an office
 
-The proofs are about the calculations, and a few of the steps that routes take. They don't show that
-a route uses the right calculation, gives it the right rows and rate, or saves its answer. The
-database's checks and the tests cover that.
+Set `DATABASE_URL` to a database on Postgres 14 or later, which any number of copies can share. `HOST`
+and `PORT` say where the server listens, and `HOSTS` lists the names that it answers to.
 
-**Proved,** of the calculations in src/rules/:
-- Work counts only within an approval's stage, kind and dates, and up to its amount. A line that no
-  approval covers changes neither how a case is paid nor how much.
-- If a case's approvals don't overlap, no more is allowed than was recorded and left uncut.
+The server migrates the database as it starts. Stop any older build before you upgrade, since it may
+not be able to correct a line in the migrated database, or to start on it again. The first start on
+cases from an early release works out how their references read, which takes a few seconds for 50,000.
+
+## How it's checked
+
+`stet prove` checks the proofs, and `stet test --scripts` runs the tests.
+
+### What's proved
+
+These hold for the calculations in src/rules/:
+- Work counts only within an approval's stage, kind and dates, and up to its amount. If approvals
+  don't overlap, no more is allowed than was recorded and left uncut.
 - A case is hourly exactly when its allowed time is over the threshold, and no stage gets both fees.
-  On fixed fees, a stage gets its whole fee if it has any allowed time, however small the approval.
-  With no approved work, it gets nothing.
-- A cut never raises what a case earns, and restoring one never lowers it. A correction never raises
-  it either, if time is valued at the same rate as before. These need a threshold that's at least the
-  sum of the fixed fees, and the database refuses any other scheme.
-- A correction is accepted exactly when the line is billed, the figure is of its kind and lower, the
-  new value isn't below what's still cut from it, and the `cut` that's confirmed is just that much.
-  The line takes that figure and its value, keeps its stage, date, cuts and claim, and remembers the
-  value that it was first billed at. So just the confirmed cut comes off the new figure.
-- An appeal gives its line back no more than the cut took, though the case can gain more by passing
-  the threshold. A cut is appealed and decided only once.
-- A claim deducts each waiting interim payment, and none that was deducted before. It gives back only
-  the payments that it reverses. A payment can be reversed exactly when it's been deducted and not
-  yet reversed.
-- All of a case's dues, plus its deducted payments that aren't reversed, come to exactly its latest
-  total. The proof shows that each claim keeps this true, if it was true before.
-- A remittance's items pass their check exactly when they add up to its amount, none is zero, each
-  `interim` item is above zero, and no case has two of one kind.
+  On fixed fees, a stage gets its whole fee if it has any allowed time, and otherwise none.
+- If the threshold covers the fixed fees, a cut never raises what a case earns, and restoring one never
+  lowers it. Nor does a correction raise it, if time is valued at the same rate as before.
+- A cut is appealed and decided only once, and its line gets back no more than it took. The case can
+  gain more, by passing the threshold.
+- A correction is accepted exactly when it lowers a billed line, no further than its cuts, and confirms
+  those. Just that much comes off the new figure, and the line remembers its first value.
+- A claim deducts each waiting payment and no other, and a deducted one can be reversed just once. If
+  a case's dues and its deducted, unreversed payments came to its last total, they come to the new one.
+- A remittance's items pass their check exactly when they add up, none is zero, each `interim` item is
+  above zero, and no case has two of one kind.
 
-**Proved,** of the steps that routes take:
+These hold for the routes:
 - A request that changes an approval, cuts or corrects a line, or decides an appeal also recalculates
-  that case. It isn't proved that the change is saved first. The only other request that can write a
-  billed line is submitting a claim, which makes the claim before it marks any line as billed.
-- Recalculating a case that has a claim prices its billed lines, and makes a new claim if the latest
-  one has a different price. That it makes none otherwise is only tested.
-- On any route, the calculation of a cut or a decision only runs for a caller who's signed in as an
-  assessor.
-- Recording a remittance makes no claim. Neither recording nor reversing one changes an approval or a
-  billed line, which are what a case's earnings come from.
+  that case, which makes a new claim if the latest has a different price. It isn't proved that the
+  change is saved first.
+- Submitting a claim is the only other request that can write a billed line. No remittance changes one
+  or an approval, and recording a remittance makes no claim.
+- A cut or a decision is only calculated for a caller who's signed in as an assessor.
 
-**Checked by the database at every commit,** whichever route or program wrote the rows:
-- A case's latest claim allows just the billed work that its approvals cover, less cuts and up to
-  their amounts. The database works that out again by itself.
-- A new claim is hourly exactly when it's over the threshold. It lists its scheme's stages, each with
-  just the fee that this gives it.
-- A case's approvals, lines and claims only name stages of its own scheme.
-- Each claim adds up, follows on from the last and leaves no payment waiting. Claims, decisions and a
-  scheme's figures never change, and a scheme that has a case gains no stage.
-- A deducted payment only changes by being reversed, once, with a reason. A later claim gives back
-  the whole of it, and no claim gives back anything else.
-- A new case has a hash of how its reference reads, and no other case has that hash. Nor has any
-  other case the hash of a changed reference. The server works the hash out, so if you change a
-  reference in SQL, set its `reading_hash` to null and restart. That skips this check.
-- A remittance's items add up to its amount, and none is changed or deleted. Its figures never change,
-  it's reversed once at most, and no two that are unreversed have the same hash of their reference.
-- An `interim` item's whole amount is in unreversed payments on its case until its remittance is
-  reversed, and none of it is afterward. A payment only names a remittance that has such an item.
-- Approvals don't overlap, and a threshold covers its fixed fees.
-- A line's minutes and value only change once it's billed, and only downward, with a reason, the
-  value that it was first billed at, a manager's id and a time. Its value is never below its cuts.
-- A line is only cut once it's billed, and agrees with its cuts. A cut and a decision name someone who
-  was then an assessor. Only a decision on its open appeal undoes a cut, and restores no more than it
-  took.
+The proofs don't show that a route uses the right calculation, gives it the right rows and rate, or
+saves its answer. The database's checks and the tests cover that.
 
-The first three of those are triggers, which didn't check the rows that were saved before they were
-added. `update approval set amount = amount` runs the first on every case that has an approval.
+### What the database checks
 
-**Only tested:**
-- That valid requests are accepted and saved as they were sent, which lines a claim bills, and the
-  reports. Random histories of three cases are compared with a plain model, claim by claim.
-- Balances, `unpaid_since` and the reports of what's outstanding, and that their totals count each
-  penny once. The same histories check those, and a script times the reports among 50,000 cases.
-- Which refusal a correction gets, that one that's refused changes nothing, and that its `cut` is
-  compared with the line's at that moment, even while an assessor is changing it.
-- That `corrected_by` and `corrected_at` are those of the latest correction.
-- That neither work nor a payment can be dated in the future.
-- That all billed work which isn't cut is either allowed or in the report of unfunded work.
-- That an assessor sees no unbilled work. Scenes run with and without it, and each reply to the
-  assessor has to be the same. That leaves out timing, and the gaps in later ids.
-- Signing in, the rest of who may do what, and that a token saves nothing once it's been revoked.
-- That a case's, a payment's or a remittance's reference is only accepted once, however it's written,
-  and that opening a case, finding it and changing its reference stay quick among 50,000.
-- That a case's reference only changes while it earns nothing, and that nothing else changes with it.
-- That no case comes to count one reference both by hand and in a remittance, however it's written,
-  and even when both are sent at once.
-- A remittance's other refusals. slow/fullest-remittance.sh, which the gate doesn't run, records and
-  reverses one for 500 cases that are full of lines and payments. Each took under a minute.
-- Retries, crashes and races, including two copies of the built program racing.
+It refuses a commit that breaks one of these, whichever route or program wrote the rows:
+- A case's latest claim allows just the billed work that its approvals cover, less cuts, and a new
+  claim has just the fees that this earns. The database works both out again by itself.
+- Each claim adds up, follows on from the last, leaves no payment waiting and gives back only the whole
+  of a reversed payment. Claims and decisions never change, and a deducted payment is only reversed, once.
+- A scheme's figures never change, and its threshold covers its fixed fees. A case only uses its own
+  scheme's stages, and its approvals don't overlap.
+- Only a billed line is cut or corrected, and it agrees with its cuts. A cut and a decision name an
+  assessor, and a decision restores no more than was cut. A correction lowers the line, and has a
+  reason, a manager and a time.
+- A remittance's items add up and never change, and it's reversed whole and at most once. Until then,
+  each `interim` item's amount is in its case's payments.
+- A case's new or changed reference has a hash that no other case has, and no two unreversed
+  remittances share a hash.
+
+Many of these checks, including those that price a claim or check a correction, only look at each
+write. So they haven't checked the rows that were saved before they were added. To check the allowed
+work of every case that has an approval, run `update approval set amount = amount`.
+
+The database can't tell how a reference reads, so it trusts the server's hash. If you change a case's
+reference in SQL, set its `reading_hash` to null and restart. That skips the check on it.
+
+### What's only tested
+
+- Tests check that valid requests are saved as they were sent, which lines a claim bills, that no
+  needless claim is made, and the balances and reports. Random histories of three cases are compared
+  with a plain model, claim by claim.
+- They check which refusal a request gets, that nothing is dated in the future, that a correction's
+  `cut` is compared with the line's at that moment, and that the line names its latest corrector.
+- They check that a reference only counts once, however it's written or entered, and that a case's
+  reference only changes while it earns nothing.
+- They check signing in, the rest of who may do what, that a revoked token saves nothing, and that an
+  assessor gets the same replies with and without unbilled work.
+- They try retries, crashes, races and data from earlier releases. The scripts in test/ race two copies
+  of the built program, and try the largest inputs and 50,000 cases. slow/fullest-remittance.sh, which
+  you run by hand, records and reverses a remittance for 500 full cases. Each took under a minute.
+
+### What isn't prevented
+
+- An assessor can count the gaps in ids, including a payment's `remittance_id`. That tells them how
+  many earlier lines and cases are hidden or deleted, though not what they hold or which case a line
+  is on. Thousands of unbilled lines also make that case's list of lines measurably slower for them.
+- Managers issue assessors' tokens, and so are trusted not to use them. With one, a manager could
+  decide the office's own appeal in that assessor's name.
+- A case whose reference has changed can go on earning, even for work that has since been claimed on
+  a new case under its old reference.
